@@ -1,0 +1,53 @@
+// What has been built on the terrain, and what that does for a caravan.
+import ./hexes { Cell }
+import ./terrain
+import ./weather { Cover }
+
+pub table Work | label: Str  | cover: Cover {
+  palms        | "Palms"     | :shade
+  ice_house    | "Ice house" | :vault
+  pond         | "Ice pond"  | :shade
+}
+
+// A stretch of road between two neighboring cells. It runs both ways, so it has only one spelling.
+pub data Road { from: Cell, to: Cell } where from <= to
+
+pub fn Road.between(a: Cell, b: Cell) -> Road { Road { from: min(a, b), to: max(a, b) } }
+
+pub data Land { works: Map<Cell, Work> = Map(), roads: Set<Road> = Set() }
+
+pub fn Land.has_road(self, a: Cell, b: Cell) -> Bool { @roads.has(Road.between(a, b)) }
+
+pub fn Land.has(self, work: Work, cell: Cell) -> Bool { @works.get(cell) == work }
+
+// The cover over a load that's been set down here.
+pub fn Land.resting_cover(self, cell: Cell) -> Cover {
+  @works.get(cell)?.cover else terrain.at(cell).cover
+}
+
+// A caravan that walks past an ice house gets only the shade of its wall.
+pub fn Land.walking_cover(self, cell: Cell) -> Cover {
+  if @has(:ice_house, cell) { :shade } else { @resting_cover(cell) }
+}
+
+// A walk to a neighboring cell. Its first hours are spent getting out of one, and the rest in the
+// other.
+pub data Step { to: Cell, hours_out: Int, hours_in: Int, cover_out: Cover, cover_in: Cover }
+
+pub fn Step.hours(self) -> Int { @hours_out + @hours_in }
+
+pub fn Step.cover_after(self, hours: Int) -> Cover {
+  if hours < @hours_out { @cover_out } else { @cover_in }
+}
+
+// Every step that a caravan could take from a cell. It can cross open country, but a road is
+// quicker.
+pub fn Land.steps_from(self, from: Cell) -> List<Step> {
+  hexes.neighbors(from).filter_map(to => @step(from, to))
+}
+
+fn Land.step(self, from: Cell, to: Cell) -> Step? {
+  (pace_out, pace_in) = (try terrain.at(from).pace, try terrain.at(to).pace)
+  (hours_out, hours_in) = if @has_road(from, to) { (1, 1) } else { (pace_out, pace_in) }
+  Step { to, hours_out, hours_in, cover_out: @walking_cover(from), cover_in: @walking_cover(to) }
+}

@@ -1,0 +1,27 @@
+const shore = hexes.at(6, 7)
+const salt = hexes.at(7, 7)
+
+test "a road halves the hours of a step, in both directions" {
+  var land = Land {}
+  expect land.step(shore, salt)?.hours() == 4
+  land.roads.add(Road.between(salt, shore))
+  expect land.step(shore, salt)?.hours() == 2 and land.step(salt, shore)?.hours() == 2
+}
+
+test "a step is under the cover of one cell, and then of the other" {
+  var land = Land {}
+  land.works[shore] = :palms
+  step = land.step(shore, salt) else panic("there's no step")
+  expect [0, 1, 2, 3].map(hour => step.cover_after(hour)) == [:shade, :shade, :glare, :glare]
+}
+
+test "only a load that's set down gets the cold of an ice house" {
+  var land = Land {}
+  land.works[shore] = :ice_house
+  expect land.resting_cover(shore) == :vault and land.walking_cover(shore) == :shade
+}
+
+test "no step leads into the mountains or out of them" {
+  expect Land {}.steps_from(hexes.at(0, 7)).is_empty()
+  expect Land {}.steps_from(hexes.at(1, 7)).all(step => terrain.at(step.to) == :hollow)
+}
