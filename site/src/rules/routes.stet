@@ -1,0 +1,154 @@
+// The coolest way to each market, from any cell at any hour.
+//
+// A load's loss depends on its size and on the total heat that it meets, and hardly at all on the
+// order of the hours. So the way with the least heat is best for every load, and one guide serves
+// all the caravans. It weighs resting against walking, as it does one road against another.
+import ./hexes { Cell }
+import ./land { Land, Step }
+import ./markets { Market }
+import ./melting { Heat }
+import ./weather { Cover, Hour, hours_in_week }
+
+// No step takes longer than this, which is the time from one dune to the next.
+const longest_step = 6
+const out_of_reach = 1_000_000
+
+// `least_heat` has a list for each market, which is indexed by `slot`.
+pub type Guide { steps: List<List<Step>>, covers: List<Cover>, least_heat: List<List<Int>> }
+
+fn slot(cell: Cell, hour: Hour) -> Int { hour % hours_in_week * hexes.count + cell }
+
+pub fn Guide.new(land: Land) -> Guide {
+  var guide = Guide {
+    steps: List.filled_by(hexes.count, cell => land.steps_from(cell)),
+    covers: List.filled_by(hexes.count, cell => land.resting_cover(cell)),
+    least_heat: [],
+  }
+
+  guide.least_heat = Market.all.map(market => guide.survey(market.cell))
+  guide
+}
+
+// Works backward through time, round and round the week. An hour's answers depend only on the next
+// few hours', so once that many in a row have held still, they all have.
+fn Guide.survey(self, goal: Cell) -> List<Int> {
+  var least = List.filled(hours_in_week * hexes.count, out_of_reach)
+  for hour in 0..hours_in_week { least[slot(goal, hour)] = 0 }
+
+  var hour = 0, hours_surveyed = 0, quiet_hours = 0
+  while hours_surveyed < hours_in_week or quiet_hours < longest_step {
+    hour = (hour - 1).floor_mod(hours_in_week)
+    hours_surveyed += 1
+    quiet_hours = if @improve(edit least, hour) { 0 } else { quiet_hours + 1 }
+  }
+
+  least
+}
+
+// Returns whether any cell found a cooler way at this hour.
+fn Guide.improve(self, edit least: List<Int>, hour: Hour) -> Bool {
+  var has_improved = false
+  for cell in 0..hexes.count {
+    var best = @heat_by_resting(least, cell, hour)
+    for step in @steps[cell] { best = min(best, heat_by_walking(least, step, hour)) }
+    if best < least[slot(cell, hour)] {
+      least[slot(cell, hour)] = best
+      has_improved = true
+    }
+  }
+
+  has_improved
+}
+
+fn Guide.heat_by_resting(self, least: [Int], cell: Cell, hour: Hour) -> Int {
+  heat_between(@covers[cell], hour, hour + 1) + least[slot(cell, hour + 1)]
+}
+
+fn heat_by_walking(least: [Int], step: Step, hour: Hour) -> Int {
+  (halfway, end) = (hour + step.hours_out, hour + step.hours())
+  heat_between(step.cover_out, hour, halfway)
+    + heat_between(step.cover_in, halfway, end)
+    + least[slot(step.to, end)]
+}
+
+// The survey adds up millions of spans of heat, so it keeps running totals for each cover.
+const heat_so_far: List<List<Int>> = Cover.all.map(running_totals)
+
+fn running_totals(cover: Cover) -> List<Int> {
+  var totals: List<Int> = [0]
+  for hour in 0..hours_in_week + longest_step {
+    totals.push(totals[hour] + weather.heat(cover, hour))
+  }
+
+  totals
+}
+
+// `from` has to be in the first week.
+fn heat_between(cover: Cover, from: Hour, to: Hour) -> Int {
+  heat_so_far[Int(cover)][to] - heat_so_far[Int(cover)][from]
+}
+
+// ## Following the guide
+
+// Where a caravan is standing, and where it's going.
+pub data Start { market: Market, cell: Cell, hour: Hour }
+
+pub fn Guide.is_ice_house(self, cell: Cell) -> Bool { @covers[cell] == :vault }
+
+// The best step for a caravan that sets off at once.
+pub fn Guide.best_step(self, start: Start) -> Step {
+  least = @least_heat[Int(start.market)]
+  @steps[start.cell].min_by(step => heat_by_walking(least, step, start.hour % hours_in_week))
+    else panic("a caravan is walled in")
+}
+
+// The hours that a caravan does best to rest for, which are often none.
+pub fn Guide.best_rest(self, start: Start) -> Size {
+  var hours = 0
+  while @is_cooler_to_rest(Start { ..start, hour: start.hour + hours }) { hours += 1 }
+  hours
+}
+
+fn Guide.is_cooler_to_rest(self, start: Start) -> Bool {
+  if start.cell == start.market.cell { return false }
+  (least, hour) = (@least_heat[Int(start.market)], start.hour % hours_in_week)
+  @heat_by_resting(least, start.cell, hour) < heat_by_walking(least, @best_step(start), hour)
+}
+
+// One hour of a journey. `cell` is where it's resting or the one that it's walking to, and it's
+// `reaching` in the last hour of that walk.
+pub data Leg { cell: Cell, stage: Stage, cover: Cover, heat: Heat }
+pub type Stage = resting | walking | reaching
+
+// The whole journey of a caravan that first rests for just this long, and then follows the guide.
+pub fn Guide.route(self, start: Start, first_rest: Size) -> List<Leg> {
+  var legs = List<Leg>(), now = start, rest = first_rest
+  while now.cell != now.market.cell {
+    legs.append(@rest_legs(now, rest))
+    now.hour += rest
+    step = @best_step(now)
+    legs.append(walk_legs(step, now.hour))
+    now = Start { ..now, cell: step.to, hour: now.hour + step.hours() }
+    rest = @best_rest(now)
+  }
+
+  legs
+}
+
+pub fn Guide.best_route(self, start: Start) -> List<Leg> { @route(start, @best_rest(start)) }
+
+fn Guide.rest_legs(self, start: Start, hours: Size) -> List<Leg> {
+  cover = @covers[start.cell]
+  List.filled_by(hours, k => {
+    Leg { cell: start.cell, stage: :resting, cover, heat: weather.heat(cover, start.hour + k) }
+  })
+}
+
+fn walk_legs(step: Step, hour: Hour) -> List<Leg> {
+  List.filled_by(step.hours(), k => Leg {
+    cell: step.to,
+    stage: if k + 1 == step.hours() { :reaching } else { :walking },
+    cover: step.cover_after(k),
+    heat: weather.heat(step.cover_after(k), hour + k),
+  })
+}

@@ -1,0 +1,75 @@
+import random
+import ./helpers { pave_row }
+import ./land { Road, Work }
+import ./terrain
+
+fn total_heat(route: [Leg]) -> Int { route.sum(leg => Int(leg.heat)) }
+
+fn hours_on(ground: terrain.Terrain, route: [Leg]) -> Int {
+  route.count(leg => terrain.at(leg.cell) == ground)
+}
+
+// The plain model: Dijkstra's search forward from one start, an hour at a time, with no tables.
+fn least_heat_by_search(land: Land, start: Start) -> Int {
+  var open = Heap<(Int, Int, Int)>(), settled = Set<(Int, Int)>()
+  open.push((0, start.cell, start.hour), (a, b) => a < b)
+  loop {
+    (heat, cell, hour) = open.pop((a, b) => a < b) else panic("there's no way")
+    if cell == start.market.cell { return heat }
+    if settled.has((cell, hour)) { continue }
+    settled.add((cell, hour))
+    rested = heat + weather.heat(land.resting_cover(cell), hour)
+    open.push((rested, cell, hour + 1), (a, b) => a < b)
+    for step in land.steps_from(cell) {
+      var walked = heat
+      for k in 0..step.hours() { walked += weather.heat(step.cover_after(k), hour + k) }
+      open.push((walked, step.to, hour + step.hours()), (a, b) => a < b)
+    }
+  }
+}
+
+test "no route meets less heat than the guide's, whatever has been built" {
+  set_time_limit(120s)
+  var rng = random.new(each(1, 2, 3)), land = Land {}
+  for cell in 0..hexes.count {
+    if rng.below(6) == 0 { land.works[cell] = Work.all[rng.below(3)] }
+    for neighbor in hexes.neighbors(cell) {
+      if rng.below(8) == 0 { land.roads.add(Road.between(cell, neighbor)) }
+    }
+  }
+
+  guide = Guide(land)
+  for market in Market.all {
+    start = Start { market, cell: hexes.at(3, 3 + rng.below(9)), hour: rng.below(1000) }
+    expect total_heat(guide.best_route(start)) == least_heat_by_search(land, start)
+  }
+}
+
+test "a caravan at an ice house waits for the dark" {
+  var land = Land {}
+  pave_row(edit land, 8, 17, 22)
+  land.works[hexes.at(18, 8)] = :ice_house
+  (guide, at_noon) = (Guide(land), Start { market: :city, cell: hexes.at(18, 8), hour: 12 })
+  expect weather.is_dark(12 + guide.best_rest(at_noon))
+  expect total_heat(guide.best_route(at_noon)) * 3 < total_heat(guide.route(at_noon, 0))
+  expect guide.best_rest(Start { ..at_noon, hour: 23 }) == 0
+}
+
+test "a long road with ice houses beats the short one over the salt" {
+  var land = Land {}
+  pave_row(edit land, 8, 3, 22)
+  start = Start { market: :city, cell: hexes.at(3, 8), hour: 18 }
+  short = Guide(land).best_route(start)
+
+  pave_row(edit land, 10, 4, 17)
+  for column in [7, 10, 14, 17] { land.works[hexes.at(column, 10)] = :ice_house }
+  long = Guide(land).best_route(start)
+  expect hours_on(:salt, short) > 8 and hours_on(:salt, long) < hours_on(:salt, short)
+  expect long.size > short.size and total_heat(long) < total_heat(short)
+}
+
+test "no step is longer than the survey allows for" {
+  for cell in 0..hexes.count {
+    expect Land {}.steps_from(cell).all(step => step.hours() <= longest_step)
+  }
+}
