@@ -1,6 +1,6 @@
 // What has been built on the terrain, and what that does for a caravan.
 import ./hexes { Cell }
-import ./terrain
+import ./terrain { Pace }
 import ./weather { Cover }
 
 pub table Work | label: Str  | cover: Cover {
@@ -32,7 +32,7 @@ pub fn Land.walking_cover(self, cell: Cell) -> Cover {
 
 // A walk to a neighboring cell. Its first hours are spent getting out of one, and the rest in the
 // other.
-pub data Step { to: Cell, hours_out: Int, hours_in: Int, cover_out: Cover, cover_in: Cover }
+pub data Step { to: Cell, hours_out: Pace, hours_in: Pace, cover_out: Cover, cover_in: Cover }
 
 pub fn Step.hours(self) -> Int { @hours_out + @hours_in }
 

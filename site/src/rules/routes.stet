@@ -122,8 +122,14 @@ pub type Stage = resting | walking | reaching
 
 // The whole journey of a caravan that first rests for just this long, and then follows the guide.
 pub fn Guide.route(self, start: Start, first_rest: Size) -> List<Leg> {
+  claim if first_rest == 0 { result.first()?.stage != :resting }
+
   var legs = List<Leg>(), now = start, rest = first_rest
   while now.cell != now.market.cell {
+    invariant if first_rest == 0 {
+      if legs.is_empty() { rest == 0 } else { legs[0].stage != :resting }
+    }
+
     legs.append(@rest_legs(now, rest))
     now.hour += rest
     step = @best_step(now)

@@ -2,19 +2,22 @@
 import ./hexes { Cell }
 import ./weather { Cover }
 
-// `pace` is the hours from a cell's middle to its edge without a road, or none if there's no way
-// through. `is_firm` ground can bear palms and buildings.
-pub table Terrain | label: Str     | pace: Int? | cover: Cover | is_firm: Bool {
-  sand            | "Open sand"    | 2          | :open        | true
-  hollow          | "Frost hollow" | 2          | :open        | true
-  lee             | "Cliff shade"  | 2          | :shade       | true
-  dunes           | "Dunes"        | 3          | :open        | false
-  salt            | "Salt flat"    | 2          | :glare       | false
-  bazaar          | "Bazaar"       | 1          | :shade       | false
-  houses          | "Houses"       | none       | :open        | false
-  mesa            | "Red cliffs"   | none       | :open        | false
-  peak            | "Mountains"    | none       | :open        | false
-  sea             | "The sea"      | none       | :open        | false
+// The hours that it takes to walk from a cell's middle to its edge.
+pub type Pace = Int where 1 <= it <= 3
+
+// `pace` is for a caravan with no road, and is none if there's no way through. `is_firm` ground can
+// bear palms and buildings.
+pub table Terrain | label: Str     | pace: Pace? | cover: Cover | is_firm: Bool {
+  sand            | "Open sand"    | 2           | :open        | true
+  hollow          | "Frost hollow" | 2           | :open        | true
+  lee             | "Cliff shade"  | 2           | :shade       | true
+  dunes           | "Dunes"        | 3           | :open        | false
+  salt            | "Salt flat"    | 2           | :glare       | false
+  bazaar          | "Bazaar"       | 1           | :shade       | false
+  houses          | "Houses"       | none        | :open        | false
+  mesa            | "Red cliffs"   | none        | :open        | false
+  peak            | "Mountains"    | none        | :open        | false
+  sea             | "The sea"      | none        | :open        | false
 }
 
 const chart = """

@@ -10,9 +10,9 @@ pub const sunset = 18
 // `sun` and `air` are percentages of a clear day's. `frost` is what a pond makes in a dark hour.
 pub table Weather | label: Str   | sun: Int | air: Int | frost: Grams {
   clear           | "Clear"      | 100      | 100      | 20 * kilogram
-  hard_frost      | "Hard frost" | 85       | 70       | 32 * kilogram
-  hot_wind        | "Hot wind"   | 115      | 170      | 9 * kilogram
-  overcast        | "Overcast"   | 20       | 75       | 12 * kilogram
+  hard_frost      | "Hard frost" | 95       | 85       | 32 * kilogram
+  hot_wind        | "Hot wind"   | 110      | 130      | 9 * kilogram
+  overcast        | "Overcast"   | 70       | 95       | 12 * kilogram
 }
 
 const week: [Weather; 7] = [:clear, :hard_frost, :clear, :hot_wind, :clear, :overcast, :hard_frost]
@@ -26,11 +26,13 @@ pub fn is_dark(hour: Hour) -> Bool { not (sunrise <= hour % 24 < sunset) }
 pub type Cover = glare | open | shade | vault
 
 const sun_by_hour: [Int; 24] = [
-  0, 0, 0, 0, 0, 0, 0, 15, 35, 52, 64, 70, 72, 70, 62, 48, 30, 12, 0, 0, 0, 0, 0, 0,
+  0, 0, 0, 0, 0, 0, 0, 15, 35, 52, 64, 70,
+  72, 70, 62, 48, 30, 12, 0, 0, 0, 0, 0, 0,
 ]
 
 const air_by_hour: [Int; 24] = [
-  7, 7, 6, 6, 6, 6, 6, 8, 12, 16, 20, 24, 27, 28, 28, 26, 22, 17, 13, 11, 9, 8, 8, 7,
+  10, 10, 9, 9, 9, 9, 9, 10, 13, 16, 20, 24,
+  27, 28, 28, 26, 22, 17, 13, 12, 11, 11, 10, 10,
 ]
 
 pub fn heat(cover: Cover, hour: Hour) -> Heat {
@@ -40,6 +42,6 @@ pub fn heat(cover: Cover, hour: Hour) -> Heat {
     :glare => air + sun * 2
     :open => air + sun
     :shade => air + sun / 4
-    :vault => 3
+    :vault => 6
   }
 }

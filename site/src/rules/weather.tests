@@ -1,4 +1,4 @@
-expect Cover.all.map(cover => heat(cover, 12)) == [171, 99, 45, 3]
+expect Cover.all.map(cover => heat(cover, 12)) == [171, 99, 45, 6]
 expect at(3 * 24) == :hot_wind and at(3 * 24 - 1) == :clear
 expect is_dark(6) and not is_dark(7) and not is_dark(17) and is_dark(18)
 

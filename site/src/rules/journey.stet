@@ -1,0 +1,70 @@
+// One caravan's way to market. Whenever it's standing in a cell, it decides afresh what to do.
+import ./forecast { Choice, Company, Plan }
+import ./hexes { Cell }
+import ./markets { Market }
+import ./melting { Grams }
+import ./routes { Guide, Leg, Start }
+
+// `cell` is where it last stood, and `hours_done` counts from when it made its choice there.
+pub type Journey {
+  pub readonly market: Market,
+  pub readonly cell: Cell,
+  pub readonly choice: Choice,
+  pub readonly hours_done: Size = 0,
+}
+
+// `coming` has the caravans that this one could combine with, if it waited for them.
+pub fn decide(guide: Guide, start: Start, ice: Grams, coming: [Company]) -> Journey {
+  spec at_once = Plan { legs: guide.route(start, 0) }
+  claim result.cell == start.cell and result.market == start.market and result.hours_done == 0
+  claim if result.choice.plan.begins_with_rest() {
+    result.choice.plan.forecast(ice) > at_once.forecast(ice)
+  }
+
+  // However a caravan waits, it never expects to deliver less for it.
+  claim result.choice.plan.forecast(ice) >= at_once.forecast(ice)
+
+  waits = ways_to_wait(guide, start, coming)
+  choice = forecast.choose(ice, Plan { legs: guide.route(start, 0) }, waits)
+  Journey { market: start.market, cell: start.cell, choice }
+}
+
+// A caravan may wait for cooler hours anywhere, but for company only in an ice house.
+fn ways_to_wait(guide: Guide, start: Start, coming: [Company]) -> List<Plan> {
+  var plans = List<Plan>()
+  if guide.best_rest(start) > 0 { plans.push(Plan { legs: guide.best_route(start) }) }
+  if not guide.is_ice_house(start.cell) { return plans }
+
+  for company in coming {
+    rest_together = guide.best_rest(Start { ..start, hour: start.hour + company.hours })
+    plans.push(Plan { legs: guide.route(start, company.hours + rest_together), company })
+  }
+
+  plans
+}
+
+pub fn Journey.legs_ahead(self) -> [Leg] { @choice.plan.legs[@hours_done..] }
+
+// The hour that it's in the middle of.
+pub fn Journey.leg(self) -> Leg { @choice.plan.legs[@hours_done] }
+
+pub fn Journey.is_resting(self) -> Bool { @legs_ahead().first()?.stage == :resting }
+
+pub fn Journey.is_in_ice_house(self) -> Bool { @legs_ahead().first()?.cover == :vault }
+
+pub fn Journey.is_between_cells(self) -> Bool {
+  @hours_done > 0 and @choice.plan.legs[@hours_done - 1].stage == :walking
+}
+
+pub fn Journey.has_arrived(self) -> Bool { @cell == @market.cell }
+
+pub fn Journey.pass_hour(edit self) {
+  if @leg().stage == :reaching { @cell = @leg().cell }
+  @hours_done += 1
+}
+
+// When this journey will bring a load of `ice` to a cell, if it ever does.
+pub fn Journey.coming_to(self, cell: Cell, ice: Grams) -> Company? {
+  hours = 1 + try @legs_ahead().find_where(leg => leg.cell == cell and leg.stage == :reaching)
+  Company { hours, ice: melting.after_hours(ice, forecast.heats(@legs_ahead()[..hours])) }
+}
