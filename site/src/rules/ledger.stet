@@ -1,0 +1,131 @@
+// All the ice in the world. Other modules can change it only through these methods, so its rule
+// holds whatever they do.
+import ./hexes { Cell }
+import ./journey { Journey }
+import ./melting { Grams, kilogram }
+
+const camel_load = 140 * kilogram
+
+pub data Caravan { id: Int, ice: Grams, camels: Size, journey: Journey }
+
+// `sheets` has the ice that lies on each cell's pond.
+pub type Ledger {
+  pub readonly sheets: List<Grams> = List.filled(hexes.count, 0),
+  pub readonly caravans: List<Caravan> = [],
+  pub readonly made: Grams = 0,
+  pub readonly sold: Grams = 0,
+  pub readonly melted: Grams = 0,
+  next_id: Int = 1,
+} where sheets.size == hexes.count
+  // Every gram that was ever made is on a pond, with a caravan, sold or melted.
+  claim @made == @sheets.sum() + @caravans.sum(ice_of) + @sold + @melted
+
+fn ice_of(caravan: Caravan) -> Int { caravan.ice }
+
+pub fn Ledger.new() -> Ledger { Ledger {} }
+
+// This is the only way that ice comes into the world.
+pub fn Ledger.freeze(edit self, pond: Cell, ice: Grams) {
+  claim @made == old @made + ice and @sheets[pond] == old @sheets[pond] + ice
+
+  @sheets[pond] += ice
+  @made += ice
+}
+
+// Loads all of a pond's ice onto a new caravan.
+pub fn Ledger.load(edit self, take journey: Journey) {
+  claim (@made, @sold, @melted) == old (@made, @sold, @melted)
+  claim @caravans.last()?.ice == (old @sheets)[journey.cell] and @sheets[journey.cell] == 0
+
+  ice = replace(edit @sheets[journey.cell], 0)
+  @caravans.push(Caravan { id: @next_id, ice, camels: ice.ceil_div(camel_load), journey })
+  @next_id += 1
+}
+
+// Takes a caravan through one hour of its plan, and returns what melted.
+pub fn Ledger.pass_hour(edit self, index: Size) -> Grams {
+  claim (@made, @sold) == old (@made, @sold) and @melted == old @melted + result
+  claim @caravans[index].ice == old @caravans[index].ice - result
+
+  edit caravan = @caravans[index]
+  drips = caravan.ice - melting.after_hour(caravan.ice, caravan.journey.leg().heat)
+  caravan.ice -= drips
+  caravan.journey.pass_hour()
+  @melted += drips
+  drips
+}
+
+pub fn Ledger.steer(edit self, index: Size, take journey: Journey) {
+  claim (@made, @sold, @melted) == old (@made, @sold, @melted)
+  claim @caravans[index].ice == old @caravans[index].ice
+
+  @caravans[index].journey = journey
+}
+
+// Moves a later caravan's ice and camels to an earlier one.
+pub fn Ledger.combine(edit self, keeper: Size, joiner: Size) {
+  require keeper < joiner < @caravans.size
+  claim @caravans[keeper].ice == old (@caravans[keeper].ice + @caravans[joiner].ice)
+
+  // Combining makes no ice, and loses none.
+  claim @caravans.sum(ice_of) == (old @caravans).sum(ice_of)
+  claim (@made, @sold, @melted) == old (@made, @sold, @melted)
+
+  joined = @caravans.remove(joiner)
+  @caravans[keeper].ice += joined.ice
+  @caravans[keeper].camels += joined.camels
+}
+
+// Ends a journey at its market.
+pub fn Ledger.sell(edit self, index: Size) {
+  require @caravans[index].journey.has_arrived()
+  claim (@made, @melted) == old (@made, @melted) and @sold == old (@sold + @caravans[index].ice)
+
+  @sold += @caravans.remove(index).ice
+}
+
+// Ends the journey of a caravan that has nothing left to carry.
+pub fn Ledger.disband(edit self, index: Size) {
+  require @caravans[index].ice == 0
+  claim (@made, @sold, @melted) == old (@made, @sold, @melted)
+
+  _ = @caravans.remove(index)
+}
+
+// Where the ice is, as the page shows it. It's stored while it lies on a pond or in an ice house.
+pub data Accounts { stored: Int, carried: Int, sold: Int, melted: Int }
+
+pub fn Accounts.total(self) -> Int { @stored + @carried + @sold + @melted }
+
+pub fn Ledger.accounts(self) -> Accounts {
+  claim result.total() == @made and result.sold == @sold and result.melted == @melted
+  claim result.stored >= 0 and result.carried >= 0
+
+  var accounts = Accounts { stored: @sheets.sum(), carried: 0, sold: @sold, melted: @melted }
+  for index, caravan in @caravans {
+    invariant accounts.total() == @made - @caravans[index..].sum(ice_of)
+
+    if caravan.journey.is_in_ice_house() {
+      accounts.stored += caravan.ice
+    } else {
+      accounts.carried += caravan.ice
+    }
+  }
+
+  accounts
+}
+
+// Rounds the running totals and not the parts, so that the figures on the page still add up.
+pub fn Accounts.in_kilograms(self) -> Accounts {
+  claim result.total() == @total() / kilogram
+
+  melted = @melted / kilogram
+  gone = (@melted + @sold) / kilogram
+  not_stored = (@melted + @sold + @carried) / kilogram
+  Accounts {
+    stored: @total() / kilogram - not_stored,
+    carried: not_stored - gone,
+    sold: gone - melted,
+    melted,
+  }
+}
