@@ -1,6 +1,7 @@
 // One caravan's way to market. Whenever it's standing in a cell, it decides afresh what to do.
 import ./forecast { Choice, Company, Plan }
 import ./hexes { Cell }
+import ./land { Stretch }
 import ./markets { Market }
 import ./melting { Grams }
 import ./routes { Guide, Leg, Start }
@@ -47,6 +48,9 @@ pub fn Journey.legs_ahead(self) -> [Leg] { @choice.plan.legs[@hours_done..] }
 
 // The hour that it's in the middle of.
 pub fn Journey.leg(self) -> Leg { @choice.plan.legs[@hours_done] }
+
+// The ground that it's on in this hour.
+pub fn Journey.stretch(self) -> Stretch { Stretch.between(@cell, @leg().cell) }
 
 pub fn Journey.is_resting(self) -> Bool { @legs_ahead().first()?.stage == :resting }
 

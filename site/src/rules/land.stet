@@ -9,14 +9,17 @@ pub table Work | label: Str  | cover: Cover {
   pond         | "Ice pond"  | :shade
 }
 
-// A stretch of road between two neighboring cells. It runs both ways, so it has only one spelling.
-pub data Road { from: Cell, to: Cell } where from <= to
+// The ground between two neighboring cells. It runs both ways, so it has only one spelling. A
+// stretch from a cell to itself is a resting place.
+pub data Stretch { from: Cell, to: Cell } where from <= to
 
-pub fn Road.between(a: Cell, b: Cell) -> Road { Road { from: min(a, b), to: max(a, b) } }
+pub fn Stretch.between(a: Cell, b: Cell) -> Stretch { Stretch { from: min(a, b), to: max(a, b) } }
 
-pub data Land { works: Map<Cell, Work> = Map(), roads: Set<Road> = Set() }
+pub fn Stretch.touches(self, cell: Cell) -> Bool { @from == cell or @to == cell }
 
-pub fn Land.has_road(self, a: Cell, b: Cell) -> Bool { @roads.has(Road.between(a, b)) }
+pub data Land { works: Map<Cell, Work> = Map(), roads: Set<Stretch> = Set() }
+
+pub fn Land.has_road(self, a: Cell, b: Cell) -> Bool { @roads.has(Stretch.between(a, b)) }
 
 pub fn Land.has(self, work: Work, cell: Cell) -> Bool { @works.get(cell) == work }
 

@@ -4,7 +4,7 @@ const salt = hexes.at(7, 7)
 test "a road halves the hours of a step, in both directions" {
   var land = Land {}
   expect land.step(shore, salt)?.hours() == 4
-  land.roads.add(Road.between(salt, shore))
+  land.roads.add(Stretch.between(salt, shore))
   expect land.step(shore, salt)?.hours() == 2 and land.step(salt, shore)?.hours() == 2
 }
 

@@ -1,6 +1,6 @@
 import random
 import ./helpers { pave_row }
-import ./land { Road, Work }
+import ./land { Stretch, Work }
 import ./terrain
 
 fn total_heat(route: [Leg]) -> Int { route.sum(leg => Int(leg.heat)) }
@@ -34,7 +34,7 @@ test "no route meets less heat than the guide's, whatever has been built" {
   for cell in 0..hexes.count {
     if rng.below(6) == 0 { land.works[cell] = Work.all[rng.below(3)] }
     for neighbor in hexes.neighbors(cell) {
-      if rng.below(8) == 0 { land.roads.add(Road.between(cell, neighbor)) }
+      if rng.below(8) == 0 { land.roads.add(Stretch.between(cell, neighbor)) }
     }
   }
 

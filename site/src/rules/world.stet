@@ -1,0 +1,138 @@
+// The whole ice trade, which moves on an hour at a time.
+import ./forecast { Company }
+import ./hexes { Cell }
+import ./journey { Journey }
+import ./land { Land }
+import ./ledger { Caravan, Ledger }
+import ./markets { Demand, Market }
+import ./melting { Grams }
+import ./routes { Guide, Start }
+import ./verges { Verges }
+import ./weather { Hour }
+
+pub const most_camels = 9
+
+// `guide` is none from when the land is changed until the next hour, when it's surveyed again.
+pub type World {
+  pub readonly hour: Hour = 0,
+  pub readonly land: Land,
+  pub readonly ledger: Ledger = Ledger(),
+  pub readonly verges: Verges = Verges {},
+  pub readonly silver: Size,
+  demands: List<Demand> = Market.all.map(_ => Demand {}),
+  guide: Frozen<Guide>? = none,
+}
+
+// Things that happened in an hour, which the picture and the page may want to show.
+pub type Event = combined(keeper: Int, joiner: Int) | sold(market: Market, ice: Grams, silver: Size)
+
+pub fn World.new(take land: Land, silver: Size) -> World { World { land, silver } }
+
+pub fn World.demand(self, market: Market) -> Demand { @demands[Int(market)] }
+
+pub fn World.pass_hour(edit self) -> ignorable List<Event> {
+  guide = @guide else Frozen.of(Guide(@land))
+  @guide = guide
+
+  @freeze_ponds()
+  @move_caravans()
+  @verges.pass_hour()
+  for edit demand in @demands { demand.pass_hour() }
+  @hour += 1
+
+  var events = @end_journeys()
+  if @hour % 24 == weather.sunrise { @load_ponds(guide) }
+  events.append(@combine_loads())
+  @plan_journeys(guide)
+  events
+}
+
+fn World.ponds(self) -> List<Cell> { @land.works.keys().filter(cell => @land.has(:pond, cell)) }
+
+fn World.freeze_ponds(edit self) {
+  if not weather.is_dark(@hour) { return }
+  for pond in @ponds() { @ledger.freeze(pond, weather.at(@hour).frost) }
+}
+
+fn World.move_caravans(edit self) {
+  for index in 0..@ledger.caravans.size {
+    stretch = @ledger.caravans[index].journey.stretch()
+    @verges.drip(stretch, @ledger.pass_hour(index))
+  }
+}
+
+fn World.end_journeys(edit self) -> List<Event> {
+  var events = List<Event>()
+  for index in reverse 0..@ledger.caravans.size {
+    (ice, market) = (@ledger.caravans[index].ice, @ledger.caravans[index].journey.market)
+    if ice == 0 {
+      @ledger.disband(index)
+    } else if @ledger.caravans[index].journey.has_arrived() {
+      @ledger.sell(index)
+      silver = @demands[Int(market)].buy(market, ice)
+      @silver += silver
+      events.push(:sold(market, ice, silver))
+    }
+  }
+
+  events
+}
+
+// Each load goes to the market that's forecast to pay the most for what's left of it.
+fn World.load_ponds(edit self, guide: Guide) {
+  for cell in @ponds() {
+    ice = @ledger.sheets[cell]
+    if ice == 0 { continue }
+    journeys =
+      Market.all.map(market => journey.decide(guide, Start { market, cell, hour: @hour }, ice, []))
+    @ledger.load(journeys.max_by(it => @takings(it)) else panic("there are no markets"))
+  }
+}
+
+// The ice that's already on its way will lower the price, though the town will have used some.
+fn World.takings(self, journey: Journey) -> Size {
+  on_the_way = @ledger.caravans.sum(other => if other.journey.market == journey.market {
+    Int(other.ice)
+  } else {
+    0
+  })
+
+  journey.market.offer(journey.choice.arriving, @demand(journey.market).glut + on_the_way / 2)
+}
+
+fn can_combine(a: Caravan, b: Caravan) -> Bool {
+  a.id != b.id and a.journey.market == b.journey.market and a.camels + b.camels <= most_camels
+}
+
+fn stand_together(a: Journey, b: Journey) -> Bool {
+  a.cell == b.cell and not a.is_between_cells() and not b.is_between_cells()
+}
+
+fn World.combine_loads(edit self) -> List<Event> {
+  var events = List<Event>()
+  for joiner in reverse 0..@ledger.caravans.size {
+    late = @ledger.caravans[joiner]
+    keeper = @ledger.caravans[..joiner].find_where(
+      early => can_combine(early, late) and stand_together(early.journey, late.journey)
+    ) else continue
+    events.push(:combined(@ledger.caravans[keeper].id, late.id))
+    @ledger.combine(keeper, joiner)
+  }
+
+  events
+}
+
+fn World.plan_journeys(edit self, guide: Guide) {
+  for index in 0..@ledger.caravans.size {
+    caravan = @ledger.caravans[index]
+    if caravan.journey.is_between_cells() { continue }
+    start = Start { market: caravan.journey.market, cell: caravan.journey.cell, hour: @hour }
+    @ledger.steer(index, journey.decide(guide, start, caravan.ice, @company_for(caravan)))
+  }
+}
+
+fn World.company_for(self, caravan: Caravan) -> List<Company> {
+  @ledger.caravans
+    .filter(other => can_combine(caravan, other))
+    .filter_map(other => other.journey.coming_to(caravan.journey.cell, other.ice))
+}

@@ -1,0 +1,129 @@
+import ./helpers { pave_row }
+import ./melting { kilogram }
+import ./opening
+import ./terrain
+
+// The old land, with a road and ice houses along the north of the salt.
+fn improved_land() -> Land {
+  var land = opening.old_land()
+  pave_row(edit land, 4, 5, 19)
+  pave_row(edit land, 8, 19, 22)
+  for (column, row) in [(11, 4), (17, 4), (20, 7)] {
+    land.works[hexes.at(column, row)] = :ice_house
+  }
+
+  land
+}
+
+fn after_days(take land: Land, days: Int) -> World {
+  var world = World(land, 0)
+  for _ in 0..days * 24 { world.pass_hour() }
+  world
+}
+
+fn with_ponds(cells: [Cell]) -> Land {
+  var land = Land {}
+  for cell in cells { land.works[cell] = :pond }
+  land
+}
+
+test "a pond freezes only in the dark, and is loaded at sunrise" {
+  var world = World(with_ponds([hexes.at(3, 4)]), 0)
+  for _ in 0..6 { world.pass_hour() }
+  expect world.ledger.accounts().stored == 120 * kilogram and world.ledger.caravans.is_empty()
+  world.pass_hour()
+  expect world.ledger.caravans.map(it => it.ice) == [140 * kilogram]
+  for _ in 7..18 { world.pass_hour() }
+  expect world.ledger.made == 140 * kilogram
+}
+
+test "a lone caravan delivers just what it forecast, and is paid for it" {
+  var world = World(with_ponds([hexes.at(3, each(4, 7, 10))]), 0)
+  for _ in 0..7 { world.pass_hour() }
+  world.land.works.clear()
+  journey = copy world.ledger.caravans[0].journey
+  for _ in 1..journey.legs_ahead().size { expect world.pass_hour().is_empty() }
+
+  (market, arriving) = (journey.market, journey.choice.arriving)
+  expect world.pass_hour() == [:sold(market, arriving, market.offer(arriving, 0))]
+  expect world.silver == market.offer(arriving, 0) > 0
+}
+
+test "a caravan that stays where it is has forecast, that very hour, that waiting pays" {
+  var world = World(improved_land(), 0), waits = 0
+  guide = Guide(world.land)
+  for _ in 0..14 * 24 {
+    world.pass_hour()
+    for caravan in world.ledger.caravans.filter(it => it.journey.is_resting()) {
+      start = Start { market: caravan.journey.market, cell: caravan.journey.cell, hour: world.hour }
+      at_once = melting.after_hours(caravan.ice, guide.route(start, 0).map(leg => leg.heat))
+      expect caravan.journey.hours_done == 0 and caravan.journey.choice.arriving > at_once
+      if world.land.has(:ice_house, start.cell) { waits += 1 }
+    }
+  }
+
+  expect waits > 100
+}
+
+test "most caravans that wait for company do get it, and none grows too long" {
+  var world = World(improved_land(), 0), waiting = Set<Int>(), joined = Set<Int>()
+  for _ in 0..21 * 24 {
+    for event in world.pass_hour() {
+      if event is :combined(keeper, joiner) {
+        joined.add(keeper)
+        joined.add(joiner)
+      }
+    }
+
+    for caravan in world.ledger.caravans {
+      expect caravan.camels <= most_camels
+      if caravan.journey.choice.plan.company is not none { waiting.add(caravan.id) }
+    }
+  }
+
+  var met = 0
+  for id in waiting {
+    if joined.has(id) { met += 1 }
+  }
+
+  expect waiting.size >= 10 and met * 10 >= waiting.size * 8
+}
+
+test "every market is served, and no caravan is on the road for a fortnight" {
+  world = after_days(opening.old_land(), 28)
+  newest = world.ledger.caravans.map(it => it.id).max() else 0
+  expect world.ledger.caravans.all(it => newest - it.id < 14 * world.ponds().size)
+  expect Market.all.all(market => world.demand(market).bought > 1000 * kilogram)
+  expect Market.all.sum(market => Int(world.demand(market).bought)) == world.ledger.sold
+}
+
+test "roads and ice houses save ice, and send more of it to the city" {
+  (before, after) = (after_days(opening.old_land(), 21), after_days(improved_land(), 21))
+  expect after.ledger.made == before.ledger.made
+  expect after.ledger.melted * 4 < before.ledger.melted * 3
+  expect after.demand(:city).bought > 2 * before.demand(:city).bought
+}
+
+test "the verges are greenest where the most ice has melted" {
+  var world = World(opening.old_land(), 0), losses = Map<land.Stretch, Int>()
+  for _ in 0..7 * 24 {
+    for caravan in world.ledger.caravans {
+      left = melting.after_hour(caravan.ice, caravan.journey.leg().heat)
+      losses.get_or_insert(caravan.journey.stretch(), 0) += caravan.ice - left
+    }
+
+    world.pass_hour()
+  }
+
+  water = world.verges.water
+  expect losses.values().sum() == world.ledger.melted
+  expect water.all((stretch, grams) => grams <= (losses.get(stretch) else 0))
+  expect losses.all((stretch, lost) => lost < kilogram or (water.get(stretch) else 0) > lost / 2)
+}
+
+test "the old roads join neighbors, on ground that can be crossed" {
+  for road in opening.old_land().roads {
+    expect hexes.distance(road.from, road.to) == 1
+    expect terrain.is_passable(road.from) and terrain.is_passable(road.to)
+  }
+}
