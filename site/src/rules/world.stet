@@ -1,4 +1,5 @@
 // The whole ice trade, which moves on an hour at a time.
+import ./building { Order, Refusal }
 import ./forecast { Company }
 import ./hexes { Cell }
 import ./journey { Journey }
@@ -29,6 +30,33 @@ pub type Event = combined(keeper: Int, joiner: Int) | sold(market: Market, ice: 
 pub fn World.new(take land: Land, silver: Size) -> World { World { land, silver } }
 
 pub fn World.demand(self, market: Market) -> Demand { @demands[Int(market)] }
+
+// ## Building
+
+pub fn World.cost(self, order: Order) -> Size { building.cost(order, @land, @verges) }
+
+pub fn World.refusal(self, order: Order) -> Refusal? {
+  if building.obstacle(order, @land) is some(obstacle) { return obstacle }
+  if @cost(order) > @silver { :too_poor } else { none }
+}
+
+// Carries out an order, or else says why not.
+pub fn World.obey(edit self, order: Order) -> Refusal? {
+  claim identical(@ledger, old @ledger)
+  claim if result is not none { identical(self, old self) }
+  claim if result is none {
+    old @cost(order) <= old @silver
+      and @silver == old (@silver - @cost(order) + building.refund(order, @land))
+  }
+
+  if @refusal(order) is some(refusal) { return refusal }
+  @silver = @silver - @cost(order) + building.refund(order, @land)
+  building.carry_out(order, edit @land)
+  @guide = none
+  none
+}
+
+// ## The hours
 
 pub fn World.pass_hour(edit self) -> ignorable List<Event> {
   guide = @guide else Frozen.of(Guide(@land))

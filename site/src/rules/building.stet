@@ -1,0 +1,80 @@
+// What the player may build where, and what it costs.
+import ./hexes { Cell }
+import ./land { Land, Stretch, Work }
+import ./terrain
+import ./verges { Verges }
+
+pub type Order = pave(Stretch) | build(Work, Cell) | clear(Cell)
+
+pub table Refusal | reason: Str {
+  too_poor        | "There isn't enough silver for that yet."
+  no_way          | "No road can go through there."
+  already_paved   | "There's a road there already."
+  soft_ground     | "Nothing will stand on that ground."
+  too_warm        | "A pond freezes only in the frost hollow, under the mountains."
+  occupied        | "Something stands there already."
+  nothing_there   | "There's nothing there to clear."
+  pond_in_use     | "The ice makers won't give up a pond."
+}
+
+pub const road_cost = 4
+pub const palms_cost = 24
+pub const ice_house_cost = 110
+
+// Each pond needs a longer channel from the mountains than the last.
+pub fn pond_cost(land: Land) -> Size {
+  50 * max(land.works.count((_, work) => work == :pond) - 1, 1)
+}
+
+// Palms are half the price where meltwater has greened the ground.
+pub fn cost(order: Order, land: Land, verges: Verges) -> Size {
+  match order {
+    :pave(_) => road_cost
+    :build(:palms, cell) => if verges.is_green(cell) { palms_cost / 2 } else { palms_cost }
+    :build(:ice_house, _) => ice_house_cost
+    :build(:pond, _) => pond_cost(land)
+    :clear(_) => 0
+  }
+}
+
+// An ice house's bricks can be sold again.
+pub fn refund(order: Order, land: Land) -> Size {
+  if order is :clear(cell) and land.has(:ice_house, cell) { ice_house_cost / 2 } else { 0 }
+}
+
+// Why the land won't take an order, whatever is paid for it.
+pub fn obstacle(order: Order, land: Land) -> Refusal? {
+  match order {
+    :pave(stretch) => obstacle_to_road(stretch, land)
+    :build(work, cell) => obstacle_to_work(work, cell, land)
+    :clear(cell) => obstacle_to_clearing(cell, land)
+  }
+}
+
+fn obstacle_to_road(stretch: Stretch, land: Land) -> Refusal? {
+  is_open = terrain.is_passable(stretch.from) and terrain.is_passable(stretch.to)
+  if not is_open or hexes.distance(stretch.from, stretch.to) != 1 { return :no_way }
+  if land.roads.has(stretch) { :already_paved } else { none }
+}
+
+fn obstacle_to_work(work: Work, cell: Cell, land: Land) -> Refusal? {
+  if land.works.has(cell) { return :occupied }
+  if work == :pond and terrain.at(cell) != :hollow { return :too_warm }
+  if terrain.at(cell).is_firm { none } else { :soft_ground }
+}
+
+fn obstacle_to_clearing(cell: Cell, land: Land) -> Refusal? {
+  if land.has(:pond, cell) { return :pond_in_use }
+  has_road = hexes.neighbors(cell).any(neighbor => land.has_road(cell, neighbor))
+  if land.works.has(cell) or has_road { none } else { :nothing_there }
+}
+
+// Clearing takes away what stands in a cell, or its roads if nothing does.
+pub fn carry_out(order: Order, edit land: Land) {
+  match order {
+    :pave(stretch) => land.roads.add(stretch)
+    :build(work, cell) => land.works[cell] = work
+    :clear(cell) if land.works.has(cell) => _ = land.works.swap_remove(cell)
+    :clear(cell) => land.roads.retain(road => not road.touches(cell))
+  }
+}

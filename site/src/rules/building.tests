@@ -1,0 +1,79 @@
+import random
+import ./opening
+import ./world { World }
+
+const sand = hexes.at(9, 4)
+const next_door = hexes.at(10, 4)
+
+test "each thing is built where it's ordered, at its price" {
+  var world = World(opening.old_land(), 500)
+  expect world.obey(:pave(Stretch.between(sand, next_door))) is none and world.silver == 496
+  expect world.obey(:build(:palms, sand)) is none and world.silver == 472
+  expect world.obey(:build(:ice_house, next_door)) is none and world.silver == 362
+  expect world.obey(:build(:pond, hexes.at(2, 8))) is none and world.silver == 212
+  expect world.cost(:build(:pond, hexes.at(2, 9))) == 200
+  expect world.land.has_road(sand, next_door) and world.land.has(:palms, sand)
+  expect world.land.has(:ice_house, next_door) and world.land.has(:pond, hexes.at(2, 8))
+}
+
+test "an order that can't be carried out says why" {
+  world = World(opening.old_land(), 109)
+  expect world.refusal(:build(:ice_house, sand)) == :too_poor
+  expect World(Land {}, 110).refusal(:build(:ice_house, sand)) is none
+  expect world.refusal(:build(:palms, hexes.at(12, 7))) == :soft_ground
+  expect world.refusal(:build(:pond, sand)) == :too_warm
+  expect world.refusal(:build(:palms, opening.old_ice_house)) == :occupied
+  expect world.refusal(:pave(Stretch.between(hexes.at(0, 7), hexes.at(1, 7)))) == :no_way
+  expect world.refusal(:pave(Stretch.between(sand, sand + 2))) == :no_way
+  expect world.refusal(:pave(Stretch.between(hexes.at(3, 7), hexes.at(4, 7)))) == :already_paved
+  expect world.refusal(:clear(sand)) == :nothing_there
+  expect world.refusal(:clear(hexes.at(2, 7))) == :pond_in_use
+}
+
+test "clearing takes the ice house first, for half its price, and then the roads" {
+  var world = World(opening.old_land(), 0)
+  roads = world.land.roads.size
+  expect world.obey(:clear(opening.old_ice_house)) is none
+  expect world.silver == 55 and world.land.roads.size == roads
+  expect world.obey(:clear(opening.old_ice_house)) is none
+  expect world.silver == 55 and world.land.roads.size == roads - 2
+}
+
+test "palms are half the price on a green verge" {
+  var verges = Verges {}
+  verges.drip(Stretch.between(sand, sand), 50_000)
+  expect [sand, next_door].map(cell => cost(:build(:palms, cell), Land {}, verges)) == [12, 24]
+}
+
+test "caravans take to a new ice house, and leave one that's pulled down" {
+  var world = World(opening.old_land(), 500)
+  while not world.ledger.caravans.any(it => it.journey.is_in_ice_house()) { world.pass_hour() }
+  expect world.obey(:clear(opening.old_ice_house)) is none
+  world.pass_hour()
+  expect not world.ledger.caravans.any(it => it.journey.is_in_ice_house())
+
+  expect world.obey(:build(:ice_house, hexes.at(5, 5))) is none
+  for _ in 0..35 { world.pass_hour() }
+  expect world.ledger.caravans.any(it => it.journey.is_in_ice_house())
+}
+
+test "the trade goes on while someone builds and clears under the caravans' feet" {
+  set_time_limit(120s)
+  var rng = random.new(each(1, 2)), world = World(opening.old_land(), 100_000)
+  for hour in 0..8 * 24 {
+    world.pass_hour()
+    expect world.ledger.accounts().total() == world.ledger.made
+    if hour % 4 != 0 { continue }
+    for caravan in copy world.ledger.caravans {
+      cell = caravan.journey.cell
+      orders: List<Order> = [
+        :pave(caravan.journey.stretch()),
+        :build(Work.all[rng.below(3)], cell),
+        :clear(cell),
+      ]
+      _ = world.obey(orders[rng.below(3)])
+    }
+  }
+
+  expect world.ledger.sold > 0
+}
