@@ -4,7 +4,10 @@ import ./land { Land, Stretch }
 import ./world { World }
 
 pub const old_ice_house = hexes.at(6, 6)
-const starting_silver = 200
+
+// The trade has run for a week already, so that there are caravans on the road from the start.
+pub const first_hour = 7 * 24 + 16
+const savings = 50
 
 const ponds: [(Int, Int); _] = [(4, 2), (3, 4), (2, 7), (3, 10)]
 const palms: [(Int, Int); _] = [(5, 9), (7, 3), (16, 11)]
@@ -33,4 +36,8 @@ pub fn old_land() -> Land {
   land
 }
 
-pub fn new_world() -> World { World(old_land(), starting_silver) }
+pub fn new_world() -> World {
+  var world = World(old_land(), savings)
+  while world.hour < first_hour { world.pass_hour() }
+  world
+}

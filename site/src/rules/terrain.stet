@@ -21,9 +21,9 @@ pub table Terrain | label: Str     | pace: Pace? | cover: Cover | is_firm: Bool 
 }
 
 const chart = """
-  ^ ^ ^ ^ ^ ^ ^ . . . . . . . . . . . . ~ ~ ~ . . . w
-   ^ ^ ^ ^ , , . . . M M M . . . . # # . ~ ~ . . . w w
-  ^ ^ ^ , , , . . . : : : M M . . B # . . ~ . . . . w
+  ^ ^ ^ ^ ^ ^ ^ . . . . . . . . . . . . . . . . . . w
+   ^ ^ ^ ^ , , . . . M M M . . . . # # . ~ ~ ~ . . w w
+  ^ ^ ^ , , , . . . : : : M M . . B # . . ~ ~ . . . w
    ^ ^ , , , . . . . . . : : . . . . . . . M . . . w w
   ^ ^ , , , . . . . . . . . . . . . . . . : . . . . w
    ^ , , , . . . . . _ _ _ _ . _ _ . . . . . . # # # w
@@ -34,8 +34,8 @@ const chart = """
   ^ ^ , , . . . . . . . . _ _ . . . . M M . . . . . w
    ^ , , . . . . . # # . . . . . . . : : . . ~ . . w w
   ^ . . . ~ . . . B # . . ~ ~ . . . . . . ~ ~ ~ . w w
-   . . ~ ~ ~ ~ . . . . ~ ~ ~ ~ ~ . . ~ ~ ~ ~ ~ ~ . w w
-  . ~ ~ ~ ~ ~ ~ . . ~ ~ ~ ~ ~ ~ ~ ~ ~ ~ ~ ~ ~ ~ w w w
+   ~ . ~ ~ ~ ~ . . . . ~ ~ ~ ~ ~ . . ~ ~ ~ ~ ~ ~ . w w
+  ~ ~ ~ ~ ~ ~ ~ ~ ~ ~ ~ ~ ~ ~ ~ ~ ~ ~ ~ ~ ~ ~ ~ w w w
   """
 
 table from_symbol(symbol: u8) -> Terrain? {

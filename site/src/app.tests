@@ -1,0 +1,27 @@
+import shading { vec2 }
+import test_tabs { open_tab, wait }
+import ./viewing { brightness, color_at, draw, is_blue, is_sandy, middle_of, open_game }
+
+with test_tabs
+
+test "a browser with no GPU is told so" {
+  tab = open_tab("/")
+  wait(1s)
+  expect tab.is_visible("This page needs WebGPU.")
+}
+
+test "there's sand, salt, sea and sky, and then night falls on them" {
+  set_time_limit(3m)
+  tab = open_game()
+  draw(tab)
+  (sand, salt) = (color_at(tab, middle_of(13, 4)), color_at(tab, middle_of(14, 7)))
+  expect is_sandy(sand) and salt.b > sand.b + 30
+  expect is_blue(color_at(tab, middle_of(25, 11)))
+  expect is_blue(color_at(tab, vec2(12, -2.8)))
+
+  wait(9s)
+  draw(tab)
+  dark_sand = color_at(tab, middle_of(13, 4))
+  expect dark_sand.b > dark_sand.r and brightness(dark_sand) * 3 < brightness(sand) * 2
+  expect brightness(color_at(tab, vec2(12, -2.8))) < 80
+}

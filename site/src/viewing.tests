@@ -1,0 +1,38 @@
+// Helpers for tests that look at the page.
+import shading { Vec2, vec2 }
+import test_tabs { BrowserTab, TestColor, css, open_blank_tab, wait }
+import ./rules/hexes
+import ./scene/layout
+
+// In this window, a cell is 40 pixels wide and the map's top edge is 116 pixels down.
+pub fn open_game() -> BrowserTab {
+  tab = open_blank_tab()
+  tab.add_gpu()
+  tab.resize(1060, 652)
+  tab.set_frame_rate(4)
+  tab.set_gpu_drawing(false)
+  tab.visit("/")
+  tab
+}
+
+pub fn on_screen(point: Vec2) -> (F64, F64) { (F64(point.x) * 40.0, F64(point.y) * 40.0 + 116.0) }
+
+pub fn middle_of(column: Int, row: Int) -> Vec2 { layout.center(hexes.at(column, row)) }
+
+// A test's GPU is slow, so it draws only when there's something to look at.
+pub fn draw(tab: BrowserTab) {
+  tab.set_gpu_drawing(true)
+  wait(500ms)
+  tab.set_gpu_drawing(false)
+}
+
+pub fn color_at(tab: BrowserTab, point: Vec2) -> TestColor {
+  (x, y) = on_screen(point)
+  tab.color_at(css("canvas"), x, y)
+}
+
+pub fn brightness(color: TestColor) -> Int { (color.r + color.g + color.b) / 3 }
+
+pub fn is_sandy(color: TestColor) -> Bool { color.r > color.g + 10 and color.g > color.b + 15 }
+
+pub fn is_blue(color: TestColor) -> Bool { color.b > color.r + 40 }
