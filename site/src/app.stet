@@ -37,7 +37,12 @@ task play {
     _ = game.advance(seconds)
     scene.step(seconds)
     graphics.resize_to_display(canvas)
-    scene.draw(canvas, camera.showing_all(F32(canvas.width), F32(canvas.height)), game.hours())
+    scene.draw(
+      canvas,
+      camera.showing_all(F32(canvas.width), F32(canvas.height)),
+      game.world,
+      game.progress,
+    )
   }
 }
 

@@ -1,6 +1,10 @@
 import shading { vec2 }
 import test_tabs { open_tab, wait }
-import ./viewing { brightness, color_at, draw, is_blue, is_sandy, middle_of, open_game }
+import ./rules/opening
+import ./scene/layout
+import ./viewing {
+  brightness, color_at, colors_around, draw, is_blue, is_green, is_sandy, middle_of, open_game,
+}
 
 with test_tabs
 
@@ -24,4 +28,19 @@ test "there's sand, salt, sea and sky, and then night falls on them" {
   dark_sand = color_at(tab, middle_of(13, 4))
   expect dark_sand.b > dark_sand.r and brightness(dark_sand) * 3 < brightness(sand) * 2
   expect brightness(color_at(tab, vec2(12, -2.8))) < 80
+}
+
+test "the old road is drawn, and the wettest stretch has a green verge" {
+  set_time_limit(3m)
+  tab = open_game()
+  draw(tab)
+  on_road = middle_of(3, 10).mix(middle_of(4, 10), 0.6)
+  expect brightness(color_at(tab, on_road)) + 8 < brightness(color_at(tab, on_road + vec2(0, 0.9)))
+
+  water = opening.new_world().verges.water
+  wettest = water.keys().max_by(stretch => water.get(stretch) else 0) else panic("nothing dripped")
+  expect colors_around(tab, layout.center(wettest.from).mix(layout.center(wettest.to), 0.5), 3)
+      .count(is_green)
+    >= 5
+  expect not colors_around(tab, middle_of(22, 11)).any(is_green)
 }

@@ -9,8 +9,6 @@ pub var world = opening.new_world()
 // How far the picture has got through the world's present hour, from 0.0 to 1.0.
 pub var progress = 0.0
 
-pub fn hours() -> F64 { F64(@world.hour) + @progress }
-
 pub fn advance(seconds: F64) -> List<Event> {
   var events = List<Event>()
   @progress += seconds / seconds_per_hour

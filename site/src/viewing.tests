@@ -36,3 +36,17 @@ pub fn brightness(color: TestColor) -> Int { (color.r + color.g + color.b) / 3 }
 pub fn is_sandy(color: TestColor) -> Bool { color.r > color.g + 10 and color.g > color.b + 15 }
 
 pub fn is_blue(color: TestColor) -> Bool { color.b > color.r + 40 }
+
+// The colors at points a tenth of a cell apart, in a square around `middle`.
+pub fn colors_around(tab: BrowserTab, middle: Vec2, reach: Int = 2) -> List<TestColor> {
+  var colors = List<TestColor>()
+  for y in -reach..=reach {
+    for x in -reach..=reach {
+      colors.push(color_at(tab, middle + vec2(F32(x), F32(y)) * 0.1))
+    }
+  }
+
+  colors
+}
+
+pub fn is_green(color: TestColor) -> Bool { color.g > color.r and color.g > color.b + 20 }
