@@ -44,3 +44,17 @@ test "the old road is drawn, and the wettest stretch has a green verge" {
     >= 5
   expect not colors_around(tab, middle_of(22, 11)).any(is_green)
 }
+
+test "mountains have snow on them, and red cliffs cast a shadow" {
+  set_time_limit(3m)
+  tab = open_game()
+  draw(tab)
+  expect colors_around(tab, middle_of(1, 3), 3).any(it => brightness(it) > 190 and it.b > 190)
+  cliff = color_at(tab, middle_of(20, 3) - vec2(0, 0.15))
+  expect cliff.r > cliff.g + 50 and cliff.b < 90
+
+  // It's late afternoon, so the sun is on the right.
+  left = color_at(tab, middle_of(20, 3) + vec2(-0.6, 0.45))
+  right = color_at(tab, middle_of(20, 3) + vec2(0.6, 0.45))
+  expect brightness(left) + 20 < brightness(right)
+}

@@ -65,8 +65,7 @@ fn obstacle_to_work(work: Work, cell: Cell, land: Land) -> Refusal? {
 
 fn obstacle_to_clearing(cell: Cell, land: Land) -> Refusal? {
   if land.has(:pond, cell) { return :pond_in_use }
-  has_road = hexes.neighbors(cell).any(neighbor => land.has_road(cell, neighbor))
-  if land.works.has(cell) or has_road { none } else { :nothing_there }
+  if land.works.has(cell) or land.is_paved(cell) { none } else { :nothing_there }
 }
 
 // Clearing takes away what stands in a cell, or its roads if nothing does.

@@ -21,6 +21,10 @@ pub data Land { works: Map<Cell, Work> = Map(), roads: Set<Stretch> = Set() }
 
 pub fn Land.has_road(self, a: Cell, b: Cell) -> Bool { @roads.has(Stretch.between(a, b)) }
 
+pub fn Land.is_paved(self, cell: Cell) -> Bool {
+  hexes.neighbors(cell).any(neighbor => @has_road(cell, neighbor))
+}
+
 pub fn Land.has(self, work: Work, cell: Cell) -> Bool { @works.get(cell) == work }
 
 // The cover over a load that's been set down here.

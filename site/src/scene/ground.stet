@@ -40,8 +40,12 @@ fn open_sand(at: Vec2, soil: Soil, light: Light) -> Surface {
   (distance, luck) = speckles(at * vec2(5, 7))
   pebble = light.coverage(distance / 6 - 0.022 * luck) * smoothstep(0.6, 1, luck)
   ripples = sin(at.y * 34 + at.x * 9 + swell * 60) * smoothstep(0.45, 0.7, noise(at * 0.7 + 9))
+  shelter = smoothstep(0.3, 0.7, soil.cliffs) * 0.3
   slope = (swell - billows((at + vec2(0.25, 0)) * vec2(0.3, 0.5))) * light.side
-  Surface { color: earth * (1 - pebble * 0.3), exposure: 1 + ripples * 0.07 + slope * 2.4 }
+  Surface {
+    color: earth * (1 - pebble * 0.3),
+    exposure: 1 + ripples * 0.07 + slope * 2.4 - shelter,
+  }
 }
 
 // Rime spreads over the hollow toward dawn, and melts away in the morning.

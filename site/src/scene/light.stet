@@ -68,7 +68,7 @@ pub fn Light.new(hours: F64, time: F32, pixel: F32) -> Light {
     palette,
     arc,
     is_moon: since_dawn >= 12,
-    shadow: vec2(cos(arc * pi) * 1.25, 0.62 - height.abs() * 0.3),
+    shadow: vec2(cos(arc * pi) * 1.15, 0.8 - height.abs() * 0.35),
     side: -cos(arc * pi),
     darkness: smoothstep(0.2, -0.2, height),
     cloud,
