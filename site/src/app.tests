@@ -3,7 +3,8 @@ import test_tabs { open_tab, wait }
 import ./rules/opening
 import ./scene/layout
 import ./viewing {
-  brightness, color_at, colors_around, draw, is_blue, is_green, is_sandy, middle_of, open_game,
+  brightness, color_at, colors_around, draw, is_blue, is_green, is_ice, is_sandy, middle_of,
+  open_game,
 }
 
 with test_tabs
@@ -57,4 +58,28 @@ test "mountains have snow on them, and red cliffs cast a shadow" {
   left = color_at(tab, middle_of(20, 3) + vec2(-0.6, 0.45))
   right = color_at(tab, middle_of(20, 3) + vec2(0.6, 0.45))
   expect brightness(left) + 20 < brightness(right)
+}
+
+test "ponds freeze overnight, and the city lights its lamps" {
+  set_time_limit(3m)
+  tab = open_game()
+  basin = middle_of(3, 4) - vec2(0, 0.38)
+  draw(tab)
+  expect is_blue(color_at(tab, basin)) and not is_ice(color_at(tab, basin))
+  dome = color_at(tab, middle_of(22, 8) + vec2(0.95, -2.2))
+  expect dome.g > dome.r + 30
+
+  wait(14s)
+  draw(tab)
+  expect is_ice(color_at(tab, basin))
+  porch = color_at(tab, middle_of(22, 8) + vec2(0.95, -1.35))
+  expect porch.r > 240 and porch.b < 180
+}
+
+test "the old ice house and the old palms stand on the road" {
+  set_time_limit(3m)
+  tab = open_game()
+  draw(tab)
+  expect brightness(color_at(tab, middle_of(6, 6) - vec2(0, 0.3))) < 70
+  expect colors_around(tab, middle_of(16, 11) - vec2(0, 0.8)).count(is_green) >= 8
 }

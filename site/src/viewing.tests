@@ -50,3 +50,7 @@ pub fn colors_around(tab: BrowserTab, middle: Vec2, reach: Int = 2) -> List<Test
 }
 
 pub fn is_green(color: TestColor) -> Bool { color.g > color.r and color.g > color.b + 20 }
+
+pub fn is_ice(color: TestColor) -> Bool {
+  color.b > 215 and color.g > 150 and color.b > color.r + 30
+}

@@ -2,21 +2,28 @@
 import browser
 import gpu
 import graphics { Frame, RenderPass }
-import shading { Camera2d, Rgb, Rgba, Vec2, black, rgba, transparent }
+import shading { Camera2d, Rgb, Rgba, Vec2, black, rgba, transparent, vec2 }
 import ../rules/world { World }
 import ./art/figure { Figure }
 import ./ground
 import ./layout
-import ./light { Light }
+import ./light { Light, glow }
+import ./settlements
 import ./sky
 import ./soil { SoilMap }
 import ./tracks { Track }
 import ./wilds
 
-// What the picture keeps from one frame to the next. `time` is in seconds.
-pub type Scene { soil: SoilMap, wilds: List<Figure>, time: F64 = 0.0 }
+// Lamplight is soft, so a small texture will do for it.
+const lamps_width = 480
+const lamps_height = 300
 
-pub fn Scene.new() -> Scene { Scene { soil: SoilMap(), wilds: wilds.figures() } }
+// What the picture keeps from one frame to the next. `time` is in seconds.
+pub type Scene { soil: SoilMap, scenery: List<Figure>, time: F64 = 0.0 }
+
+pub fn Scene.new() -> Scene {
+  Scene { soil: SoilMap(), scenery: wilds.figures() + settlements.towns() }
+}
 
 pub fn Scene.step(edit self, seconds: F64) { @time += seconds }
 
@@ -25,7 +32,8 @@ pub fn Scene.draw(self, canvas: HTMLCanvasElement, camera: Camera2d, world: Worl
   var frame = Frame(canvas)
   light = Light(F64(world.hour) + progress, F32(@time), camera.size.y / F32(frame.height))
   strokes = gpu.Buffer.of(tracks.all(world.land, world.verges, tracks.waypoints(world.land)))
-  standing = @wilds.filter(figure => not wilds.is_in_the_way(figure, world.land))
+  standing = @scenery.filter(figure => not wilds.is_in_the_way(figure, world.land))
+    + settlements.works(world)
   figures = gpu.Buffer.of(standing.sorted_by(figure => figure.foot.y))
 
   marks = frame.render_to_texture(frame.width, frame.height, transparent, (edit pass) => {
@@ -33,14 +41,32 @@ pub fn Scene.draw(self, canvas: HTMLCanvasElement, camera: Camera2d, world: Worl
     draw_marks(edit pass, strokes, figures, light)
   })
 
+  lamps = frame.render_to_texture(lamps_width, lamps_height, transparent, (edit pass) => {
+    pass.camera = camera
+    draw_lamps(edit pass, figures, light)
+  })
+
+  screen = vec2(F32(frame.width), F32(frame.height))
   frame.render_to_screen(black, (edit pass) => {
     pass.camera = camera
-    pass.fill(pixel => backdrop(pixel.position_2d(), @soil, marks.sample(pixel.uv), light))
+    pass.fill(
+      pixel => backdrop(
+        pixel.position_2d(),
+        @soil,
+        marks.sample(pixel.uv),
+        lamps.sample(pixel.uv).rgb(),
+        light,
+      )
+    )
     pass.draw_quads(
       figures,
       :premultiplied,
       figure => figure.quad(),
-      (pixel, figure) => figure.color_at(pixel.uv, light, black),
+      (pixel, figure) => figure.color_at(
+        pixel.uv,
+        light,
+        lamps.sample(vec2(pixel.x, pixel.y) / screen).rgb(),
+      ),
     )
   })
 }
@@ -61,10 +87,19 @@ fn draw_marks(
   )
 }
 
-fn backdrop(at: Vec2, soil: SoilMap, marks: Rgba, light: Light) -> Rgb {
+fn draw_lamps(edit pass: RenderPass, figures: gpu.Buffer<Figure>, light: Light) {
+  pass.draw_quads(
+    figures,
+    :add,
+    figure => figure.lamp_quad(),
+    (pixel, figure) => figure.lamp().with_alpha(glow((pixel.uv * 2 - 1).length()) * light.darkness),
+  )
+}
+
+fn backdrop(at: Vec2, soil: SoilMap, marks: Rgba, lamps: Rgb, light: Light) -> Rgb {
   if at.y < layout.horizon { return sky.color_at(at, light) }
   surface = ground.surface_at(at, soil.at(at), light)
   color = tracks.paint(surface.color, at, marks, light)
   exposure = surface.exposure * ground.clear_sky(at, light) * (1 - marks.r * 0.85)
-  ground.with_haze(light.shade(color, exposure, black), at, light)
+  ground.with_haze(light.shade(color, exposure, lamps), at, light)
 }

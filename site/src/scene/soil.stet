@@ -45,5 +45,12 @@ pub fn SoilMap.at(self, point: Vec2) -> Soil {
   fine = vec2(noise(point * 4.3), noise(point * 4.3 + 17)) - 0.5
   uv = (point + broad * 0.6 + fine * 0.16) / vec2(layout.width, layout.height)
   (loose, firm) = (@loose.sample(uv), @firm.sample(uv))
-  Soil { dunes: loose.r, salt: loose.g, sea: loose.b, hollow: firm.r, cliffs: firm.g, town: firm.b }
+  Soil {
+    dunes: loose.r,
+    salt: loose.g,
+    sea: loose.b * (1 - firm.b),
+    hollow: firm.r,
+    cliffs: firm.g,
+    town: firm.b,
+  }
 }

@@ -1,14 +1,36 @@
 // Anything that stands on the ground. Each is a flat quad, which a shader cuts a drawing out of.
-import shading { Quad, Rgb, Rgba, Vec2, vec2 }
+import shading { Quad, Rgb, Rgba, Vec2, black, saturate, vec2 }
 import ../light { Light }
+import ./iceworks
 import ./plants
 import ./rocks
 import ./sketch { Sketch }
+import ./town
 
-pub type Kind = peak | mesa | boulder | shrub | palm
+pub type Kind =
+  | peak
+  | mesa
+  | boulder
+  | shrub
+  | palm
+  | ice_house
+  | pond
+  | house
+  | palace
+  | minaret
+  | keep
+  | stall
 
-// `seed` runs from 0.0 to 1.0, and `heading` is -1.0 for a figure that faces left.
-pub data Figure { kind: Kind, foot: Vec2, size: F32, seed: F32 = 0, heading: F32 = 1 }
+// `seed` runs from 0.0 to 1.0, and `heading` is -1.0 for a figure that faces left. `amount`
+// says how full of ice it is, from 0.0 to 1.0.
+pub data Figure {
+  kind: Kind,
+  foot: Vec2,
+  size: F32,
+  seed: F32 = 0,
+  heading: F32 = 1,
+  amount: F32 = 0,
+}
 
 // In its own units, a drawing reaches 1.0 to each side of its foot, and from `bottom` to `top`.
 const bottom: F32 = -0.7
@@ -36,6 +58,13 @@ fn Figure.sketch(self, uv: Vec2, pixel: F32, light: Light) -> Sketch {
     :boulder => rocks.boulder(edit sketch, @seed)
     :shrub => plants.shrub(edit sketch, @seed)
     :palm => plants.palm(edit sketch, @seed)
+    :ice_house => iceworks.ice_house(edit sketch, @amount)
+    :pond => iceworks.pond(edit sketch, @amount)
+    :house => town.house(edit sketch, @seed)
+    :palace => town.palace(edit sketch, @seed)
+    :minaret => town.minaret(edit sketch)
+    :keep => town.keep(edit sketch)
+    :stall => town.stall(edit sketch, @seed)
   }
 
   sketch
@@ -52,4 +81,20 @@ pub fn Figure.color_at(self, uv: Vec2, light: Light, lamps: Rgb) -> Rgba {
 pub fn Figure.shadow_at(self, uv: Vec2, light: Light) -> F32 {
   sketch = @sketch(uv, light.pixel * 1.5, light)
   if sketch.at.y < 0 { 0 } else { sketch.cover }
+}
+
+// The light that a figure throws on what's around it after dark.
+pub fn Figure.lamp(self) -> Rgb {
+  match @kind {
+    :house => town.lamplight * 0.22
+    :stall | :keep | :palace => town.lamplight * 0.7
+    :ice_house => town.lamplight * 0.5 + iceworks.ice_glow * saturate(@amount * 4)
+    :pond => iceworks.ice_glow * (@amount * 0.9)
+    else => black
+  }
+}
+
+pub fn Figure.lamp_quad(self) -> Quad {
+  reach = if @lamp() == black { 0 } else { 0.7 + @size * 1.5 }
+  Quad { center: @foot, across: vec2(reach, 0), down: vec2(0, reach * 0.75) }
 }
