@@ -28,14 +28,14 @@ task find_gpu {
 task play {
   run while @has_gpu == true and @screen is some(canvas)
 
-  var scene = Scene(), last_frame = await Window.next_frame()
+  var scene = Scene(game.world, game.progress), last_frame = await Window.next_frame()
   loop {
     now = await Window.next_frame()
     seconds = min((now - last_frame) / 1000.0, longest_frame_seconds)
     last_frame = now
 
-    _ = game.advance(seconds)
-    scene.step(seconds)
+    tick = game.advance(seconds)
+    scene.step(game.world, tick)
     graphics.resize_to_display(canvas)
     scene.draw(
       canvas,

@@ -35,8 +35,8 @@ test "the old road is drawn, and the wettest stretch has a green verge" {
   set_time_limit(3m)
   tab = open_game()
   draw(tab)
-  on_road = middle_of(3, 10).mix(middle_of(4, 10), 0.6)
-  expect brightness(color_at(tab, on_road)) + 8 < brightness(color_at(tab, on_road + vec2(0, 0.9)))
+  on_road = middle_of(5, 7).mix(middle_of(6, 6), 0.4)
+  expect color_at(tab, on_road).b > color_at(tab, on_road + vec2(0.5, 0.2)).b + 20
 
   water = opening.new_world().verges.water
   wettest = water.keys().max_by(stretch => water.get(stretch) else 0) else panic("nothing dripped")
@@ -82,4 +82,19 @@ test "the old ice house and the old palms stand on the road" {
   draw(tab)
   expect brightness(color_at(tab, middle_of(6, 6) - vec2(0, 0.3))) < 70
   expect colors_around(tab, middle_of(16, 11) - vec2(0, 0.8)).count(is_green) >= 8
+}
+
+test "a caravan's blue blocks are where the rules have it, and travel with it" {
+  set_time_limit(3m)
+  var world = opening.new_world()
+  first = viewing.longest_on_the_move(world) - vec2(0.7, 0.35)
+  for _ in 0..8 { world.pass_hour() }
+  later = viewing.longest_on_the_move(world) - vec2(0.4, 0.35)
+
+  tab = open_game()
+  draw(tab)
+  expect colors_around(tab, first).any(is_ice) and not colors_around(tab, later).any(is_ice)
+  wait(9500ms)
+  draw(tab)
+  expect colors_around(tab, later).any(is_ice)
 }

@@ -2,7 +2,10 @@
 import shading { Vec2, vec2 }
 import test_tabs { BrowserTab, TestColor, css, open_blank_tab, wait }
 import ./rules/hexes
+import ./rules/world { World }
+import ./scene/herd
 import ./scene/layout
+import ./scene/tracks
 
 // In this window, a cell is 40 pixels wide and the map's top edge is 116 pixels down.
 pub fn open_game() -> BrowserTab {
@@ -53,4 +56,11 @@ pub fn is_green(color: TestColor) -> Bool { color.g > color.r and color.g > colo
 
 pub fn is_ice(color: TestColor) -> Bool {
   color.b > 215 and color.g > 150 and color.b > color.r + 30
+}
+
+// Where the rules have the driver of the longest caravan on the move, as an hour begins.
+pub fn longest_on_the_move(world: World) -> Vec2 {
+  moving = world.ledger.caravans.filter(it => not it.journey.is_resting())
+  caravan = moving.max_by(it => it.camels) else panic("nobody is on the move")
+  herd.place_of(caravan.journey, tracks.waypoints(world.land), 0)
 }

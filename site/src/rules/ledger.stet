@@ -4,7 +4,7 @@ import ./hexes { Cell }
 import ./journey { Journey }
 import ./melting { Grams, kilogram }
 
-const camel_load = 140 * kilogram
+pub const camel_load = 140 * kilogram
 
 pub data Caravan { id: Int, ice: Grams, camels: Size, journey: Journey }
 

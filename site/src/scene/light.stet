@@ -8,7 +8,7 @@ pub data Palette { ambient: Rgb, direct: Rgb, zenith: Rgb, horizon: Rgb }
 pub Palette is vector
 
 const night = Palette {
-  ambient: rgb(0.05, 0.08, 0.235),
+  ambient: rgb(0.048, 0.08, 0.26),
   direct: rgb(0.05, 0.095, 0.2),
   zenith: srgb(0x070b26),
   horizon: srgb(0x27386e),
@@ -105,7 +105,7 @@ pub fn one_if(condition: Bool) -> F32 {
 pub fn Light.shade(self, color: Rgb, exposure: F32, lamps: Rgb) -> Rgb {
   // Eyes lose their colors in the dark, but not by lamplight.
   gray = shading.gray(color.r * 0.3 + color.g * 0.6 + color.b * 0.1)
-  seen = color.mix(gray, @darkness * 0.62)
+  seen = color.mix(gray, @darkness * 0.72)
   seen * (@palette.ambient + @palette.direct * exposure) + color * lamps
 }
 

@@ -3,9 +3,10 @@ import browser
 import gpu
 import graphics { Frame, RenderPass }
 import shading { Camera2d, Rgb, Rgba, Vec2, black, rgba, transparent, vec2 }
-import ../rules/world { World }
+import ../rules/world { Event, World }
 import ./art/figure { Figure }
 import ./ground
+import ./herd { Herd }
 import ./layout
 import ./light { Light, glow }
 import ./settlements
@@ -19,22 +20,41 @@ const lamps_width = 480
 const lamps_height = 300
 
 // What the picture keeps from one frame to the next. `time` is in seconds.
-pub type Scene { soil: SoilMap, scenery: List<Figure>, time: F64 = 0.0 }
+pub type Scene { soil: SoilMap, scenery: List<Figure>, herd: Herd = Herd(), time: F64 = 0.0 }
 
-pub fn Scene.new() -> Scene {
-  Scene { soil: SoilMap(), scenery: wilds.figures() + settlements.towns() }
+// How the game has moved on since the last frame. `hours` are the world's, and `progress`
+// is how far the picture has got through the world's present hour.
+pub data Tick { seconds: F64, hours: F64, progress: F64, events: List<Event> = [] }
+
+pub fn Scene.new(world: World, progress: F64) -> Scene {
+  var scene = Scene { soil: SoilMap(), scenery: wilds.figures() + settlements.towns() }
+
+  // The camels find their places before they're first seen.
+  for _ in 0..20 {
+    scene.step(world, Tick { seconds: 0.0, hours: 0.2, progress })
+  }
+
+  scene
 }
 
-pub fn Scene.step(edit self, seconds: F64) { @time += seconds }
+pub fn Scene.step(edit self, world: World, tick: Tick) {
+  @time += tick.seconds
+  for event in tick.events { @herd.hear(event) }
+  points = tracks.waypoints(world.land)
+  @herd.step(world.ledger.caravans, points, F32(tick.progress), F32(tick.hours))
+}
 
-// `progress` is how far the picture has got through the world's present hour.
+// They're in order from far to near.
+fn Scene.figures(self, world: World) -> List<Figure> {
+  scenery = @scenery.filter(figure => not wilds.is_in_the_way(figure, world.land))
+  (scenery + settlements.works(world) + @herd.figures()).sorted_by(figure => figure.foot.y)
+}
+
 pub fn Scene.draw(self, canvas: HTMLCanvasElement, camera: Camera2d, world: World, progress: F64) {
   var frame = Frame(canvas)
   light = Light(F64(world.hour) + progress, F32(@time), camera.size.y / F32(frame.height))
   strokes = gpu.Buffer.of(tracks.all(world.land, world.verges, tracks.waypoints(world.land)))
-  standing = @scenery.filter(figure => not wilds.is_in_the_way(figure, world.land))
-    + settlements.works(world)
-  figures = gpu.Buffer.of(standing.sorted_by(figure => figure.foot.y))
+  figures = gpu.Buffer.of(@figures(world))
 
   marks = frame.render_to_texture(frame.width, frame.height, transparent, (edit pass) => {
     pass.camera = camera

@@ -14,8 +14,8 @@ const reach: F32 = 0.7
 const road_half_width: F32 = 0.11
 const water_for_half_growth = F32(100 * kilogram)
 
-const paving = srgb(0xb08562)
-const worn_paving = srgb(0xd2ab82)
+const paving = srgb(0x9c7355)
+const worn_paving = srgb(0xf3dfbb)
 const dry_grass = srgb(0xb4b45c)
 const lush_grass = srgb(0x6aa85a)
 const deep_grass = srgb(0x3b8560)
@@ -69,10 +69,10 @@ pub fn Track.mark(self, at: Vec2) -> Rgba {
 pub fn paint(ground: Rgb, at: Vec2, marks: Rgba, light: Light) -> Rgb {
   var color = ground
   if marks.g > 0 { color = with_verge(color, at, marks.g, light) }
-  color = color.mix(worn_paving * 0.85, marks.a * 0.55)
+  color = color.mix(paving.mix(worn_paving, 0.5), marks.a * 0.55)
 
   from_middle = (1 - marks.b) * (reach - 0.1)
-  road = worn_paving.mix(paving, smoothstep(0.065, 0.085, from_middle))
+  road = worn_paving.mix(paving, smoothstep(0.075, 0.09, from_middle))
   color.mix(road * (0.94 + noise(at * 22) * 0.12), light.coverage(from_middle - road_half_width))
 }
 

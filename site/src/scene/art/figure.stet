@@ -1,6 +1,7 @@
 // Anything that stands on the ground. Each is a flat quad, which a shader cuts a drawing out of.
 import shading { Quad, Rgb, Rgba, Vec2, black, saturate, vec2 }
 import ../light { Light }
+import ./animals { Pose }
 import ./iceworks
 import ./plants
 import ./rocks
@@ -20,6 +21,8 @@ pub type Kind =
   | minaret
   | keep
   | stall
+  | camel
+  | driver
 
 // `seed` runs from 0.0 to 1.0, and `heading` is -1.0 for a figure that faces left. `amount`
 // says how full of ice it is, from 0.0 to 1.0.
@@ -30,11 +33,13 @@ pub data Figure {
   seed: F32 = 0,
   heading: F32 = 1,
   amount: F32 = 0,
+  pose: Pose = Pose {},
+  cloth: Rgb = black,
 }
 
 // In its own units, a drawing reaches 1.0 to each side of its foot, and from `bottom` to `top`.
 const bottom: F32 = -0.7
-const top: F32 = 1.7
+const top: F32 = 1.9
 
 pub fn Figure.quad(self) -> Quad { @leaning(vec2(0, -1)) }
 
@@ -65,6 +70,8 @@ fn Figure.sketch(self, uv: Vec2, pixel: F32, light: Light) -> Sketch {
     :minaret => town.minaret(edit sketch)
     :keep => town.keep(edit sketch)
     :stall => town.stall(edit sketch, @seed)
+    :camel => animals.camel(edit sketch, @pose, @cloth, @amount, @seed)
+    :driver => animals.driver(edit sketch, @pose, @cloth)
   }
 
   sketch
@@ -90,6 +97,8 @@ pub fn Figure.lamp(self) -> Rgb {
     :stall | :keep | :palace => town.lamplight * 0.7
     :ice_house => town.lamplight * 0.5 + iceworks.ice_glow * saturate(@amount * 4)
     :pond => iceworks.ice_glow * (@amount * 0.9)
+    :camel => iceworks.ice_glow * (@amount * 0.4)
+    :driver => town.lamplight * 0.9
     else => black
   }
 }

@@ -7,9 +7,9 @@ const mud_brick = srgb(0xe3bd92)
 const pale_brick = srgb(0xfff0d4)
 const doorway = srgb(0x33222a)
 const pond_water = srgb(0x2a86a8)
-const ice_top = srgb(0xe2f8ff)
-const ice_side = srgb(0x5cc4f5)
-const ice_depth = srgb(0x2b8fe0)
+const ice_top = srgb(0xc4f0ff)
+const ice_side = srgb(0x46b9f7)
+const ice_depth = srgb(0x1f80e0)
 
 // Ice is what the player watches, so it gives out a little light of its own.
 pub const ice_glow = rgb(0.1, 0.42, 0.8)
