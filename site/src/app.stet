@@ -2,14 +2,13 @@
 import browser
 import gpu
 import graphics
-import ./camera
 import ./game
 import ./scene/scene { Scene }
+import ./stage { Stage }
 
 // A hidden tab gets no frames, and the game shouldn't leap ahead when it's shown again.
 const longest_frame_seconds = 0.25
 
-var screen: HTMLCanvasElement? = none
 var has_gpu: Bool? = none
 
 // A browser may take its GPU away, as after a long sleep, and then have none for a while.
@@ -26,7 +25,7 @@ task find_gpu {
 }
 
 task play {
-  run while @has_gpu == true and @screen is some(canvas)
+  run while @has_gpu == true and stage.canvas is some(canvas)
 
   var scene = Scene(game.world, game.progress), last_frame = await Window.next_frame()
   loop {
@@ -37,22 +36,14 @@ task play {
     tick = game.advance(seconds)
     scene.step(game.world, tick)
     graphics.resize_to_display(canvas)
-    scene.draw(
-      canvas,
-      camera.showing_all(F32(canvas.width), F32(canvas.height)),
-      game.world,
-      game.progress,
-    )
+    stage.fit(F64(max(canvas.client_width, 1)), F64(max(canvas.client_height, 1)))
+    scene.draw(canvas, stage.camera.shown(), game.world, game.progress)
   }
 }
 
 view Page() {
   <main>
-    <canvas
-      role="img"
-      aria-label="A desert, with ice ponds under the mountains in the west and a city on the sea in the east."
-      on.mount={@screen = element}
-    ></canvas>
+    <Stage/>
     if @has_gpu == false { <p class="no-gpu">"This page needs WebGPU."</p> }
   </main>
 }

@@ -1,5 +1,5 @@
 import shading { vec2 }
-import test_tabs { open_tab, wait }
+import test_tabs { css, open_tab, wait }
 import ./rules/opening
 import ./scene/layout
 import ./viewing {
@@ -97,4 +97,16 @@ test "a caravan's blue blocks are where the rules have it, and travel with it" {
   wait(9500ms)
   draw(tab)
   expect colors_around(tab, later).any(is_ice)
+}
+
+test "the keys zoom in on the salt, and the picture comes back after the GPU is lost" {
+  set_time_limit(3m)
+  tab = open_game()
+  wait(500ms)
+  for _ in 0..12 { tab.press_in(css("canvas"), "+") }
+  tab.lose_gpu(missing_for: 1s)
+  wait(5s)
+  draw(tab)
+  (west, east) = (color_at(tab, middle_of(1, 7)), color_at(tab, middle_of(25, 7)))
+  expect brightness(west) > 90 and (west.r - east.r).abs() < 30 and (west.b - east.b).abs() < 30
 }

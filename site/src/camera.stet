@@ -1,11 +1,59 @@
-// Which part of the world the window shows.
-import shading { Camera2d, vec2 }
+// Which part of the world the window shows. Positions on the screen are in CSS pixels.
+import shading { Camera2d, Vec2, vec2 }
+import extra/gestures { Motion, Placement }
 import ./scene/layout
 
-// This has the map, the sky over it, and room underneath for the tools.
-const whole = Camera2d { top_left: vec2(0, -2.9), size: vec2(layout.width, layout.height + 4.3) }
+// This much can be seen: the map, the sky over it, and room underneath for the tools.
+const sky_height = 2.9
+const whole_width = F64(layout.width)
+const whole_height = F64(layout.height) + 4.3
 
-pub fn showing_all(width: F32, height: F32) -> Camera2d {
-  size = vec2(width, height) / min(width / whole.size.x, height / whole.size.y)
-  Camera2d { top_left: whole.top_left + (whole.size - size) / 2, size }
+const closest_scale = 220.0
+
+pub data Camera { width: F64 = 0.0, height: F64 = 0.0, place: Placement = Placement {} }
+
+// A wide window starts with the whole map. A tall one would make that too small, and so starts at
+// the ponds.
+pub fn Camera.new(width: F64, height: F64) -> Camera {
+  var camera = Camera { width, height }
+  scale = if width < height { height / whole_height * 0.85 } else { camera.farthest_scale() }
+  camera.place = Placement { x: -scale * 1.2, y: 0.0, scale }
+  camera.keep_in_sight()
+  camera
+}
+
+fn Camera.farthest_scale(self) -> F64 { min(@width / whole_width, @height / whole_height) }
+
+pub fn Camera.follow(edit self, motion: Motion) {
+  @place.follow(
+    motion,
+    min_scale: @farthest_scale(),
+    max_scale: max(closest_scale, @farthest_scale()),
+  )
+  @keep_in_sight()
+}
+
+fn Camera.keep_in_sight(edit self) {
+  sky = sky_height * @place.scale
+  @place.x = within(@place.x, @width - whole_width * @place.scale)
+  @place.y = within(@place.y - sky, @height - whole_height * @place.scale) + sky
+}
+
+// What fits in the window is centered, and what doesn't has to cover it.
+fn within(edge: F64, room: F64) -> F64 {
+  if room >= 0.0 { room / 2.0 } else { edge.clamp(room, 0.0) }
+}
+
+pub fn Camera.to_world(self, x: F64, y: F64) -> Vec2 {
+  (world_x, world_y) = @place.point_under(x, y)
+  vec2(F32(world_x), F32(world_y))
+}
+
+pub fn Camera.to_screen(self, point: Vec2) -> (F64, F64) {
+  (@place.x + F64(point.x) * @place.scale, @place.y + F64(point.y) * @place.scale)
+}
+
+pub fn Camera.shown(self) -> Camera2d {
+  top_left = @to_world(0.0, 0.0)
+  Camera2d { top_left, size: @to_world(@width, @height) - top_left }
 }

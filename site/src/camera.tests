@@ -1,0 +1,22 @@
+fn is_near(a: Vec2, b: Vec2) -> Bool { (a - b).length() < 0.001 }
+
+test "a wide window shows the whole map, and can't be dragged or zoomed away from it" {
+  var camera = Camera(1060.0, 652.0)
+  camera.follow(Motion { x: 10.0, y: 10.0, dx: 500.0, dy: -500.0, scale: 0.5 })
+  expect is_near(camera.to_world(0.0, 116.0), vec2(0, 0))
+  expect is_near(camera.to_world(1060.0, 116.0), vec2(layout.width, 0))
+}
+
+test "zooming keeps the point under the pointer, and dragging stops at the edge" {
+  var camera = Camera(1060.0, 652.0)
+  before = camera.to_world(300.0, 400.0)
+  camera.follow(Motion { x: 300.0, y: 400.0, scale: 3.0 })
+  expect is_near(camera.to_world(300.0, 400.0), before) and camera.shown().size.x < 9
+  camera.follow(Motion { x: 300.0, y: 400.0, dx: 9000.0 })
+  expect camera.shown().top_left.x == 0
+}
+
+test "a phone starts near enough to see the ponds" {
+  shown = Camera(390.0, 800.0).shown()
+  expect shown.top_left.x < 2 and 7 < shown.size.x < 12
+}
