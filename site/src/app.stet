@@ -2,7 +2,11 @@
 import browser
 import gpu
 import graphics
+import widgets/tooltips { Tooltips }
 import ./game
+import ./panels/accounts { Accounts }
+import ./panels/almanac { Almanac }
+import ./panels/signs { Signs }
 import ./scene/scene { Scene }
 import ./stage { Stage }
 
@@ -42,8 +46,12 @@ task play {
 }
 
 view Page() {
-  <main>
+  <main class="dark">
     <Stage/>
+    if @has_gpu == true { <Signs/> }
+    <Almanac/>
+    <footer class="desk"><Accounts/></footer>
+    <Tooltips/>
     if @has_gpu == false { <p class="no-gpu">"This page needs WebGPU."</p> }
   </main>
 }

@@ -5,13 +5,22 @@ import ./scene/scene { Tick }
 
 pub const seconds_per_hour = 1.25
 
+pub table Speed | label: Str | factor: F64 {
+  paused | "Pause" | 0.0
+  normal | "Play" | 1.0
+  fast | "Hurry" | 4.0
+}
+
 pub var world = opening.new_world()
+pub var speed = Speed.normal
 
 // How far the picture has got through the world's present hour, from 0.0 to 1.0.
 pub var progress = 0.0
 
+pub fn set_speed(chosen: Speed) { @speed = chosen }
+
 pub fn advance(seconds: F64) -> Tick {
-  hours = seconds / seconds_per_hour
+  hours = seconds * @speed.factor / seconds_per_hour
   var events = List<Event>()
   @progress += hours
   while @progress >= 1.0 {

@@ -14,7 +14,7 @@ const reach: F32 = 0.7
 const road_half_width: F32 = 0.11
 const water_for_half_growth = F32(100 * kilogram)
 
-const paving = srgb(0x9c7355)
+const paving = srgb(0xb98f68)
 const worn_paving = srgb(0xf3dfbb)
 const dry_grass = srgb(0xb4b45c)
 const lush_grass = srgb(0x6aa85a)
@@ -71,7 +71,7 @@ pub fn paint(ground: Rgb, at: Vec2, marks: Rgba, light: Light) -> Rgb {
   if marks.g > 0 { color = with_verge(color, at, marks.g, light) }
   color = color.mix(paving.mix(worn_paving, 0.5), marks.a * 0.55)
 
-  from_middle = (1 - marks.b) * (reach - 0.1)
+  from_middle = (1 - marks.b) * (reach - 0.1) + (noise(at * 11) - 0.5) * 0.025
   road = worn_paving.mix(paving, smoothstep(0.075, 0.09, from_middle))
   color.mix(road * (0.94 + noise(at * 22) * 0.12), light.coverage(from_middle - road_half_width))
 }
@@ -80,12 +80,13 @@ pub fn paint(ground: Rgb, at: Vec2, marks: Rgba, light: Light) -> Rgb {
 fn with_verge(ground: Rgb, at: Vec2, wetness: F32, light: Light) -> Rgb {
   tufts = billows(at * vec2(6, 9))
   growth = wetness * (0.2 + tufts * 1.6)
+  blades = 0.92 + smoothstep(0.45, 0.6, noise(at * vec2(45, 18))) * 0.16
   grass = dry_grass
     .mix(lush_grass, smoothstep(0.1, 0.34, growth))
     .mix(deep_grass, smoothstep(0.35, 0.75, growth))
   sward = ground
     .mix(dry_grass, smoothstep(0, 0.2, wetness) * 0.3)
-    .mix(grass, smoothstep(0.11, 0.16, growth))
+    .mix(grass * blades, light.coverage((0.125 - growth) * 0.5))
 
   (distance, luck) = speckles(at * 8)
   bloom = light.coverage(distance / 8 - 0.02) * smoothstep(0, 0.05, wetness - 0.25 - luck * 0.9)

@@ -1,0 +1,36 @@
+// The title, the clock and the weather, and the buttons that set the game's speed.
+import icons { Icon }
+import ../game { Speed }
+import ../rules/weather
+import ../words
+
+pub view Almanac() {
+  live hour = game.world.hour
+
+  <header class="almanac">
+    <hgroup>
+      <h1>"Ice for the Distant City"</h1>
+      <p>
+        <span class="clock">"{words.day(@hour)}, {words.time_of_day(@hour)}"</span>
+        <span class="weather">"{weather.at(@hour).label}. Tomorrow: {weather.at(@hour + 24).label.lower_ascii()}."</span>
+      </p>
+    </hgroup>
+    <div class="speeds panel" role="group" aria-label="Speed">
+      <SpeedButton speed={:paused}><Icon name={icons.pause}/></SpeedButton>
+      <SpeedButton speed={:normal}><Icon name={icons.play}/></SpeedButton>
+      <SpeedButton speed={:fast}><Icon name={icons.fast_forward}/></SpeedButton>
+    </div>
+  </header>
+}
+
+view SpeedButton(speed: Speed, children: view()) {
+  <button
+    class="ghost icon"
+    aria-label={speed.label}
+    data-tip={speed.label}
+    aria-pressed={game.speed == speed}
+    on.click={game.set_speed(speed)}
+  >
+    children()
+  </button>
+}
