@@ -13,7 +13,8 @@
 
 html, body { margin: 0; height: 100%; overflow: hidden; background: #181630; }
 main { position: fixed; inset: 0; overflow: hidden; color: var(--ink); font-variant-numeric: tabular-nums; user-select: none; }
-canvas { position: absolute; inset: 0; width: 100%; height: 100%; touch-action: none; outline: none; }
+canvas { position: absolute; inset: 0; width: 100%; height: 100%; touch-action: none; outline: none; cursor: grab; }
+canvas.building { cursor: crosshair; }
 h1, h2, p, dl, dd { margin: 0; }
 h2 { font-size: 1rem; }
 .no-gpu { position: absolute; inset: 40% 1rem auto; text-align: center; font-size: 1.3rem; }
@@ -48,3 +49,15 @@ h2 { font-size: 1rem; }
 .sign { position: absolute; translate: -50% 0; display: grid; padding: 2px 8px 3px; border-left: 3px solid var(--cloth); border-radius: 5px; background: rgb(24 22 48 / 0.7); line-height: 1.15; white-space: nowrap; pointer-events: none; }
 .sign strong { font-family: var(--font-heading); font-size: 0.85rem; }
 .sign small { color: var(--silver); font-size: 0.68rem; }
+
+.tools { position: relative; }
+.advice { position: absolute; bottom: calc(100% + 5px); left: 50%; translate: -50% 0; width: max-content; max-width: calc(100vw - 40px); padding: 2px 11px; border-radius: 12px; background: var(--panel); font-size: 0.8rem; text-align: center; }
+.toolbar { display: flex; gap: 2px; padding: 5px; }
+.toolbar button, .purse { display: flex; flex-direction: column; align-items: center; justify-content: start; gap: 0; width: 60px; height: 60px; padding: 6px 0 0; box-sizing: border-box; font-size: 0.74rem; line-height: 1.25; }
+.toolbar svg { width: 20px; height: 20px; margin-bottom: 2px; }
+.toolbar small { color: var(--silver); font-size: 0.7rem; }
+.toolbar [aria-pressed="true"] small { color: #7a5200; }
+.toolbar .too-dear { opacity: 0.55; }
+.purse { margin-right: 4px; border-right: 1px solid rgb(255 255 255 / 0.2); color: var(--silver); }
+.purse b { font-size: 0.95rem; line-height: 1; }
+.toasts { --toasts-inset: 4rem 0.75rem auto auto; }

@@ -2,13 +2,17 @@
 import browser
 import gpu
 import graphics
+import widgets/toasts { ToastList }
 import widgets/tooltips { Tooltips }
 import ./game
+import ./keys
 import ./panels/accounts { Accounts }
 import ./panels/almanac { Almanac }
 import ./panels/signs { Signs }
+import ./panels/toolbar { Toolbar }
 import ./scene/scene { Scene }
 import ./stage { Stage }
+import ./tools
 
 // A hidden tab gets no frames, and the game shouldn't leap ahead when it's shown again.
 const longest_frame_seconds = 0.25
@@ -41,16 +45,17 @@ task play {
     scene.step(game.world, tick)
     graphics.resize_to_display(canvas)
     stage.fit(F64(max(canvas.client_width, 1)), F64(max(canvas.client_height, 1)))
-    scene.draw(canvas, stage.camera.shown(), game.world, game.progress)
+    scene.draw(canvas, stage.camera.shown(), game.world, tools.preview())
   }
 }
 
 view Page() {
-  <main class="dark">
+  <main class="dark" on.keydown={keys.press(event)}>
     <Stage/>
     if @has_gpu == true { <Signs/> }
     <Almanac/>
-    <footer class="desk"><Accounts/></footer>
+    <footer class="desk"><Accounts/><Toolbar/></footer>
+    <ToastList/>
     <Tooltips/>
     if @has_gpu == false { <p class="no-gpu">"This page needs WebGPU."</p> }
   </main>

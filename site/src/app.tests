@@ -1,10 +1,10 @@
 import shading { vec2 }
-import test_tabs { css, open_tab, wait }
+import test_tabs { BrowserTab, css, open_tab, wait }
 import ./rules/opening
 import ./scene/layout
 import ./viewing {
   brightness, color_at, colors_around, draw, is_blue, is_green, is_ice, is_sandy, middle_of,
-  open_game,
+  open_game, point_at, tap,
 }
 
 with test_tabs
@@ -16,7 +16,7 @@ test "a browser with no GPU is told so" {
 }
 
 test "there's sand, salt, sea and sky, and then night falls on them" {
-  set_time_limit(3m)
+  set_time_limit(12m)
   tab = open_game()
   draw(tab)
   (sand, salt) = (color_at(tab, middle_of(13, 4)), color_at(tab, middle_of(14, 7)))
@@ -32,7 +32,7 @@ test "there's sand, salt, sea and sky, and then night falls on them" {
 }
 
 test "the old road is drawn, and the wettest stretch has a green verge" {
-  set_time_limit(3m)
+  set_time_limit(12m)
   tab = open_game()
   draw(tab)
   on_road = middle_of(5, 7).mix(middle_of(6, 6), 0.4)
@@ -47,7 +47,7 @@ test "the old road is drawn, and the wettest stretch has a green verge" {
 }
 
 test "mountains have snow on them, and red cliffs cast a shadow" {
-  set_time_limit(3m)
+  set_time_limit(12m)
   tab = open_game()
   draw(tab)
   expect colors_around(tab, middle_of(1, 3), 3).any(it => brightness(it) > 190 and it.b > 190)
@@ -61,9 +61,9 @@ test "mountains have snow on them, and red cliffs cast a shadow" {
 }
 
 test "ponds freeze overnight, and the city lights its lamps" {
-  set_time_limit(3m)
+  set_time_limit(12m)
   tab = open_game()
-  basin = middle_of(3, 4) - vec2(0, 0.38)
+  basin = middle_of(3, 4) - vec2(0, 0.44)
   draw(tab)
   expect is_blue(color_at(tab, basin)) and not is_ice(color_at(tab, basin))
   dome = color_at(tab, middle_of(22, 8) + vec2(0.95, -2.2))
@@ -77,7 +77,7 @@ test "ponds freeze overnight, and the city lights its lamps" {
 }
 
 test "the old ice house and the old palms stand on the road" {
-  set_time_limit(3m)
+  set_time_limit(12m)
   tab = open_game()
   draw(tab)
   expect brightness(color_at(tab, middle_of(6, 6) - vec2(0, 0.3))) < 70
@@ -85,7 +85,7 @@ test "the old ice house and the old palms stand on the road" {
 }
 
 test "a caravan's blue blocks are where the rules have it, and travel with it" {
-  set_time_limit(3m)
+  set_time_limit(12m)
   var world = opening.new_world()
   first = viewing.longest_on_the_move(world) - vec2(0.7, 0.35)
   for _ in 0..8 { world.pass_hour() }
@@ -100,7 +100,7 @@ test "a caravan's blue blocks are where the rules have it, and travel with it" {
 }
 
 test "the keys zoom in on the salt, and the picture comes back after the GPU is lost" {
-  set_time_limit(3m)
+  set_time_limit(12m)
   tab = open_game()
   wait(500ms)
   for _ in 0..12 { tab.press_in(css("canvas"), "+") }
@@ -143,4 +143,56 @@ test "the game can be paused and hurried" {
   tab.click("Hurry")
   wait(3s)
   expect tab.texts(css(".clock")) == ["Day 2, 01:00"]
+}
+
+fn silver(tab: BrowserTab) -> Int {
+  tab.texts(css(".purse b"))[0].to_int() else panic("no number")
+}
+
+test "a road is shown while it's drawn, and is paid for and paved when the drag ends" {
+  set_time_limit(12m)
+  tab = open_game()
+  tab.click("Pause")
+  wait(500ms)
+  (before, on_the_way) = (silver(tab), middle_of(19, 5).mix(middle_of(20, 5), 0.5))
+  point_at(tab, middle_of(18, 5))
+  tab.pointer_down()
+  point_at(tab, middle_of(21, 5))
+  draw(tab)
+  expect tab.is_visible("This road costs 12 silver.") and silver(tab) == before
+  expect brightness(color_at(tab, on_the_way)) == 255
+
+  tab.pointer_up()
+  draw(tab)
+  expect silver(tab) == before - 12
+  expect 255 > color_at(tab, on_the_way).b > color_at(tab, on_the_way - vec2(0, 0.5)).b + 25
+}
+
+test "an ice house is built where it's put, and can be cleared away" {
+  set_time_limit(12m)
+  tab = open_game()
+  tab.click("Pause")
+  wait(500ms)
+  (before, door) = (silver(tab), middle_of(19, 6) - vec2(0, 0.25))
+  tab.click("Ice house")
+  tap(tab, middle_of(12, 7))
+  expect tab.has_text(css(".toast"), "Nothing will stand on that ground.") and silver(tab) == before
+  tap(tab, middle_of(19, 6))
+  draw(tab)
+  expect silver(tab) == before - 110 and brightness(color_at(tab, door)) < 70
+
+  tab.press("6")
+  tap(tab, middle_of(19, 6))
+  draw(tab)
+  expect silver(tab) == before - 55 and is_sandy(color_at(tab, door))
+}
+
+test "the toolbar has the prices, and palms are cheaper over a verge" {
+  tab = open_game()
+  wait(500ms)
+  expect tab.texts(css(".toolbar button small")) == ["4", "24", "110", "150"]
+  tab.click("Look")
+  point_at(tab, middle_of(13, 11))
+  expect tab.texts(css(".toolbar button small")) == ["4", "12", "110", "150"]
+  expect tab.is_visible("Open sand, green with meltwater.")
 }

@@ -1,4 +1,5 @@
 // The game that's being played, and its clock.
+import ./rules/building { Order, Refusal }
 import ./rules/opening
 import ./rules/world { Event }
 import ./scene/scene { Tick }
@@ -6,9 +7,9 @@ import ./scene/scene { Tick }
 pub const seconds_per_hour = 1.25
 
 pub table Speed | label: Str | factor: F64 {
-  paused | "Pause" | 0.0
-  normal | "Play" | 1.0
-  fast | "Hurry" | 4.0
+  paused        | "Pause"    | 0.0
+  normal        | "Play"     | 1.0
+  fast          | "Hurry"    | 4.0
 }
 
 pub var world = opening.new_world()
@@ -18,6 +19,8 @@ pub var speed = Speed.normal
 pub var progress = 0.0
 
 pub fn set_speed(chosen: Speed) { @speed = chosen }
+
+pub fn obey(order: Order) -> Refusal? { @world.obey(order) }
 
 pub fn advance(seconds: F64) -> Tick {
   hours = seconds * @speed.factor / seconds_per_hour

@@ -2,10 +2,12 @@
 import browser
 import extra/gestures { Motion }
 import ./camera { Camera }
+import ./tools
 
 pub var canvas: HTMLCanvasElement? = none
 pub var camera = Camera {}
 var pointers = gestures.Pointers.new()
+var is_main_button = false
 
 pub fn fit(width: F64, height: F64) {
   if (width, height) != (@camera.width, @camera.height) { @camera = Camera(width, height) }
@@ -13,17 +15,45 @@ pub fn fit(width: F64, height: F64) {
 
 pub fn move_view(motion: Motion) { @camera.follow(motion) }
 
+// The main button draws a road. Any other drag moves the view, as do two fingers.
+fn press(event: PointerEvent) {
+  @pointers.press(event)
+  tools.hover(@camera.to_world(event.x, event.y))
+  @is_main_button = event.button == 0
+  if @pointers.count() == 1 and @is_main_button { tools.begin_drag() } else { tools.cancel_drag() }
+}
+
+fn move(event: PointerEvent) {
+  if @pointers.move(event) is some(motion) and tools.draft is none { move_view(motion) }
+  tools.hover(@camera.to_world(event.x, event.y))
+}
+
+fn lift(event: PointerEvent) {
+  if @pointers.lift(event) and @is_main_button { tools.tap() }
+  tools.end_drag()
+}
+
+fn cancel(event: PointerEvent) {
+  @pointers.cancel(event)
+  tools.cancel_drag()
+}
+
 pub view Stage() {
   <canvas
     role="img"
     aria-label="A desert, with ice ponds under the mountains in the west and a city on the sea in the east. Caravans carry blue blocks of ice between them."
     tabindex="0"
+    class.building={tools.tool != :look}
     on.mount={@canvas = element}
-    on.pointerdown={@pointers.press(event)}
-    on.pointermove={if @pointers.move(event) is some(motion) { move_view(motion) }}
-    on.pointerup={@pointers.lift(event)}
-    on.pointercancel={@pointers.cancel(event)}
+    on.pointerdown={press(event)}
+    on.pointermove={move(event)}
+    on.pointerup={lift(event)}
+    on.pointercancel={cancel(event)}
+    on.pointerleave={tools.hover(none)}
+    on.contextmenu.prevent={}
     on.wheel.prevent={move_view(gestures.wheel(event, always_zooms: true))}
-    on.keydown={if gestures.key(event, @camera.width, @camera.height) is some(motion) { move_view(motion) }}
+    on.keydown={
+      if gestures.key(event, @camera.width, @camera.height) is some(motion) { move_view(motion) }
+    }
   ></canvas>
 }

@@ -64,3 +64,14 @@ pub fn longest_on_the_move(world: World) -> Vec2 {
   caravan = moving.max_by(it => it.camels) else panic("nobody is on the move")
   herd.place_of(caravan.journey, tracks.waypoints(world.land), 0)
 }
+
+pub fn point_at(tab: BrowserTab, point: Vec2) {
+  (x, y) = on_screen(point)
+  tab.point_at(css("canvas"), x, y)
+}
+
+pub fn tap(tab: BrowserTab, point: Vec2) {
+  point_at(tab, point)
+  tab.pointer_down()
+  tab.pointer_up()
+}

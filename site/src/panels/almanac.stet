@@ -12,7 +12,9 @@ pub view Almanac() {
       <h1>"Ice for the Distant City"</h1>
       <p>
         <span class="clock">"{words.day(@hour)}, {words.time_of_day(@hour)}"</span>
-        <span class="weather">"{weather.at(@hour).label}. Tomorrow: {weather.at(@hour + 24).label.lower_ascii()}."</span>
+        <span class="weather">
+          "{weather.at(@hour).label}. Tomorrow: {weather.at(@hour + 24).label.lower_ascii()}."
+        </span>
       </p>
     </hgroup>
     <div class="speeds panel" role="group" aria-label="Speed">

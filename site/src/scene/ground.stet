@@ -64,10 +64,13 @@ fn with_dunes(sand: Surface, at: Vec2, share: F32, light: Light) -> Surface {
   crest = 0.25 + noise(at * 0.9 + 5) * 0.65
   face = light.coverage((crest - along) * 0.7) * sqrt(smoothstep(1, crest, along))
   slope = smoothstep(0, crest, along) * light.coverage((along - crest) * 0.7)
-  exposure = 0.95 + slope * 0.3 - face * (0.8 + light.side * 0.15) + sin(wave * 75) * slope * 0.04
+  exposure = 0.95 + slope * 0.3 - face * (0.65 + light.side * 0.15) + sin(wave * 75) * slope * 0.04
 
   depth = smoothstep(0.15, 0.75, share)
-  Surface { color: sand.color.mix(dune_sand, depth), exposure: mix(sand.exposure, exposure, depth) }
+  Surface {
+    color: sand.color.mix(dune_sand * (1 - face * 0.25), depth),
+    exposure: mix(sand.exposure, exposure, depth),
+  }
 }
 
 fn with_salt(sand: Surface, at: Vec2, share: F32, light: Light) -> Surface {

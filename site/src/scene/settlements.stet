@@ -69,7 +69,7 @@ pub fn works(world: World) -> List<Figure> {
 pub fn of_work(work: Work, cell: Cell, amount: F32) -> List<Figure> {
   match work {
     :ice_house => [Figure { ..near(cell, :ice_house, vec2(0, -0.2), 0.72), amount }]
-    :pond => [Figure { ..near(cell, :pond, vec2(-0.05, -0.6), 0.7), amount }]
+    :pond => [Figure { ..near(cell, :pond, vec2(-0.05, -0.66), 0.7), amount }]
     :palms => grove(cell)
   }
 }

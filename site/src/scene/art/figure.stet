@@ -35,6 +35,7 @@ pub data Figure {
   amount: F32 = 0,
   pose: Pose = Pose {},
   cloth: Rgb = black,
+  opacity: F32 = 1,
 }
 
 // In its own units, a drawing reaches 1.0 to each side of its foot, and from `bottom` to `top`.
@@ -81,13 +82,13 @@ fn Figure.sketch(self, uv: Vec2, pixel: F32, light: Light) -> Sketch {
 pub fn Figure.color_at(self, uv: Vec2, light: Light, lamps: Rgb) -> Rgba {
   sketch = @sketch(uv, light.pixel * 0.7, light)
   lit = light.shade(sketch.color, sketch.exposure / max(sketch.cover, 0.001), lamps)
-  (lit + sketch.glow).with_alpha(sketch.cover)
+  (lit + sketch.glow).with_alpha(sketch.cover) * @opacity
 }
 
 // Whatever is drawn below the foot lies flat, and casts no shadow.
 pub fn Figure.shadow_at(self, uv: Vec2, light: Light) -> F32 {
   sketch = @sketch(uv, light.pixel * 1.5, light)
-  if sketch.at.y < 0 { 0 } else { sketch.cover }
+  if sketch.at.y < 0 { 0 } else { sketch.cover * @opacity }
 }
 
 // The light that a figure throws on what's around it after dark.

@@ -1,0 +1,31 @@
+// The keyboard's shortcuts.
+import widgets/shortcuts { Command }
+import ./game
+import ./tools { Tool }
+
+type Action = pick(Tool) | pause | hurry
+
+const commands: List<Command<Action>> = Tool.all.map(tool => Command {
+  id: Action.pick(tool),
+  label: tool.label,
+  keys: "{Int(tool) + 1}",
+})
+  + [
+    Command { id: Action.pause, label: "Pause or play", keys: "p" },
+    Command { id: Action.hurry, label: "Hurry or play", keys: "f" },
+  ]
+
+var listener = shortcuts.Listener()
+
+pub fn press(event: KeyEvent) {
+  chosen = @listener.press(event, commands) else return
+  match chosen {
+    :pick(tool) => tools.pick(tool)
+    :pause => toggle(:paused)
+    :hurry => toggle(:fast)
+  }
+}
+
+fn toggle(speed: game.Speed) {
+  game.set_speed(if game.speed == speed { :normal } else { speed })
+}

@@ -1,0 +1,75 @@
+// The tool in the player's hand, and what it does.
+import shading { Vec2 }
+import widgets/toasts
+import ./draft { Draft }
+import ./game
+import ./rules/building { Order }
+import ./rules/hexes { Cell }
+import ./rules/land { Work }
+import ./rules/terrain
+import ./scene/layout
+import ./scene/overlay { Preview }
+
+pub table Tool | label: Str  | work: Work? | advice: Str {
+  look         | "Look"      | none        | "Drag to move, and scroll or pinch to zoom."
+  road         | "Road"      | none        | "Drag to draw a road. It's twice as quick as open sand."
+  palms        | "Palms"     | :palms      | "Palms keep off most of the sun, and cost half as much on a green verge."
+  ice_house    | "Ice house" | :ice_house  | "Caravans wait here for the dark, or for company. A night's road is six cells."
+  pond         | "Pond"      | :pond       | "Dig a pond in the frost hollow, for another load each night."
+  clear        | "Clear"     | none        | "Take away palms, an ice house or a road."
+}
+
+pub var tool = Tool.road
+pub var hovered: Cell? = none
+pub var draft: Draft? = none
+
+pub fn pick(chosen: Tool) {
+  @tool = chosen
+  @draft = none
+}
+
+pub fn hover(point: Vec2?) {
+  @hovered = if point is some(at) { layout.cell_under(at) } else { none }
+  if @hovered is some(cell) and edit @draft is some(draft) { draft.reach(cell) }
+}
+
+// What a tap on this cell would order.
+pub fn order_at(cell: Cell) -> Order? {
+  if @tool == :clear { :clear(cell) } else { :build(try @tool.work, cell) }
+}
+
+pub fn tap() {
+  order = order_at(@hovered else return) else return
+  if game.obey(order) is some(refusal) { toasts.show(refusal.reason, kind: :warning, duration: 3s) }
+}
+
+pub fn begin_drag() {
+  if @tool == :road and @hovered is some(cell) and terrain.is_passable(cell) {
+    @draft = Draft { cells: [cell] }
+  }
+}
+
+pub fn cancel_drag() { @draft = none }
+
+// The road is paved from its start, for as far as the silver goes.
+pub fn end_drag() {
+  drawn = @draft.take() else return
+  for order in drawn.orders(game.world.land) {
+    refusal = game.obey(order) else continue
+    toasts.show(refusal.reason, kind: :warning, duration: 3s)
+    return
+  }
+}
+
+pub live draft_cost: Int = (@draft?.orders(game.world.land).size else 0) * building.road_cost
+
+pub fn preview() -> Preview {
+  if @draft is some(drawn) {
+    return Preview { road: drawn.cells, is_allowed: @draft_cost <= game.world.silver }
+  }
+
+  cell = @hovered else return Preview {}
+  if @tool == :look { return Preview {} }
+  order = order_at(cell) else return Preview { cell, is_allowed: terrain.is_passable(cell) }
+  Preview { cell, work: @tool.work, is_allowed: game.world.refusal(order) is none }
+}
