@@ -61,3 +61,11 @@ h2 { font-size: 1rem; }
 .purse { margin-right: 4px; border-right: 1px solid rgb(255 255 255 / 0.2); color: var(--silver); }
 .purse b { font-size: 0.95rem; line-height: 1; }
 .toasts { --toasts-inset: 4rem 0.75rem auto auto; }
+
+.caravan { position: absolute; top: 8px; left: 50%; translate: -50% 0; width: min(470px, 100vw - 24px); padding: 4px 6px 8px 14px; border-left: 4px solid var(--cloth); font-size: 0.86rem; line-height: 1.35; }
+.caravan header { display: flex; justify-content: space-between; align-items: center; }
+.legend { color: var(--faint-ink); font-size: 0.75rem; }
+.legend i { font-style: normal; font-weight: 600; }
+.cool { color: #8fe0ff; }
+.warm { color: #ffd24a; }
+.hot { color: #ff8068; }

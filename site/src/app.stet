@@ -4,10 +4,12 @@ import gpu
 import graphics
 import widgets/toasts { ToastList }
 import widgets/tooltips { Tooltips }
+import ./following
 import ./game
 import ./keys
 import ./panels/accounts { Accounts }
 import ./panels/almanac { Almanac }
+import ./panels/caravan_card { CaravanCard }
 import ./panels/signs { Signs }
 import ./panels/toolbar { Toolbar }
 import ./scene/scene { Scene }
@@ -43,9 +45,10 @@ task play {
 
     tick = game.advance(seconds)
     scene.step(game.world, tick)
+    following.keep_up(scene.herd, tick.events)
     graphics.resize_to_display(canvas)
     stage.fit(F64(max(canvas.client_width, 1)), F64(max(canvas.client_height, 1)))
-    scene.draw(canvas, stage.camera.shown(), game.world, tools.preview())
+    scene.draw(canvas, stage.camera.shown(), game.world, tools.preview(), following.caravan)
   }
 }
 
@@ -54,6 +57,7 @@ view Page() {
     <Stage/>
     if @has_gpu == true { <Signs/> }
     <Almanac/>
+    if following.caravan is some(caravan) { <CaravanCard caravan={caravan}/> }
     <footer class="desk"><Accounts/><Toolbar/></footer>
     <ToastList/>
     <Tooltips/>

@@ -1,5 +1,6 @@
 import shading { vec2 }
 import test_tabs { BrowserTab, css, open_tab, wait }
+import ./rules/hexes
 import ./rules/opening
 import ./scene/layout
 import ./viewing {
@@ -87,9 +88,9 @@ test "the old ice house and the old palms stand on the road" {
 test "a caravan's blue blocks are where the rules have it, and travel with it" {
   set_time_limit(12m)
   var world = opening.new_world()
-  first = viewing.longest_on_the_move(world) - vec2(0.7, 0.35)
+  first = viewing.driver_of(viewing.longest_on_the_move(world), world) - vec2(0.7, 0.35)
   for _ in 0..8 { world.pass_hour() }
-  later = viewing.longest_on_the_move(world) - vec2(0.4, 0.35)
+  later = viewing.driver_of(viewing.longest_on_the_move(world), world) - vec2(0.4, 0.35)
 
   tab = open_game()
   draw(tab)
@@ -195,4 +196,26 @@ test "the toolbar has the prices, and palms are cheaper over a verge" {
   point_at(tab, middle_of(13, 11))
   expect tab.texts(css(".toolbar button small")) == ["4", "12", "110", "150"]
   expect tab.is_visible("Open sand, green with meltwater.")
+}
+
+test "a tap on a caravan shows its load and its route, until the card is closed" {
+  set_time_limit(12m)
+  world = opening.new_world()
+  caravan = viewing.longest_on_the_move(world)
+  tab = open_game()
+  tab.click("Pause")
+  wait(500ms)
+  tap(tab, viewing.driver_of(caravan, world) - vec2(0.5, 0.2))
+  draw(tab)
+  expect tab.texts(css(".caravan h2")) == ["{caravan.ice / 1000} kg for The Distant City"]
+  expect tab.has_text(css(".outlook"), "deliver {caravan.journey.choice.arriving / 1000} kg at")
+
+  night_walk = caravan.journey.legs_ahead().last_where(
+    leg => leg.stage == :reaching and leg.heat < 25 and 12 < hexes.column_of(leg.cell) < 16
+  ) else panic("it doesn't walk there by night")
+  expect is_ice(color_at(tab, layout.center(night_walk.cell)))
+  tab.click("Close")
+  draw(tab)
+  expect not is_ice(color_at(tab, layout.center(night_walk.cell)))
+    and tab.count(css(".caravan")) == 0
 }

@@ -1,9 +1,10 @@
 // The keyboard's shortcuts.
 import widgets/shortcuts { Command }
+import ./following
 import ./game
 import ./tools { Tool }
 
-type Action = pick(Tool) | pause | hurry
+type Action = pick(Tool) | pause | hurry | follow
 
 const commands: List<Command<Action>> = Tool.all.map(tool => Command {
   id: Action.pick(tool),
@@ -13,6 +14,7 @@ const commands: List<Command<Action>> = Tool.all.map(tool => Command {
   + [
     Command { id: Action.pause, label: "Pause or play", keys: "p" },
     Command { id: Action.hurry, label: "Hurry or play", keys: "f" },
+      Command { id: Action.follow, label: "Follow the next caravan", keys: "n" },
   ]
 
 var listener = shortcuts.Listener()
@@ -23,6 +25,7 @@ pub fn press(event: KeyEvent) {
     :pick(tool) => tools.pick(tool)
     :pause => toggle(:paused)
     :hurry => toggle(:fast)
+    :follow => following.pick_next()
   }
 }
 

@@ -29,7 +29,7 @@ fn move(event: PointerEvent) {
 }
 
 fn lift(event: PointerEvent) {
-  if @pointers.lift(event) and @is_main_button { tools.tap() }
+  if @pointers.lift(event) and @is_main_button { tools.tap(@camera.to_world(event.x, event.y)) }
   tools.end_drag()
 }
 

@@ -2,6 +2,7 @@
 import shading { Vec2 }
 import widgets/toasts
 import ./draft { Draft }
+import ./following
 import ./game
 import ./rules/building { Order }
 import ./rules/hexes { Cell }
@@ -11,8 +12,8 @@ import ./scene/layout
 import ./scene/overlay { Preview }
 
 pub table Tool | label: Str  | work: Work? | advice: Str {
-  look         | "Look"      | none        | "Drag to move, and scroll or pinch to zoom."
-  road         | "Road"      | none        | "Drag to draw a road. It's twice as quick as open sand."
+  look         | "Look"      | none        | "Tap a caravan to see its plan. Drag to move, and scroll or pinch to zoom."
+  road         | "Road"      | none        | "Drag to draw a road, which is twice as quick as sand. Tap a caravan to see its plan."
   palms        | "Palms"     | :palms      | "Palms keep off most of the sun, and cost half as much on a green verge."
   ice_house    | "Ice house" | :ice_house  | "Caravans wait here for the dark, or for company. A night's road is six cells."
   pond         | "Pond"      | :pond       | "Dig a pond in the frost hollow, for another load each night."
@@ -38,7 +39,9 @@ pub fn order_at(cell: Cell) -> Order? {
   if @tool == :clear { :clear(cell) } else { :build(try @tool.work, cell) }
 }
 
-pub fn tap() {
+// A tool that does nothing with a tap picks out a caravan.
+pub fn tap(point: Vec2) {
+  if @tool is :look | :road { following.pick_at(point) }
   order = order_at(@hovered else return) else return
   if game.obey(order) is some(refusal) { toasts.show(refusal.reason, kind: :warning, duration: 3s) }
 }

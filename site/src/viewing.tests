@@ -2,6 +2,7 @@
 import shading { Vec2, vec2 }
 import test_tabs { BrowserTab, TestColor, css, open_blank_tab, wait }
 import ./rules/hexes
+import ./rules/ledger { Caravan }
 import ./rules/world { World }
 import ./scene/herd
 import ./scene/layout
@@ -58,10 +59,13 @@ pub fn is_ice(color: TestColor) -> Bool {
   color.b > 215 and color.g > 150 and color.b > color.r + 30
 }
 
-// Where the rules have the driver of the longest caravan on the move, as an hour begins.
-pub fn longest_on_the_move(world: World) -> Vec2 {
+pub fn longest_on_the_move(world: World) -> Caravan {
   moving = world.ledger.caravans.filter(it => not it.journey.is_resting())
-  caravan = moving.max_by(it => it.camels) else panic("nobody is on the move")
+  moving.max_by(it => it.camels) else panic("nobody is on the move")
+}
+
+// Where the rules have a caravan's driver, as an hour begins.
+pub fn driver_of(caravan: Caravan, world: World) -> Vec2 {
   herd.place_of(caravan.journey, tracks.waypoints(world.land), 0)
 }
 

@@ -1,7 +1,8 @@
 // How the page puts the world's numbers into words.
+import ./rules/journey { Journey }
 import ./rules/melting { Grams, kilogram }
 import ./rules/opening
-import ./rules/weather { Hour }
+import ./rules/weather { Cover, Hour }
 
 pub fn weight(ice: Grams) -> Text { "{(ice / kilogram).with_commas()} kg" }
 
@@ -9,3 +10,46 @@ pub fn time_of_day(hour: Hour) -> Text { "{(hour % 24).zero_pad(2)}:00" }
 
 // The player's first day is day 1, though the trade began before it.
 pub fn day(hour: Hour) -> Text { "Day {hour / 24 - opening.first_hour / 24 + 1}" }
+
+// A later hour, as someone would say it `now`.
+fn when(hour: Hour, now: Hour) -> Text {
+  match hour / 24 - now / 24 {
+    0 => time_of_day(hour)
+    1 => "{time_of_day(hour)} tomorrow"
+    else => "{time_of_day(hour)} on {day(hour).lower_ascii()}"
+  }
+}
+
+table under(cover: Cover) -> Str {
+  :glare => "on the salt"
+  :open  => "in the open"
+  :shade => "in the shade"
+  :vault => "in an ice house"
+}
+
+pub fn doing(journey: Journey, now: Hour) -> Text {
+  place = under(journey.leg().cover)
+  if not journey.is_resting() {
+    return if weather.is_dark(now) {
+      "Walking through the night."
+    } else {
+      "Walking by day, {place}."
+    }
+  }
+
+  if journey.choice.plan.company is some(company) {
+    return "Waiting {place} to combine with {weight(company.ice)}, due at {when(now + company.hours, now)}."
+  }
+
+  leaving = now + (journey.legs_ahead().find_where(leg => leg.stage != :resting) else 0)
+  "Resting {place} until {when(leaving, now)}."
+}
+
+pub fn outlook(journey: Journey, now: Hour) -> Text {
+  (arriving, if_leaving) = (journey.choice.arriving, journey.choice.if_leaving)
+  delivery =
+    "It expects to deliver {weight(arriving)} at {when(now + journey.legs_ahead().size, now)}"
+  if not journey.is_resting() { return "{delivery}." }
+  gain = arriving - if_leaving
+  "{delivery}, which is {if gain < kilogram { "{gain} g" } else { weight(gain) }} more than if it left now."
+}

@@ -113,6 +113,18 @@ fn Train.go_in(edit self, bazaar: Vec2, hours: F32) {
   @walkers.retain(walker => walker.presence > 0)
 }
 
+// The caravan that has a camel or a driver nearest to a point, if any is close.
+pub fn Herd.caravan_near(self, point: Vec2) -> Int? {
+  underfoot = point + vec2(0, walker_size * 0.7)
+  distances = @trains.map((id, train) => (id, train.distance_to(underfoot)))
+  (id, distance) = try distances.min_by(it => it.1)
+  if distance < 0.6 { id } else { none }
+}
+
+fn Train.distance_to(self, point: Vec2) -> F32 {
+  @walkers.map(walker => (walker.at - point).length()).min() else 99
+}
+
 pub fn Herd.figures(self) -> List<Figure> {
   var figures = List<Figure>()
   for _, train in @trains {

@@ -23,6 +23,10 @@ pub data Preview {
 // A line of some thickness, at `radius` from the one between two points. With a radius it's a ring.
 pub data Stroke { from: Vec2, to: Vec2, color: Rgb, half_width: F32, radius: F32 = 0 }
 
+pub fn dot(at: Vec2, radius: F32, color: Rgb) -> Stroke {
+  Stroke { from: at, to: at, color, half_width: radius }
+}
+
 pub fn ring(at: Vec2, radius: F32, color: Rgb) -> Stroke {
   Stroke { from: at, to: at, color, half_width: 0.028, radius }
 }
@@ -36,11 +40,7 @@ pub fn Preview.strokes(self) -> List<Stroke> {
     strokes.push(Stroke { from, to, color, half_width: 0.06 })
   }
 
-  for cell in @road {
-    strokes.push(Stroke { ..ring(layout.center(cell), 0, color), half_width: 0.1 })
-  }
-
-  strokes
+  strokes + @road.map(cell => dot(layout.center(cell), 0.1, color))
 }
 
 pub fn Preview.ghosts(self) -> List<Figure> {

@@ -2,12 +2,14 @@
 import browser
 import gpu
 import graphics { Frame }
-import shading { Camera2d }
+import shading { Camera2d, Vec2, white }
+import ../rules/ledger { Caravan }
 import ../rules/world { Event, World }
 import ./art/figure { Figure }
 import ./herd { Herd }
+import ./itinerary
 import ./light { Light }
-import ./overlay { Preview }
+import ./overlay { Preview, Stroke }
 import ./painter { Picture }
 import ./settlements
 import ./soil { SoilMap }
@@ -18,7 +20,7 @@ import ./wilds
 pub type Scene {
   soil: SoilMap,
   scenery: List<Figure>,
-  herd: Herd = Herd(),
+  pub readonly herd: Herd = Herd(),
   time: F64 = 0.0,
   progress: F64 = 0.0,
 }
@@ -51,12 +53,19 @@ fn Scene.figures(self, world: World) -> List<Figure> {
   scenery + settlements.works(world) + @herd.figures()
 }
 
+fn Scene.strokes_for(self, followed: Caravan?, points: [Vec2]) -> List<Stroke> {
+  caravan = followed else return []
+  train = @herd.trains.get(caravan.id) else return []
+  itinerary.strokes(caravan.journey, points) + train.walkers.map(it => overlay.ring(it.at, 0.2, white))
+}
+
 pub fn Scene.draw(
   self,
   canvas: HTMLCanvasElement,
   camera: Camera2d,
   world: World,
   preview: Preview,
+  followed: Caravan?,
 ) {
   frame = Frame(canvas)
   points = tracks.waypoints(world.land)
@@ -64,7 +73,7 @@ pub fn Scene.draw(
     camera,
     light: Light(F64(world.hour) + @progress, F32(@time), camera.size.y / F32(frame.height)),
     tracks: gpu.Buffer.of(tracks.all(world.land, world.verges, points)),
-    strokes: gpu.Buffer.of(preview.strokes()),
+    strokes: gpu.Buffer.of(preview.strokes() + @strokes_for(followed, points)),
     figures: gpu.Buffer.of((@figures(world) + preview.ghosts()).sorted_by(it => it.foot.y)),
   }
 
