@@ -14,7 +14,7 @@ const commands: List<Command<Action>> = Tool.all.map(tool => Command {
   + [
     Command { id: Action.pause, label: "Pause or play", keys: "p" },
     Command { id: Action.hurry, label: "Hurry or play", keys: "f" },
-      Command { id: Action.follow, label: "Follow the next caravan", keys: "n" },
+    Command { id: Action.follow, label: "Follow the next caravan", keys: "n" },
   ]
 
 var listener = shortcuts.Listener()

@@ -16,7 +16,12 @@ pub view CaravanCard(caravan: Caravan) {
     <p class="doing">{words.doing(caravan.journey, game.world.hour)}</p>
     <p class="outlook">{words.outlook(caravan.journey, game.world.hour)}</p>
     <p class="legend">
-      "Its way is " <i class="cool">"cool"</i> ", " <i class="warm">"warm"</i> " or " <i class="hot">"hot"</i> ", with a ring at each rest."
+      "Its way is "
+      <i class="cool">"cool"</i> ", "
+      <i class="warm">"warm"</i>
+      " or "
+      <i class="hot">"hot"</i>
+      ", with a ring at each rest."
     </p>
   </section>
 }

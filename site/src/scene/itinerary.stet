@@ -10,9 +10,9 @@ const warm = srgb(0xffd24a)
 const hot = srgb(0xff4a2e)
 
 table color_of(heat: Heat) -> Rgb {
-  1..=24 => cool
+  1..=24  => cool
   25..=59 => warm
-  else => hot
+  else    => hot
 }
 
 pub fn strokes(journey: Journey, points: [Vec2]) -> List<Stroke> {
@@ -41,7 +41,9 @@ fn walking_dots(journey: Journey, points: [Vec2]) -> List<Stroke> {
 fn resting_rings(legs: [Leg], points: [Vec2]) -> List<Stroke> {
   var hottest = Map<Int, Heat>()
   for leg in legs {
-    if leg.stage == :resting { hottest[leg.cell] = max(hottest.get(leg.cell) else 1, leg.heat) }
+    if leg.stage == :resting {
+      hottest[leg.cell] = max(hottest.get(leg.cell) else 1, leg.heat)
+    }
   }
 
   hottest.map((cell, heat) => overlay.ring(points[cell], 0.36, color_of(heat)))

@@ -6,6 +6,7 @@ import ./art/figure { Figure }
 import ./ground
 import ./layout
 import ./light { Light, glow }
+import ./motes { Mote }
 import ./overlay { Stroke }
 import ./sky
 import ./soil { SoilMap }
@@ -22,6 +23,7 @@ pub data Picture {
   tracks: gpu.Buffer<Track>,
   strokes: gpu.Buffer<Stroke>,
   figures: gpu.Buffer<Figure>,
+  motes: gpu.Buffer<Mote>,
 }
 
 pub fn Picture.paint(self, take frame: Frame, soil: SoilMap) {
@@ -49,6 +51,7 @@ pub fn Picture.paint(self, take frame: Frame, soil: SoilMap) {
       (pixel, it) => it.color_at(pixel.position_2d(), light),
     )
     @paint_figures(edit pass, lamps, vec2(F32(width), F32(height)))
+    pass.draw_quads(@motes, :alpha, it => it.quad(), (pixel, it) => it.color_at(pixel.uv, light))
   })
 }
 

@@ -9,6 +9,7 @@ import ./art/figure { Figure }
 import ./herd { Herd }
 import ./itinerary
 import ./light { Light }
+import ./motes { Motes }
 import ./overlay { Preview, Stroke }
 import ./painter { Picture }
 import ./settlements
@@ -21,6 +22,7 @@ pub type Scene {
   soil: SoilMap,
   scenery: List<Figure>,
   pub readonly herd: Herd = Herd(),
+  motes: Motes = Motes(),
   time: F64 = 0.0,
   progress: F64 = 0.0,
 }
@@ -43,9 +45,15 @@ pub fn Scene.new(world: World, progress: F64) -> Scene {
 pub fn Scene.step(edit self, world: World, tick: Tick) {
   @time += tick.seconds
   @progress = tick.progress
-  for event in tick.events { @herd.hear(event) }
+  for event in tick.events {
+    @herd.hear(event)
+    @motes.hear(event)
+  }
+
   points = tracks.waypoints(world.land)
   @herd.step(world.ledger.caravans, points, F32(tick.progress), F32(tick.hours))
+  @motes.step(F32(tick.hours))
+  for caravan in world.ledger.caravans { @motes.drip(caravan, @herd, F32(tick.hours)) }
 }
 
 fn Scene.figures(self, world: World) -> List<Figure> {
@@ -56,7 +64,8 @@ fn Scene.figures(self, world: World) -> List<Figure> {
 fn Scene.strokes_for(self, followed: Caravan?, points: [Vec2]) -> List<Stroke> {
   caravan = followed else return []
   train = @herd.trains.get(caravan.id) else return []
-  itinerary.strokes(caravan.journey, points) + train.walkers.map(it => overlay.ring(it.at, 0.2, white))
+  itinerary.strokes(caravan.journey, points)
+    + train.walkers.map(it => overlay.ring(it.at, 0.2, white))
 }
 
 pub fn Scene.draw(
@@ -75,6 +84,7 @@ pub fn Scene.draw(
     tracks: gpu.Buffer.of(tracks.all(world.land, world.verges, points)),
     strokes: gpu.Buffer.of(preview.strokes() + @strokes_for(followed, points)),
     figures: gpu.Buffer.of((@figures(world) + preview.ghosts()).sorted_by(it => it.foot.y)),
+    motes: gpu.Buffer.of(@motes.all),
   }
 
   picture.paint(frame, @soil)
