@@ -69,3 +69,33 @@ h2 { font-size: 1rem; }
 .cool { color: #8fe0ff; }
 .warm { color: #ffd24a; }
 .hot { color: #ff8068; }
+
+.goal { justify-self: end; width: min(100%, 300px); font-size: 0.86rem; line-height: 1.3; }
+.goal small { color: var(--faint-ink); font-size: 0.75rem; }
+.delivered { --part: #b07cf0; }
+
+/* A narrow window has no room beside the tools, so the other panels go above them. */
+@media (max-width: 1000px) {
+  .desk { grid-template-columns: 1fr 1fr; gap: 6px; }
+  .tools { grid-row: 2; grid-column: 1 / -1; justify-self: center; display: grid; justify-items: center; gap: 4px; }
+  .advice { position: static; translate: none; }
+  .caravan { top: 72px; }
+  .goal small { display: none; }
+}
+
+@media (max-width: 560px) {
+  :root { --font-size: 12px; }
+  .desk { inset-inline: 6px; grid-template-columns: 3fr 2fr; align-items: stretch; }
+  .accounts, .goal { padding: 7px 10px; }
+  .toolbar button, .purse { width: 12.6vw; font-size: 0.8rem; }
+  .almanac h1 { font-size: 1.35rem; }
+  .weather { display: block; }
+}
+
+/* A phone on its side has hardly any height to spare. */
+@media (max-height: 480px) {
+  .desk { grid-template-columns: 1fr auto 1fr; }
+  .tools { grid-row: auto; grid-column: auto; }
+  .advice, .accounts dl, .goal p, .goal small { display: none; }
+  .accounts h2, .goal h2 { font-size: 0.8rem; }
+}

@@ -10,6 +10,7 @@ import ./keys
 import ./panels/accounts { Accounts }
 import ./panels/almanac { Almanac }
 import ./panels/caravan_card { CaravanCard }
+import ./panels/goal { Goal }
 import ./panels/signs { Signs }
 import ./panels/toolbar { Toolbar }
 import ./scene/scene { Scene }
@@ -46,6 +47,7 @@ task play {
     tick = game.advance(seconds)
     scene.step(game.world, tick)
     following.keep_up(scene.herd, tick.events)
+    goal.announce(tick.events)
     graphics.resize_to_display(canvas)
     stage.fit(F64(max(canvas.client_width, 1)), F64(max(canvas.client_height, 1)))
     scene.draw(canvas, stage.camera.shown(), game.world, tools.preview(), following.caravan)
@@ -58,7 +60,7 @@ view Page() {
     if @has_gpu == true { <Signs/> }
     <Almanac/>
     if following.caravan is some(caravan) { <CaravanCard caravan={caravan}/> }
-    <footer class="desk"><Accounts/><Toolbar/></footer>
+    <footer class="desk"><Accounts/><Toolbar/><Goal/></footer>
     <ToastList/>
     <Tooltips/>
     if @has_gpu == false { <p class="no-gpu">"This page needs WebGPU."</p> }

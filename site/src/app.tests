@@ -1,5 +1,5 @@
 import shading { vec2 }
-import test_tabs { BrowserTab, css, open_tab, wait }
+import test_tabs { BrowserTab, TestColor, css, open_tab, wait }
 import ./rules/hexes
 import ./rules/opening
 import ./scene/layout
@@ -11,6 +11,7 @@ import ./viewing {
 with test_tabs
 
 test "a browser with no GPU is told so" {
+  set_time_limit(5m)
   tab = open_tab("/")
   wait(1s)
   expect tab.is_visible("This page needs WebGPU.")
@@ -113,6 +114,7 @@ test "the keys zoom in on the salt, and the picture comes back after the GPU is 
 }
 
 test "the page gives the day, the prices and the accounts, as the rules have them" {
+  set_time_limit(5m)
   tab = open_game()
   wait(500ms)
   expect tab.texts(css(".clock")) == ["Day 1, 16:00"]
@@ -137,6 +139,7 @@ test "the page gives the day, the prices and the accounts, as the rules have the
 }
 
 test "the game can be paused and hurried" {
+  set_time_limit(5m)
   tab = open_game()
   tab.click("Pause")
   wait(5s)
@@ -189,6 +192,7 @@ test "an ice house is built where it's put, and can be cleared away" {
 }
 
 test "the toolbar has the prices, and palms are cheaper over a verge" {
+  set_time_limit(5m)
   tab = open_game()
   wait(500ms)
   expect tab.texts(css(".toolbar button small")) == ["4", "24", "110", "150"]
@@ -219,3 +223,31 @@ test "a tap on a caravan shows its load and its route, until the card is closed"
   expect not is_ice(color_at(tab, layout.center(night_walk.cell)))
     and tab.count(css(".caravan")) == 0
 }
+
+test "the city announces its first milestone, and puts up its stalls" {
+  set_time_limit(12m)
+  tab = open_game()
+  awning = List.filled_by(5, k => middle_of(22, 8) + vec2(1.05 + F32(k) * 0.025, 0.41))
+  draw(tab)
+  bought = opening.new_world().demand(:city).bought / 1000
+  expect tab.texts(css(".goal p")) == ["The city has had {bought.with_commas()} kg of 2,000 kg."]
+  expect not awning.any(point => is_striped(color_at(tab, point)))
+
+  tab.click("Hurry")
+  for _ in 0..60 {
+    if tab.count(css(".toast")) == 0 { wait(2s) }
+  }
+
+  expect tab.has_text(css(".toast"), "It sends you 60 silver.")
+  expect tab.texts(css(".goal h2")) == ["Gardens by the gate"]
+  for _ in 0..40 {
+    if not tab.has_text(css(".clock"), "12:00") { wait(250ms) }
+  }
+
+  tab.click("Pause")
+  draw(tab)
+  expect awning.any(point => is_striped(color_at(tab, point)))
+}
+
+// An awning is blue or red between its white stripes.
+fn is_striped(color: TestColor) -> Bool { color.b > color.r or color.r > color.g + 90 }

@@ -7,6 +7,7 @@ import ./land { Land }
 import ./ledger { Caravan, Ledger }
 import ./markets { Demand, Market }
 import ./melting { Grams }
+import ./milestones { Milestone }
 import ./routes { Guide, Start }
 import ./verges { Verges }
 import ./weather { Hour }
@@ -25,7 +26,10 @@ pub type World {
 }
 
 // Things that happened in an hour, which the picture and the page may want to show.
-pub type Event = combined(keeper: Int, joiner: Int) | sold(market: Market, ice: Grams, silver: Size)
+pub type Event =
+  | combined(keeper: Int, joiner: Int)
+  | sold(market: Market, ice: Grams, silver: Size)
+  | reached(Milestone)
 
 pub fn World.new(take land: Land, silver: Size) -> World { World { land, silver } }
 
@@ -97,10 +101,22 @@ fn World.end_journeys(edit self) -> List<Event> {
       @ledger.disband(index)
     } else if @ledger.caravans[index].journey.has_arrived() {
       @ledger.sell(index)
-      silver = @demands[Int(market)].buy(market, ice)
-      @silver += silver
-      events.push(:sold(market, ice, silver))
+      events.append(@take_payment(market, ice))
     }
+  }
+
+  events
+}
+
+fn World.take_payment(edit self, market: Market, ice: Grams) -> List<Event> {
+  city_had = @demand(:city).bought
+  silver = @demands[Int(market)].buy(market, ice)
+  @silver += silver
+
+  var events: List<Event> = [:sold(market, ice, silver)]
+  for milestone in milestones.passed(city_had, @demand(:city).bought) {
+    @silver += milestone.reward
+    events.push(:reached(milestone))
   }
 
   events

@@ -58,7 +58,7 @@ pub fn Scene.step(edit self, world: World, tick: Tick) {
 
 fn Scene.figures(self, world: World) -> List<Figure> {
   scenery = @scenery.filter(figure => not wilds.is_in_the_way(figure, world.land))
-  scenery + settlements.works(world) + @herd.figures()
+  scenery + settlements.works(world) + settlements.monuments(world, F32(@time)) + @herd.figures()
 }
 
 fn Scene.strokes_for(self, followed: Caravan?, points: [Vec2]) -> List<Stroke> {

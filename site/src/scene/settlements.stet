@@ -4,6 +4,7 @@ import ../rules/hexes { Cell }
 import ../rules/land { Work }
 import ../rules/markets { Market }
 import ../rules/melting { kilogram }
+import ../rules/milestones { Milestone }
 import ../rules/terrain
 import ../rules/world { World }
 import ./art/figure { Figure, Kind }
@@ -40,6 +41,36 @@ fn landmarks() -> List<Figure> {
     near(Market.city.cell, :palace, vec2(0.95, -1.1), 1.05),
     near(Market.city.cell, :minaret, vec2(-0.15, -1.15), 1),
   ]
+}
+
+// What the city has added for each milestone. `time` is in seconds, and moves the boats.
+pub fn monuments(world: World, time: F32) -> List<Figure> {
+  milestones.reached(world.demand(:city).bought).flat_map(milestone => monument(milestone, time))
+}
+
+fn monument(milestone: Milestone, time: F32) -> List<Figure> {
+  city = Market.city.cell
+  match milestone {
+    :sherbet => List.filled_by(
+      3,
+      k => near(city, :stall, vec2(0.6 + F32(k) * 0.5, 0.62), 0.22, seed: random(k)),
+    )
+    :gardens => [hexes.at(21, 5), hexes.at(21, 6)]
+      .flat_map(cell => grove(cell))
+      .map(palm => Figure { ..palm, foot: palm.foot + vec2(0.3, -0.1) })
+    :hospital => [near(city, :palace, vec2(1.9, -0.15), 0.62, seed: 0.9)]
+    :harbor => List.filled_by(4, k => boat(k, time))
+    :festival => [
+      near(city, :minaret, vec2(0.25, -2), 1.1),
+      near(city, :minaret, vec2(1.85, -1.9), 1.1),
+    ]
+  }
+}
+
+fn boat(number: Int, time: F32) -> Figure {
+  angle = time * 0.04 + F32(number) * 2.1
+  foot = vec2(26.05 + angle.sin() * 0.2, 2 + F32(number) * 2.6 + angle.cos() * 0.9)
+  Figure { kind: :dhow, foot, size: 0.42, seed: random(number), heading: F32(number % 2 * 2 - 1) }
 }
 
 fn houses(cell: Cell) -> List<Figure> {

@@ -21,6 +21,7 @@ pub type Kind =
   | minaret
   | keep
   | stall
+  | dhow
   | camel
   | driver
 
@@ -71,6 +72,7 @@ fn Figure.sketch(self, uv: Vec2, pixel: F32, light: Light) -> Sketch {
     :minaret => town.minaret(edit sketch)
     :keep => town.keep(edit sketch)
     :stall => town.stall(edit sketch, @seed)
+    :dhow => town.dhow(edit sketch, @seed)
     :camel => animals.camel(edit sketch, @pose, @cloth, @amount, @seed)
     :driver => animals.driver(edit sketch, @pose, @cloth)
   }
@@ -94,7 +96,7 @@ pub fn Figure.shadow_at(self, uv: Vec2, light: Light) -> F32 {
 // The light that a figure throws on what's around it after dark.
 pub fn Figure.lamp(self) -> Rgb {
   match @kind {
-    :house => town.lamplight * 0.22
+    :house | :dhow => town.lamplight * 0.22
     :stall | :keep | :palace => town.lamplight * 0.7
     :ice_house => town.lamplight * 0.5 + iceworks.ice_glow * saturate(@amount * 4)
     :pond => iceworks.ice_glow * (@amount * 0.9)

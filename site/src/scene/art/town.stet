@@ -112,3 +112,13 @@ pub fn stall(edit sketch: Sketch, seed: F32) {
   hem = 0.74 - sin(across).abs() * 0.08
   sketch.fill(max(x.abs() - 1.25 + y * 0.4, max(hem - y, y - 1.25)), cloth, 1)
 }
+
+// A fishing boat with a lateen sail.
+pub fn dhow(edit sketch: Sketch, seed: F32) {
+  at = sketch.at.rotate(shading.direction(sin(sketch.light.time * 1.2 + seed * 20) * 0.05))
+  sail = max(max(at.y - 0.95 + at.x * 0.85, 0.34 - at.y), -at.x - 0.55 - sin(at.y * 2) * 0.12)
+  sketch.fill(sail, whitewash, 0.8 + at.x * 0.4)
+  hull = max(shapes.oval(at, 0, 0.4, 0.9, 0.45), at.y - 0.2 - at.x * at.x * 0.2)
+  sketch.fill(hull, adobe * 0.35, 0.6)
+  window(edit sketch, shapes.circle(at, -0.72, 0.42, 0.06), 0.3)
+}
