@@ -115,17 +115,12 @@ pub fn Ledger.accounts(self) -> Accounts {
   accounts
 }
 
-// Rounds the running totals and not the parts, so that the figures on the page still add up.
+// The odd grams all go with the melted ice, so that the figures on the page still add up.
 pub fn Accounts.in_kilograms(self) -> Accounts {
   claim result.total() == @total() / kilogram
+  claim result.stored == @stored / kilogram and result.carried == @carried / kilogram
+  claim result.sold == @sold / kilogram
 
-  melted = @melted / kilogram
-  gone = (@melted + @sold) / kilogram
-  not_stored = (@melted + @sold + @carried) / kilogram
-  Accounts {
-    stored: @total() / kilogram - not_stored,
-    carried: not_stored - gone,
-    sold: gone - melted,
-    melted,
-  }
+  (stored, carried, sold) = (@stored / kilogram, @carried / kilogram, @sold / kilogram)
+  Accounts { stored, carried, sold, melted: @total() / kilogram - stored - carried - sold }
 }

@@ -40,4 +40,4 @@ test "a load melts on the way, and the rest is sold" {
 }
 
 expect Accounts { stored: 1600, carried: 2600, sold: 3600, melted: 4600 }.in_kilograms()
-  == Accounts { stored: 2, carried: 2, sold: 4, melted: 4 }
+  == Accounts { stored: 1, carried: 2, sold: 3, melted: 6 }
