@@ -163,12 +163,12 @@ test "a road is shown while it's drawn, and is paid for and paved when the drag 
   tab.pointer_down()
   point_at(tab, middle_of(21, 5))
   draw(tab)
-  expect tab.is_visible("This road costs 12 silver.") and silver(tab) == before
+  expect tab.is_visible("This road costs 18 silver.") and silver(tab) == before
   expect brightness(color_at(tab, on_the_way)) == 255
 
   tab.pointer_up()
   draw(tab)
-  expect silver(tab) == before - 12
+  expect silver(tab) == before - 18
   expect 255 > color_at(tab, on_the_way).b > color_at(tab, on_the_way - vec2(0, 0.5)).b + 25
 }
 
@@ -183,22 +183,22 @@ test "an ice house is built where it's put, and can be cleared away" {
   expect tab.has_text(css(".toast"), "Nothing will stand on that ground.") and silver(tab) == before
   tap(tab, middle_of(19, 6))
   draw(tab)
-  expect silver(tab) == before - 110 and brightness(color_at(tab, door)) < 70
+  expect silver(tab) == before - 160 and brightness(color_at(tab, door)) < 70
 
   tab.press("6")
   tap(tab, middle_of(19, 6))
   draw(tab)
-  expect silver(tab) == before - 55 and is_sandy(color_at(tab, door))
+  expect silver(tab) == before - 80 and is_sandy(color_at(tab, door))
 }
 
 test "the toolbar has the prices, and palms are cheaper over a verge" {
   set_time_limit(5m)
   tab = open_game()
   wait(500ms)
-  expect tab.texts(css(".toolbar button small")) == ["4", "24", "110", "150"]
+  expect tab.texts(css(".toolbar button small")) == ["6", "40", "160", "200"]
   tab.click("Look")
   point_at(tab, middle_of(13, 11))
-  expect tab.texts(css(".toolbar button small")) == ["4", "12", "110", "150"]
+  expect tab.texts(css(".toolbar button small")) == ["6", "20", "160", "200"]
   expect tab.is_visible("Open sand, green with meltwater.")
 }
 

@@ -17,13 +17,13 @@ pub table Refusal | reason: Str {
   pond_in_use     | "The ice makers won't give up a pond."
 }
 
-pub const road_cost = 4
-pub const palms_cost = 24
-pub const ice_house_cost = 110
+pub const road_cost = 6
+pub const palms_cost = 40
+pub const ice_house_cost = 160
 
 // Each pond needs a longer channel from the mountains than the last.
 pub fn pond_cost(land: Land) -> Size {
-  50 * max(land.works.count((_, work) => work == :pond) - 1, 1)
+  100 * max(land.works.count((_, work) => work == :pond) - 2, 1)
 }
 
 // Palms are half the price where meltwater has greened the ground.

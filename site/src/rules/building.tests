@@ -7,19 +7,19 @@ const next_door = hexes.at(10, 4)
 
 test "each thing is built where it's ordered, at its price" {
   var world = World(opening.old_land(), 500)
-  expect world.obey(:pave(Stretch.between(sand, next_door))) is none and world.silver == 496
-  expect world.obey(:build(:palms, sand)) is none and world.silver == 472
-  expect world.obey(:build(:ice_house, next_door)) is none and world.silver == 362
-  expect world.obey(:build(:pond, hexes.at(2, 8))) is none and world.silver == 212
-  expect world.cost(:build(:pond, hexes.at(2, 9))) == 200
+  expect world.obey(:pave(Stretch.between(sand, next_door))) is none and world.silver == 494
+  expect world.obey(:build(:palms, sand)) is none and world.silver == 454
+  expect world.obey(:build(:ice_house, next_door)) is none and world.silver == 294
+  expect world.obey(:build(:pond, hexes.at(2, 8))) is none and world.silver == 94
+  expect world.cost(:build(:pond, hexes.at(2, 9))) == 300
   expect world.land.has_road(sand, next_door) and world.land.has(:palms, sand)
   expect world.land.has(:ice_house, next_door) and world.land.has(:pond, hexes.at(2, 8))
 }
 
 test "an order that can't be carried out says why" {
-  world = World(opening.old_land(), 109)
+  world = World(opening.old_land(), 159)
   expect world.refusal(:build(:ice_house, sand)) == :too_poor
-  expect World(Land {}, 110).refusal(:build(:ice_house, sand)) is none
+  expect World(Land {}, 160).refusal(:build(:ice_house, sand)) is none
   expect world.refusal(:build(:palms, hexes.at(12, 7))) == :soft_ground
   expect world.refusal(:build(:pond, sand)) == :too_warm
   expect world.refusal(:build(:palms, opening.old_ice_house)) == :occupied
@@ -34,15 +34,15 @@ test "clearing takes the ice house first, for half its price, and then the roads
   var world = World(opening.old_land(), 0)
   roads = world.land.roads.size
   expect world.obey(:clear(opening.old_ice_house)) is none
-  expect world.silver == 55 and world.land.roads.size == roads
+  expect world.silver == 80 and world.land.roads.size == roads
   expect world.obey(:clear(opening.old_ice_house)) is none
-  expect world.silver == 55 and world.land.roads.size == roads - 2
+  expect world.silver == 80 and world.land.roads.size == roads - 2
 }
 
 test "palms are half the price on a green verge" {
   var verges = Verges {}
   verges.drip(Stretch.between(sand, sand), 50_000)
-  expect [sand, next_door].map(cell => cost(:build(:palms, cell), Land {}, verges)) == [12, 24]
+  expect [sand, next_door].map(cell => cost(:build(:palms, cell), Land {}, verges)) == [20, 40]
 }
 
 test "caravans take to a new ice house, and leave one that's pulled down" {
