@@ -251,3 +251,14 @@ test "the city announces its first milestone, and puts up its stalls" {
 
 // An awning is blue or red between its white stripes.
 fn is_striped(color: TestColor) -> Bool { color.b > color.r or color.r > color.g + 90 }
+
+test "a hot wind turns the horizon to dust" {
+  set_time_limit(12m)
+  tab = open_game()
+  tab.click("Hurry")
+  wait(21s)
+  tab.click("Play")
+  draw(tab)
+  expect tab.texts(css(".weather")) == ["Hot wind. Tomorrow: clear."]
+  expect is_sandy(color_at(tab, vec2(24, -0.6)))
+}

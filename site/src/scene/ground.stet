@@ -14,6 +14,7 @@ const gravel = srgb(0xb9b0a6)
 const rime = srgb(0xdcecf5)
 const salt = srgb(0xf4f6f6)
 const salt_crack = srgb(0xd9bfb4)
+const dust = srgb(0xf7dcae)
 const shallows = srgb(0x55c9bd)
 const deeps = srgb(0x1f7f9e)
 
@@ -97,6 +98,13 @@ fn with_sea(sand: Surface, at: Vec2, share: F32, light: Light) -> Surface {
 pub fn clear_sky(at: Vec2, light: Light) -> F32 {
   thickness = billows(at * vec2(0.16, 0.3) - vec2(light.time * 0.02, 0)) + light.cloud * 0.25
   1 - smoothstep(0.66, 0.76, thickness) * (0.2 + light.cloud * 0.4)
+}
+
+// A hot wind drives long streamers of dust over the ground.
+pub fn with_dust(color: Rgb, at: Vec2, light: Light) -> Rgb {
+  if light.wind == 0 { return color }
+  streamers = billows(vec2(at.x * 0.3 - light.time * 0.7, at.y * 3.2 + sin(at.x * 0.6 + light.time) * 0.5))
+  color.mix(dust, (0.1 + smoothstep(0.5, 0.8, streamers) * 0.5) * light.wind)
 }
 
 // The far ground fades into the sky.

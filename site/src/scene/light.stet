@@ -64,6 +64,8 @@ pub fn Light.new(hours: F64, time: F32, pixel: F32) -> Light {
   var palette = palette_at(height)
   palette.ambient += palette.direct * (cloud * 0.2)
   palette.direct *= 1 - cloud * 0.45
+  wind = share_of(:hot_wind, hours)
+  palette.horizon *= shading.white.mix(rgb(1.2, 0.8, 0.5), wind)
   Light {
     palette,
     arc,
@@ -72,7 +74,7 @@ pub fn Light.new(hours: F64, time: F32, pixel: F32) -> Light {
     side: -cos(arc * pi),
     darkness: smoothstep(0.2, -0.2, height),
     cloud,
-    wind: share_of(:hot_wind, hours),
+    wind,
     frost: smoothstep(17, 22, since_dawn) * mix(0.45, 1, share_of(:hard_frost, hours))
       + smoothstep(2, 0, since_dawn) * mix(0.45, 1, share_of(:hard_frost, hours)),
     pixel,
@@ -106,7 +108,9 @@ pub fn Light.shade(self, color: Rgb, exposure: F32, lamps: Rgb) -> Rgb {
   // Eyes lose their colors in the dark, but not by lamplight.
   gray = shading.gray(color.r * 0.3 + color.g * 0.6 + color.b * 0.1)
   seen = color.mix(gray, @darkness * 0.72)
-  seen * (@palette.ambient + @palette.direct * exposure) + color * lamps
+
+  // A crowd of lamps is brighter than one, but not without limit.
+  seen * (@palette.ambient + @palette.direct * exposure) + color * (lamps / (lamps * 0.55 + 1) * 1.2)
 }
 
 // How much of a pixel is inside a shape, given the distance outside its edge.

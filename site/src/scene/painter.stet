@@ -94,7 +94,7 @@ fn Picture.paint_figures(self, edit pass: RenderPass, lamps: Texture, screen: Ve
 fn backdrop(at: Vec2, soil: SoilMap, marks: Rgba, lamps: Rgb, light: Light) -> Rgb {
   if at.y < layout.horizon { return sky.color_at(at, light) }
   surface = ground.surface_at(at, soil.at(at), light)
-  color = tracks.paint(surface.color, at, marks, light)
+  color = ground.with_dust(tracks.paint(surface.color, at, marks, light), at, light)
   exposure = surface.exposure * ground.clear_sky(at, light) * (1 - marks.r * 0.85)
   ground.with_haze(light.shade(color, exposure, lamps), at, light)
 }

@@ -14,7 +14,8 @@ pub fn orb(light: Light) -> Vec2 {
 
 pub fn color_at(at: Vec2, light: Light) -> Rgb {
   altitude = layout.horizon - at.y
-  air = light.palette.horizon.mix(light.palette.zenith, 1 - exp(max(altitude, 0) * -1.1))
+  clearness = 1 - exp(max(altitude, 0) * (light.wind * 0.75 - 1.1))
+  air = light.palette.horizon.mix(light.palette.zenith, clearness)
   open = with_orb(air + stars(at, light) * saturate(altitude), at, light)
   with_ranges(with_clouds(open, at, light), at, light)
 }
