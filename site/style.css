@@ -23,10 +23,10 @@ h2 { font-size: 1rem; }
 .panel button { color: inherit; }
 .panel button[aria-pressed="true"] { background: var(--ink); color: #221d40; }
 
-.almanac { position: absolute; inset: 10px 12px auto 16px; display: flex; justify-content: space-between; align-items: start; gap: 8px; pointer-events: none; }
-.almanac hgroup { display: block; text-shadow: 0 1px 3px rgb(16 16 56 / 0.9), 0 0 14px rgb(16 16 56 / 0.7); }
-.almanac h1 { font-size: 1.5rem; line-height: 1.2; }
-.almanac p { color: inherit; font-size: 0.9rem; }
+.almanac { position: absolute; inset: 8px 12px auto; display: flex; justify-content: space-between; align-items: start; gap: 8px; pointer-events: none; }
+.almanac hgroup { display: block; padding: 5px 14px 7px; }
+.almanac h1 { font-size: 1.3rem; line-height: 1.25; }
+.almanac p { color: inherit; font-size: 0.85rem; }
 .clock { margin-right: 0.7em; font-weight: 700; }
 .speeds { display: flex; gap: 2px; padding: 4px; }
 
@@ -62,7 +62,7 @@ h2 { font-size: 1rem; }
 .purse b { font-size: 0.95rem; line-height: 1; }
 .toasts { --toasts-inset: 4rem 0.75rem auto auto; }
 
-.caravan { position: absolute; top: 8px; left: 50%; translate: -50% 0; width: min(470px, 100vw - 24px); padding: 4px 6px 8px 14px; border-left: 4px solid var(--cloth); font-size: 0.86rem; line-height: 1.35; }
+.caravan { position: absolute; top: 8px; left: 50%; translate: -50% 0; width: min(420px, 100vw - 24px); padding: 4px 6px 8px 14px; border-left: 4px solid var(--cloth); font-size: 0.86rem; line-height: 1.35; }
 .caravan header { display: flex; justify-content: space-between; align-items: center; }
 .legend { color: var(--faint-ink); font-size: 0.75rem; }
 .legend i { font-style: normal; font-weight: 600; }
@@ -79,7 +79,7 @@ h2 { font-size: 1rem; }
   .desk { grid-template-columns: 1fr 1fr; gap: 6px; }
   .tools { grid-row: 2; grid-column: 1 / -1; justify-self: center; display: grid; justify-items: center; gap: 4px; }
   .advice { position: static; translate: none; }
-  .caravan { top: 72px; }
+  .caravan { top: 100px; }
   .goal small { display: none; }
 }
 
@@ -88,7 +88,6 @@ h2 { font-size: 1rem; }
   .desk { inset-inline: 6px; grid-template-columns: 3fr 2fr; align-items: stretch; }
   .accounts, .goal { padding: 7px 10px; }
   .toolbar button, .purse { width: 12.6vw; font-size: 0.8rem; }
-  .almanac h1 { font-size: 1.35rem; }
   .weather { display: block; }
 }
 
@@ -96,6 +95,6 @@ h2 { font-size: 1rem; }
 @media (max-height: 480px) {
   .desk { grid-template-columns: 1fr auto 1fr; }
   .tools { grid-row: auto; grid-column: auto; }
-  .advice, .accounts dl, .goal p, .goal small { display: none; }
+  .advice, .sign small, .almanac h1, .accounts dl, .goal p, .goal small { display: none; }
   .accounts h2, .goal h2 { font-size: 0.8rem; }
 }

@@ -262,3 +262,33 @@ test "a hot wind turns the horizon to dust" {
   expect tab.texts(css(".weather")) == ["Hot wind. Tomorrow: clear."]
   expect is_sandy(color_at(tab, vec2(24, -0.6)))
 }
+
+test "at noon, drips lie on the ground under the camels that rest at a pond" {
+  set_time_limit(12m)
+  tab = open_game()
+  wait(23s)
+
+  // A drip is small and brief, so this takes finer pixels and more frames.
+  tab.resize(1060, 652, pixel_ratio: 2.0)
+  tab.set_frame_rate(30)
+  wait(2s)
+  tab.set_frame_rate(4)
+  draw(tab)
+  underfoot = List.filled_by(40, k => middle_of(3, 4) + vec2(F32(k) * 0.04 - 0.8, 0.22))
+  colors = underfoot.map(point => color_at(tab, point))
+  expect colors.any(color => is_blue(color) and color.g > color.r)
+}
+
+test "on a phone, the panels fit the screen and keep clear of each other" {
+  set_time_limit(5m)
+  tab = open_game()
+  tab.resize(390, 800)
+  wait(500ms)
+  tab.press("n")
+  panels = tab.bounding_boxes(css(".panel"))
+  expect panels.size == 6
+  for k, panel in panels {
+    expect panel.x >= 0.0 and panel.x + panel.width <= 390.0 and panel.y + panel.height <= 800.0
+    expect not panels[..k].any(other => other.overlaps(panel))
+  }
+}

@@ -22,6 +22,17 @@ pub fn Camera.new(width: F64, height: F64) -> Camera {
   camera
 }
 
+// A view that's zoomed in is kept, unless the window has been turned on its side.
+pub fn Camera.resize(edit self, width: F64, height: F64) {
+  is_zoomed = @width > 0.0 and @place.scale > @farthest_scale()
+  if is_zoomed and (width < height) == (@width < @height) {
+    (@width, @height) = (width, height)
+    @follow(Motion { x: 0.0, y: 0.0 })
+  } else {
+    self = Camera(width, height)
+  }
+}
+
 fn Camera.farthest_scale(self) -> F64 { min(@width / whole_width, @height / whole_height) }
 
 pub fn Camera.follow(edit self, motion: Motion) {

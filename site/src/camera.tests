@@ -20,3 +20,12 @@ test "a phone starts near enough to see the ponds" {
   shown = Camera(390.0, 800.0).shown()
   expect shown.top_left.x < 2 and 7 < shown.size.x < 12
 }
+
+test "a window that's resized keeps its zoom, or else goes on showing the whole map" {
+  var zoomed = Camera(1060.0, 652.0), whole = Camera(1060.0, 652.0)
+  zoomed.follow(Motion { x: 300.0, y: 400.0, scale: 3.0 })
+  corner = zoomed.shown().top_left
+  zoomed.resize(1060.0, 600.0)
+  whole.resize(1060.0, 600.0)
+  expect is_near(zoomed.shown().top_left, corner) and whole == Camera(1060.0, 600.0)
+}

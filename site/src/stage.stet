@@ -10,7 +10,7 @@ var pointers = gestures.Pointers.new()
 var is_main_button = false
 
 pub fn fit(width: F64, height: F64) {
-  if (width, height) != (@camera.width, @camera.height) { @camera = Camera(width, height) }
+  if (width, height) != (@camera.width, @camera.height) { @camera.resize(width, height) }
 }
 
 pub fn move_view(motion: Motion) { @camera.follow(motion) }

@@ -8,7 +8,7 @@ pub view Almanac() {
   live hour = game.world.hour
 
   <header class="almanac">
-    <hgroup>
+    <hgroup class="panel">
       <h1>"Ice for the Distant City"</h1>
       <p>
         <span class="clock">"{words.day(@hour)}, {words.time_of_day(@hour)}"</span>

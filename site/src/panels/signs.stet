@@ -8,7 +8,7 @@ import ../stage
 
 // The signs keep clear of the ways that caravans come in by.
 table offset(market: Market) -> Vec2 {
-  :anar  => vec2(-2.4, -0.35)
+  :anar  => vec2(0.5, -2.5)
   :qaleh => vec2(3, -2.3)
   :city  => vec2(1.1, -3.7)
 }

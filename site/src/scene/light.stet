@@ -29,8 +29,8 @@ const golden = Palette {
 }
 
 const noon = Palette {
-  ambient: rgb(0.47, 0.47, 0.62),
-  direct: rgb(0.62, 0.58, 0.42),
+  ambient: rgb(0.42, 0.42, 0.56),
+  direct: rgb(0.58, 0.53, 0.38),
   zenith: srgb(0x4b97d6),
   horizon: srgb(0xd3e8ea),
 }

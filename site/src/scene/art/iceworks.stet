@@ -3,7 +3,7 @@ import shading { Vec2, floor, fract, noise, rgb, saturate, sin, smoothstep, srgb
 import ../shapes
 import ./sketch { Sketch }
 
-const mud_brick = srgb(0xe3bd92)
+const mud_brick = srgb(0xc98d62)
 const pale_brick = srgb(0xfff0d4)
 const doorway = srgb(0x33222a)
 const pond_water = srgb(0x2a86a8)
@@ -22,6 +22,7 @@ pub fn ice_house(edit sketch: Sketch, fullness: F32) {
   course = (y + 0.14 * saturate(1 - x * x * 1.8)) * 7
   radius = 0.76 * saturate(1 - (max(floor(course) + fract(course) * 0.4, 0) / 11).pow(1.9)).pow(0.8)
   cone = max(x.abs() - radius, max(-course, course - 10.6) / 7)
+  sketch.fill(cone - 0.02, mud_brick * 0.45, 0.3)
   ledge = smoothstep(0.6, 0.75, fract(course))
   sketch.fill(
     cone,
