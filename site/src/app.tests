@@ -2,7 +2,10 @@ import shading { vec2 }
 import test_tabs { BrowserTab, TestColor, css, open_tab, wait }
 import ./rules/hexes
 import ./rules/opening
+import ./scene/art/figure { Figure }
+import ./scene/herd { Herd }
 import ./scene/layout
+import ./scene/tracks
 import ./viewing {
   brightness, color_at, colors_around, draw, is_blue, is_green, is_ice, is_sandy, middle_of,
   open_game, point_at, tap,
@@ -291,4 +294,30 @@ test "on a phone, the panels fit the screen and keep clear of each other" {
     expect panel.x >= 0.0 and panel.x + panel.width <= 390.0 and panel.y + panel.height <= 800.0
     expect not panels[..k].any(other => other.overlaps(panel))
   }
+}
+
+// How many pixels of ice there are, in a line up through a standing camel's load.
+fn height_of_block(tab: BrowserTab, camel: Figure) -> Int {
+  List
+    .filled_by(17, k => camel.foot - vec2(0.045 * camel.heading, 0.28 + F32(k) * 0.025))
+    .count(point => is_ice(color_at(tab, point)))
+}
+
+test "a block that has come far is drawn smaller than a fresh one" {
+  set_time_limit(12m)
+  world = opening.new_world()
+  var herd = Herd()
+  for _ in 0..20 {
+    herd.step(world.ledger.caravans, tracks.waypoints(world.land), 0, 0.2)
+  }
+
+  camels = herd.figures()
+    .filter(it => it.kind == :camel and it.pose.crouch == 0 and it.foot.x > 5)
+    .sorted_by(it => it.amount)
+
+  tab = open_game()
+  tab.click("Pause")
+  draw(tab)
+  (far, fresh) = (height_of_block(tab, camels[0]), height_of_block(tab, camels[camels.size - 1]))
+  expect far >= 2 and fresh >= far + 3
 }
