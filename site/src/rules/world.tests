@@ -127,3 +127,22 @@ test "the old roads join neighbors, on ground that can be crossed" {
     expect terrain.is_passable(road.from) and terrain.is_passable(road.to)
   }
 }
+
+test "loads combine only while they stand in one cell, and only if they're for one market" {
+  var world = World(improved_land(), 0), pairs = 0
+  for _ in 0..21 * 24 {
+    var journeys = Map.of(world.ledger.caravans, it => (it.id, it.journey))
+    for _, edit journey in journeys { journey.pass_hour() }
+    for event in world.pass_hour() {
+      :combined(keeper, joiner) = event else continue
+
+      // A load that left its pond in this very hour has no journey here.
+      (some(a), some(b)) = (journeys.get(keeper), journeys.get(joiner)) else continue
+      expect a.market == b.market and a.cell == b.cell
+      expect not a.is_between_cells() and not b.is_between_cells()
+      pairs += 1
+    }
+  }
+
+  expect pairs > 10
+}
