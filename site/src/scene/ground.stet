@@ -103,7 +103,8 @@ pub fn clear_sky(at: Vec2, light: Light) -> F32 {
 // A hot wind drives long streamers of dust over the ground.
 pub fn with_dust(color: Rgb, at: Vec2, light: Light) -> Rgb {
   if light.wind == 0 { return color }
-  streamers = billows(vec2(at.x * 0.3 - light.time * 0.7, at.y * 3.2 + sin(at.x * 0.6 + light.time) * 0.5))
+  streamers =
+    billows(vec2(at.x * 0.3 - light.time * 0.7, at.y * 3.2 + sin(at.x * 0.6 + light.time) * 0.5))
   color.mix(dust, (0.1 + smoothstep(0.5, 0.8, streamers) * 0.5) * light.wind)
 }
 

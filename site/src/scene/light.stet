@@ -110,7 +110,8 @@ pub fn Light.shade(self, color: Rgb, exposure: F32, lamps: Rgb) -> Rgb {
   seen = color.mix(gray, @darkness * 0.72)
 
   // A crowd of lamps is brighter than one, but not without limit.
-  seen * (@palette.ambient + @palette.direct * exposure) + color * (lamps / (lamps * 0.55 + 1) * 1.2)
+  seen * (@palette.ambient + @palette.direct * exposure)
+    + color * (lamps / (lamps * 0.55 + 1) * 1.2)
 }
 
 // How much of a pixel is inside a shape, given the distance outside its edge.
