@@ -48,7 +48,7 @@ pub fn SoilMap.at(self, point: Vec2) -> Soil {
   Soil {
     dunes: loose.r,
     salt: loose.g,
-    sea: loose.b * (1 - firm.b),
+    sea: loose.b * max(1 - firm.b * 2.5, 0),
     hollow: firm.r,
     cliffs: firm.g,
     town: firm.b,

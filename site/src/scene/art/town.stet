@@ -30,7 +30,7 @@ fn box(edit sketch: Sketch, x: F32, bottom: F32, half_width: F32, height: F32, c
     color,
     sketch.facing(turn) * 0.75,
   )
-  roof = shapes.wall(sketch.at, x, bottom + height, half_width, half_width * 0.3)
+  roof = shapes.wall(sketch.at, x, bottom + height - 0.03, half_width, half_width * 0.3 + 0.03)
   sketch.fill(roof, color.mix(whitewash, 0.35), 1.15)
 }
 
