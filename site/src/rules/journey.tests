@@ -1,6 +1,7 @@
 import ./helpers { pave_row }
 import ./land { Land }
 import ./melting { kilogram }
+import ./weather
 
 const house = hexes.at(6, 8)
 const at_dusk = Start { market: :city, cell: house, hour: 19 }
@@ -37,4 +38,18 @@ test "a step along a road takes two hours, as the caravan tells those who wait f
   expect journey.is_between_cells() and journey.cell == house
   journey.pass_hour()
   expect not journey.is_between_cells() and journey.cell == next
+}
+
+test "a caravan waits for company that's due at noon, and the two then wait for the dark" {
+  var country = Land {}
+  pave_row(edit country, 8, 18, 22)
+  country.works[hexes.at(18, 8)] = :ice_house
+  (guide, at_dawn) = (Guide(country), Start { market: :city, cell: hexes.at(18, 8), hour: 6 })
+  company = Company { hours: 6, ice: 100 * kilogram }
+  plan = decide(guide, at_dawn, 300 * kilogram, [company]).choice.plan
+  expect plan.company == company
+
+  rest = plan.legs.find_where(leg => leg.stage != :resting) else panic("it never leaves")
+  expect weather.is_dark(6 + rest)
+  expect plan.legs[6..] == guide.best_route(Start { ..at_dawn, hour: 12 })
 }

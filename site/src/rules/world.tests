@@ -146,3 +146,102 @@ test "loads combine only while they stand in one cell, and only if they're for o
 
   expect pairs > 10
 }
+
+// ## Caravans that are set on the road by hand
+
+const house = hexes.at(6, 8)
+const up_the_road = hexes.at(3, 8)
+
+// One straight road to the city, with an ice house on it and no ponds.
+fn one_road(hour: Hour) -> World {
+  var land = Land {}
+  pave_row(edit land, 8, 3, 22)
+  land.works[house] = :ice_house
+  World { land, silver: 0, hour, guide: Frozen.of(Guide(land)) }
+}
+
+fn World.set_out(edit self, cell: Cell, ice: Grams, market: Market = :city) {
+  guide = @guide else panic("the land hasn't been surveyed")
+  @ledger.freeze(cell, ice)
+  @ledger.load(journey.decide(guide, Start { market, cell, hour: @hour }, ice, []))
+  @plan_journeys(guide)
+}
+
+fn World.company_of(self, index: Size) -> Company? {
+  @ledger.caravans[index].journey.choice.plan.company
+}
+
+test "company comes when it was forecast to, with the ice that was forecast, and the share arrives" {
+  var world = one_road(each(0, 12, 19, 3 * 24 + 22))
+  world.set_out(house, 100 * kilogram)
+  world.set_out(up_the_road, 900 * kilogram)
+  company = world.company_of(0) else panic("the small load doesn't wait")
+  arriving = copy world.ledger.caravans[0].journey.choice.arriving
+
+  for _ in 1..company.hours { expect world.pass_hour().is_empty() }
+  expect world.pass_hour() == [:combined(1, 2)]
+  own = melting.after_hours(100 * kilogram, List.filled(company.hours, 6))
+  expect world.ledger.caravans.map(it => it.ice) == [own + company.ice]
+
+  while not world.ledger.caravans.is_empty() { world.pass_hour() }
+  expect world.ledger.sold * own / (own + company.ice) == arriving > 0
+}
+
+// A camel carries 140 kg.
+test "loads wait for each other and combine to make nine camels, but not ten" {
+  (small, large) = each((1, 8), (2, 7), (1, 9), (2, 8))
+  var world = one_road(19)
+  world.set_out(house, small * 140 * kilogram)
+  world.set_out(up_the_road, large * 140 * kilogram)
+  expect (world.company_of(0) is not none) == (small + large == 9)
+
+  var together = one_road(12)
+  together.set_out(house, small * 140 * kilogram)
+  together.set_out(house, large * 140 * kilogram)
+  together.pass_hour()
+  expect together.ledger.caravans.map(it => Int(it.camels))
+    == if small + large == 9 { [9] } else { [small, large] }
+}
+
+test "nobody waits for a load that's bound for another market, or that has gone by" {
+  var world = one_road(19)
+  world.set_out(house, 100 * kilogram, market: :qaleh)
+  world.set_out(up_the_road, 900 * kilogram)
+  world.set_out(house + 1, 900 * kilogram, market: :qaleh)
+  expect world.ledger.caravans[1].journey.coming_to(house, 900 * kilogram) is not none
+  expect world.company_of(0) is none
+}
+
+// Two hours at heats of 12 and 11 leave 993.5 kg. The city pays 20 for 100 kg, times
+// 3000 / (3000 + glut), and the gluts here are 0, 500, 1000 and 3000 kg.
+test "half of the ice that's bound for a market counts against its price, and no other ice does" {
+  var world = one_road(19)
+  world.set_out(hexes.at(21, 8), 1000 * kilogram)
+  offered = copy world.ledger.caravans[0].journey
+  expect offered.choice.arriving / kilogram == 993
+
+  expect one_road(19).takings(offered) == 198
+  expect world.takings(offered) == 170
+  world.set_out(house, 1000 * kilogram, market: :anar)
+  expect world.takings(offered) == 170
+  world.set_out(house, 1000 * kilogram)
+  expect world.takings(offered) == 149
+  world.demands[Int(Market.city)].glut = 2000 * kilogram
+  expect world.takings(offered) == 99
+}
+
+test "a new load turns to another market when plenty is already bound for its first choice" {
+  var quiet = World(with_ponds([hexes.at(3, 10)]), 0)
+  for _ in 0..6 { quiet.pass_hour() }
+  var crowded = copy quiet
+  quiet.pass_hour()
+  first_choice = quiet.ledger.caravans[0].journey.market
+
+  for _ in 0..3 {
+    crowded.set_out(house, 1200 * kilogram, market: first_choice)
+  }
+
+  crowded.pass_hour()
+  expect crowded.ledger.caravans.size == 4
+  expect crowded.ledger.caravans[3].journey.market != first_choice
+}
