@@ -5,19 +5,30 @@ import ./land { Stretch }
 import ./markets { Market }
 import ./melting { Grams }
 import ./routes { Guide, Leg, Start }
+import ./weather { Hour }
 
-// `cell` is where it last stood, and `hours_done` counts from when it made its choice there.
+// `cell` is where it last stood. It made its choice at `decided_at`, for a load of `decided_for`,
+// and `hours_done` counts from then.
 pub type Journey {
   pub readonly market: Market,
   pub readonly cell: Cell,
+  pub readonly decided_at: Hour,
+  pub readonly decided_for: Grams,
   pub readonly choice: Choice,
   pub readonly hours_done: Size = 0,
 }
+  claim routes.is_journey(@choice.plan.legs, @decided_at, @market)
+  claim @hours_done < @choice.plan.legs.size
+    or (@hours_done == @choice.plan.legs.size and @has_arrived())
+
+// The hour that it has got to.
+pub spec fn Journey.now(self) -> Int { @decided_at + @hours_done }
 
 // `coming` has the caravans that this one could combine with, if it waited for them.
 pub fn decide(guide: Guide, start: Start, ice: Grams, coming: [Company]) -> Journey {
   spec at_once = Plan { legs: guide.route(start, 0) }
   claim result.cell == start.cell and result.market == start.market and result.hours_done == 0
+  claim result.decided_at == start.hour and result.decided_for == ice
   claim if result.choice.plan.begins_with_rest() {
     result.choice.plan.forecast(ice) > at_once.forecast(ice)
   }
@@ -27,11 +38,20 @@ pub fn decide(guide: Guide, start: Start, ice: Grams, coming: [Company]) -> Jour
 
   waits = ways_to_wait(guide, start, coming)
   choice = forecast.choose(ice, Plan { legs: guide.route(start, 0) }, waits)
-  Journey { market: start.market, cell: start.cell, choice }
+  Journey {
+    market: start.market,
+    cell: start.cell,
+    decided_at: start.hour,
+    decided_for: ice,
+    choice,
+  }
 }
 
 // A caravan may wait for cooler hours anywhere, but for company only in an ice house.
 fn ways_to_wait(guide: Guide, start: Start, coming: [Company]) -> List<Plan> {
+  claim every plan in result { routes.is_journey(plan.legs, start.hour, start.market) }
+  claim every plan in result { plan.legs.is_empty() == (start.cell == start.market.cell) }
+
   var plans = List<Plan>()
   if guide.best_rest(start) > 0 { plans.push(Plan { legs: guide.best_route(start) }) }
   if not guide.is_ice_house(start.cell) { return plans }

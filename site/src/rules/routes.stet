@@ -120,15 +120,50 @@ fn Guide.is_cooler_to_rest(self, start: Start) -> Bool {
 pub data Leg { cell: Cell, stage: Stage, cover: Cover, heat: Heat }
 pub type Stage = resting | walking | reaching
 
+// Each leg has the heat of its own hour, when the first begins at `hour`.
+spec fn follows_the_weather(legs: [Leg], hour: Hour) -> Bool {
+  hour + legs.size <= Int.max_value()
+    and every k, leg in legs { leg.heat == weather.heat(leg.cover, hour + k) }
+}
+
+// Nobody stops to rest halfway between two cells.
+spec fn finishes_each_step(legs: [Leg]) -> Bool {
+  every k, leg in legs {
+    if leg.stage == :walking { k + 1 < legs.size and legs[k + 1].stage != :resting }
+  }
+}
+
+spec fn ends_at(legs: [Leg], cell: Cell) -> Bool {
+  legs.last() is some(leg) and leg.cell == cell and leg.stage == :reaching
+}
+
+// Whether these legs could really be walked from `hour` on, and go all the way to market.
+pub spec fn is_journey(legs: [Leg], hour: Hour, market: Market) -> Bool {
+  follows_the_weather(legs, hour)
+    and finishes_each_step(legs)
+    and (legs.is_empty() or ends_at(legs, market.cell))
+}
+
 // The whole journey of a caravan that first rests for just this long, and then follows the guide.
 pub fn Guide.route(self, start: Start, first_rest: Size) -> List<Leg> {
   claim if first_rest == 0 { result.first()?.stage != :resting }
+  claim is_journey(result, start.hour, start.market)
+  claim result.is_empty() == (start.cell == start.market.cell)
 
   var legs = List<Leg>(), now = start, rest = first_rest
   while now.cell != now.market.cell {
     invariant if first_rest == 0 {
       if legs.is_empty() { rest == 0 } else { legs[0].stage != :resting }
     }
+
+    invariant now.market == start.market and now.hour == start.hour + legs.size
+    invariant if legs.is_empty() {
+      now.cell == start.cell
+    } else {
+      start.cell != start.market.cell and ends_at(legs, now.cell)
+    }
+
+    invariant follows_the_weather(legs, start.hour) and finishes_each_step(legs)
 
     legs.append(@rest_legs(now, rest))
     now.hour += rest
