@@ -24,6 +24,19 @@ pub type Journey {
 // The hour that it has got to.
 pub spec fn Journey.now(self) -> Int { @decided_at + @hours_done }
 
+// It hasn't set off yet, or else its last hour was a rest or the end of a step.
+pub spec fn Journey.is_standing(self) -> Bool {
+  @hours_done == 0 or @choice.plan.legs[@hours_done - 1].stage is :resting | :reaching
+}
+
+// Whether this journey begins just where and when another has got to, and is for the same market.
+pub spec fn Journey.takes_over_from(self, earlier: Journey) -> Bool {
+  earlier.is_standing()
+    and @hours_done == 0
+    and (@market, @cell) == (earlier.market, earlier.cell)
+    and @decided_at == earlier.now()
+}
+
 // `coming` has the caravans that this one could combine with, if it waited for them.
 pub fn decide(guide: Guide, start: Start, ice: Grams, coming: [Company]) -> Journey {
   spec at_once = Plan { legs: guide.route(start, 0) }

@@ -8,6 +8,19 @@ pub const camel_load = 140 * kilogram
 
 pub data Caravan { id: Int, ice: Grams, camels: Size, journey: Journey }
 
+// The rule for combining, apart from where the two are. It's written out here for the proofs, so
+// that a slip in the code that looks for such pairs isn't made in the rule too.
+pub spec fn suit_each_other(a: Caravan, b: Caravan) -> Bool {
+  a.id != b.id and a.journey.market == b.journey.market and a.camels + b.camels <= 9
+}
+
+pub spec fn may_combine(a: Caravan, b: Caravan) -> Bool {
+  suit_each_other(a, b)
+    and a.journey.cell == b.journey.cell
+    and a.journey.is_standing()
+    and b.journey.is_standing()
+}
+
 // `sheets` has the ice that lies on each cell's pond.
 pub type Ledger {
   pub readonly sheets: List<Grams> = List.filled(hexes.count, 0),
@@ -34,6 +47,7 @@ pub fn Ledger.freeze(edit self, pond: Cell, ice: Grams) {
 
 // Loads all of a pond's ice onto a new caravan.
 pub fn Ledger.load(edit self, take journey: Journey) {
+  proved require journey.hours_done == 0 and journey.decided_for == @sheets[journey.cell]
   claim (@made, @sold, @melted) == old (@made, @sold, @melted)
   claim @caravans.last()?.ice == (old @sheets)[journey.cell] and @sheets[journey.cell] == 0
 
@@ -55,7 +69,12 @@ pub fn Ledger.pass_hour(edit self, index: Size) -> Grams {
   drips
 }
 
+// Gives a standing caravan a new plan, which has to have been made for its own load, where it is
+// and when. So a caravan never jumps, changes its market, or rests on another's forecast.
 pub fn Ledger.steer(edit self, index: Size, take journey: Journey) {
+  require index < @caravans.size
+  proved require journey.takes_over_from(@caravans[index].journey)
+  proved require journey.decided_for == @caravans[index].ice
   claim (@made, @sold, @melted) == old (@made, @sold, @melted)
   claim @caravans[index].ice == old @caravans[index].ice
 
@@ -65,6 +84,7 @@ pub fn Ledger.steer(edit self, index: Size, take journey: Journey) {
 // Moves a later caravan's ice and camels to an earlier one.
 pub fn Ledger.combine(edit self, keeper: Size, joiner: Size) {
   require keeper < joiner < @caravans.size
+  proved require may_combine(@caravans[keeper], @caravans[joiner])
   claim @caravans[keeper].ice == old (@caravans[keeper].ice + @caravans[joiner].ice)
 
   // Combining makes no ice, and loses none.

@@ -24,6 +24,11 @@ pub type World {
   demands: List<Demand> = Market.all.map(_ => Demand {}),
   guide: Frozen<Guide>? = none,
 }
+  // No caravan is steered by a survey of land that has since changed.
+  claim if @guide is some(guide) { guide.value == Guide(@land) }
+
+  // Every caravan keeps the world's time, and so melts in the weather that the page shows.
+  claim every caravan in @ledger.caravans { caravan.journey.now() == @hour }
 
 // Things that happened in an hour, which the picture and the page may want to show.
 pub type Event =
@@ -70,7 +75,6 @@ pub fn World.pass_hour(edit self) -> ignorable List<Event> {
   @move_caravans()
   @verges.pass_hour()
   for edit demand in @demands { demand.pass_hour() }
-  @hour += 1
 
   var events = @end_journeys()
   if @hour % 24 == weather.sunrise { @load_ponds(guide) }
@@ -86,11 +90,19 @@ fn World.freeze_ponds(edit self) {
   for pond in @ponds() { @ledger.freeze(pond, weather.at(@hour).frost) }
 }
 
+// The clock moves on with the caravans.
 fn World.move_caravans(edit self) {
   for index in 0..@ledger.caravans.size {
+    invariant @ledger.caravans.size == old @ledger.caravans.size
+    invariant every k, caravan in @ledger.caravans {
+      caravan.journey.now() == if k < index { @hour + 1 } else { @hour }
+    }
+
     stretch = @ledger.caravans[index].journey.stretch()
     @verges.drip(stretch, @ledger.pass_hour(index))
   }
+
+  @hour += 1
 }
 
 fn World.end_journeys(edit self) -> List<Event> {
@@ -122,15 +134,25 @@ fn World.take_payment(edit self, market: Market, ice: Grams) -> List<Event> {
   events
 }
 
-// Each load goes to the market that's forecast to pay the most for what's left of it.
 fn World.load_ponds(edit self, guide: Guide) {
   for cell in @ponds() {
     ice = @ledger.sheets[cell]
-    if ice == 0 { continue }
-    journeys =
-      Market.all.map(market => journey.decide(guide, Start { market, cell, hour: @hour }, ice, []))
-    @ledger.load(journeys.max_by(it => @takings(it)) else panic("there are no markets"))
+    if ice > 0 { @ledger.load(@first_journey(guide, cell, ice)) }
   }
+}
+
+// Each load goes to the market that's forecast to pay the most for what's left of it.
+fn World.first_journey(self, guide: Guide, cell: Cell, ice: Grams) -> Journey {
+  claim result.cell == cell and result.decided_for == ice
+  claim result.decided_at == @hour and result.hours_done == 0
+  claim every market in Market.all {
+    @takings(journey.decide(guide, Start { market, cell, hour: @hour }, ice, []))
+      <= @takings(result)
+  }
+
+  journeys =
+    Market.all.map(market => journey.decide(guide, Start { market, cell, hour: @hour }, ice, []))
+  journeys.max_by(it => @takings(it)) else panic("there are no markets")
 }
 
 // The ice that's already on its way will lower the price, though the town will have used some.
