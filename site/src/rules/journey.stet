@@ -46,6 +46,9 @@ pub fn decide(guide: Guide, start: Start, ice: Grams, coming: [Company]) -> Jour
     result.choice.plan.forecast(ice) > at_once.forecast(ice)
   }
 
+  claim result.choice.arriving == result.choice.plan.forecast(ice)
+  claim result.choice.if_leaving == at_once.forecast(ice)
+
   // However a caravan waits, it never expects to deliver less for it.
   claim result.choice.plan.forecast(ice) >= at_once.forecast(ice)
 

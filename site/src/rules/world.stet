@@ -1,6 +1,6 @@
 // The whole ice trade, which moves on an hour at a time.
 import ./building { Order, Refusal }
-import ./forecast { Company }
+import ./forecast { Company, Plan }
 import ./hexes { Cell }
 import ./journey { Journey }
 import ./land { Land }
@@ -67,7 +67,26 @@ pub fn World.obey(edit self, order: Order) -> Refusal? {
 
 // ## The hours
 
+// The brief's rule for waiting. The caravan made its choice in this very hour, and both forecasts
+// are for the load that it has now.
+spec fn waits_for_more(caravan: Caravan, guide: Guide, hour: Hour) -> Bool {
+  (journey, choice) = (caravan.journey, caravan.journey.choice)
+  at_once = Plan {
+    legs: guide.route(Start { market: journey.market, cell: journey.cell, hour }, 0),
+  }
+
+  journey.hours_done == 0
+    and choice.arriving > choice.if_leaving
+    and choice.arriving == choice.plan.forecast(caravan.ice)
+    and choice.if_leaving == at_once.forecast(caravan.ice)
+}
+
 pub fn World.pass_hour(edit self) -> ignorable List<Event> {
+  claim @hour == old @hour + 1 and identical(@land, old @land)
+  claim every caravan in @ledger.caravans {
+    if caravan.journey.is_resting() { waits_for_more(caravan, Guide(@land), @hour) }
+  }
+
   guide = @guide else Frozen.of(Guide(@land))
   @guide = guide
 
@@ -92,6 +111,8 @@ fn World.freeze_ponds(edit self) {
 
 // The clock moves on with the caravans.
 fn World.move_caravans(edit self) {
+  claim @hour == old @hour + 1 and identical(@land, old @land)
+
   for index in 0..@ledger.caravans.size {
     invariant @ledger.caravans.size == old @ledger.caravans.size
     invariant every k, caravan in @ledger.caravans {
@@ -189,7 +210,19 @@ fn World.combine_loads(edit self) -> List<Event> {
 }
 
 fn World.plan_journeys(edit self, guide: Guide) {
+  claim @hour == old @hour and identical(@land, old @land)
+  claim every caravan in @ledger.caravans {
+    if caravan.journey.is_resting() { waits_for_more(caravan, guide, @hour) }
+  }
+
   for index in 0..@ledger.caravans.size {
+    invariant @ledger.caravans.size == old @ledger.caravans.size
+    invariant every k in 0..index {
+      if @ledger.caravans[k].journey.is_resting() {
+        waits_for_more(@ledger.caravans[k], guide, @hour)
+      }
+    }
+
     caravan = @ledger.caravans[index]
     if caravan.journey.is_between_cells() { continue }
     start = Start { market: caravan.journey.market, cell: caravan.journey.cell, hour: @hour }
