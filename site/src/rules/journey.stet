@@ -49,6 +49,11 @@ pub fn decide(guide: Guide, start: Start, ice: Grams, coming: [Company]) -> Jour
   claim result.choice.arriving == result.choice.plan.forecast(ice)
   claim result.choice.if_leaving == at_once.forecast(ice)
 
+  // It waits for company only in an ice house, and only for company that it was told of.
+  claim if result.choice.plan.company is some(company) {
+    guide.is_ice_house(start.cell) and coming.has(company)
+  }
+
   // However a caravan waits, it never expects to deliver less for it.
   claim result.choice.plan.forecast(ice) >= at_once.forecast(ice)
 
@@ -67,6 +72,9 @@ pub fn decide(guide: Guide, start: Start, ice: Grams, coming: [Company]) -> Jour
 fn ways_to_wait(guide: Guide, start: Start, coming: [Company]) -> List<Plan> {
   claim every plan in result { routes.is_journey(plan.legs, start.hour, start.market) }
   claim every plan in result { plan.legs.is_empty() == (start.cell == start.market.cell) }
+  claim every plan in result {
+    if plan.company is some(company) { guide.is_ice_house(start.cell) and coming.has(company) }
+  }
 
   var plans = List<Plan>()
   if guide.best_rest(start) > 0 { plans.push(Plan { legs: guide.best_route(start) }) }
@@ -103,8 +111,27 @@ pub fn Journey.pass_hour(edit self) {
   @hours_done += 1
 }
 
+spec fn Journey.reaches_in(self, hours: Int, cell: Cell) -> Bool {
+  1 <= hours <= @legs_ahead().size
+    and @legs_ahead()[hours - 1].cell == cell
+    and @legs_ahead()[hours - 1].stage == :reaching
+}
+
+// Whether a load of `ice` that keeps to this journey will next come to a cell just as `company`
+// says.
+pub spec fn Journey.will_bring(self, company: Company, cell: Cell, ice: Grams) -> Bool {
+  @reaches_in(company.hours, cell)
+    and (every hours in 1..company.hours { not @reaches_in(hours, cell) })
+    and company.ice == melting.after_hours(ice, forecast.heats(@legs_ahead()[..company.hours]))
+}
+
 // When this journey will bring a load of `ice` to a cell, if it ever does.
 pub fn Journey.coming_to(self, cell: Cell, ice: Grams) -> Company? {
+  claim if result is some(company) { @will_bring(company, cell, ice) and company.ice <= ice }
+  claim if result is none {
+    every hours in 1..=@legs_ahead().size { not @reaches_in(hours, cell) }
+  }
+
   hours = 1 + try @legs_ahead().find_where(leg => leg.cell == cell and leg.stage == :reaching)
   Company { hours, ice: melting.after_hours(ice, forecast.heats(@legs_ahead()[..hours])) }
 }

@@ -1,5 +1,6 @@
 // All the ice in the world. Other modules can change it only through these methods, so its rule
 // holds whatever they do.
+import ./forecast { Company }
 import ./hexes { Cell }
 import ./journey { Journey }
 import ./melting { Grams, kilogram }
@@ -48,6 +49,7 @@ pub fn Ledger.freeze(edit self, pond: Cell, ice: Grams) {
 // Loads all of a pond's ice onto a new caravan.
 pub fn Ledger.load(edit self, take journey: Journey) {
   proved require journey.hours_done == 0 and journey.decided_for == @sheets[journey.cell]
+  proved require journey.choice.plan.company is none
   claim (@made, @sold, @melted) == old (@made, @sold, @melted)
   claim @caravans.last()?.ice == (old @sheets)[journey.cell] and @sheets[journey.cell] == 0
 
@@ -69,12 +71,23 @@ pub fn Ledger.pass_hour(edit self, index: Size) -> Grams {
   drips
 }
 
+// Whether a real caravan, which this one may combine with, plans to bring it just this company.
+pub spec fn Ledger.is_on_its_way(self, company: Company, host: Caravan) -> Bool {
+  any other in @caravans {
+    suit_each_other(host, other) and other.journey.will_bring(company, host.journey.cell, other.ice)
+  }
+}
+
 // Gives a standing caravan a new plan, which has to have been made for its own load, where it is
 // and when. So a caravan never jumps, changes its market, or rests on another's forecast.
 pub fn Ledger.steer(edit self, index: Size, take journey: Journey) {
   require index < @caravans.size
   proved require journey.takes_over_from(@caravans[index].journey)
   proved require journey.decided_for == @caravans[index].ice
+  proved require if journey.choice.plan.company is some(company) {
+    @is_on_its_way(company, @caravans[index])
+  }
+
   claim (@made, @sold, @melted) == old (@made, @sold, @melted)
   claim @caravans[index].ice == old @caravans[index].ice
 

@@ -19,6 +19,8 @@ pub type Guide { steps: List<List<Step>>, covers: List<Cover>, least_heat: List<
 fn slot(cell: Cell, hour: Hour) -> Int { hour % hours_in_week * hexes.count + cell }
 
 pub fn Guide.new(land: Land) -> Guide {
+  claim every cell: Cell { result.is_ice_house(cell) == land.has(:ice_house, cell) }
+
   var guide = Guide {
     steps: List.filled_by(hexes.count, cell => land.steps_from(cell)),
     covers: List.filled_by(hexes.count, cell => land.resting_cover(cell)),

@@ -26,6 +26,9 @@ pub type World {
 }
   // No caravan is steered by a survey of land that has since changed.
   claim if @guide is some(guide) { guide.value == Guide(@land) }
+  claim if @guide is some(guide) {
+    every cell: Cell { guide.is_ice_house(cell) == @land.has(:ice_house, cell) }
+  }
 
   // Every caravan keeps the world's time, and so melts in the weather that the page shows.
   claim every caravan in @ledger.caravans { caravan.journey.now() == @hour }
@@ -79,12 +82,19 @@ spec fn waits_for_more(caravan: Caravan, guide: Guide, hour: Hour) -> Bool {
     and choice.arriving > choice.if_leaving
     and choice.arriving == choice.plan.forecast(caravan.ice)
     and choice.if_leaving == at_once.forecast(caravan.ice)
+    and (choice.plan.company is none or guide.is_ice_house(journey.cell))
 }
 
 pub fn World.pass_hour(edit self) -> ignorable List<Event> {
   claim @hour == old @hour + 1 and identical(@land, old @land)
+  claim @guide is some(guide) and every caravan in @ledger.caravans {
+    if caravan.journey.is_resting() { waits_for_more(caravan, guide.value, @hour) }
+  }
+
   claim every caravan in @ledger.caravans {
-    if caravan.journey.is_resting() { waits_for_more(caravan, Guide(@land), @hour) }
+    if caravan.journey.is_resting() and caravan.journey.choice.plan.company is not none {
+      @land.has(:ice_house, caravan.journey.cell)
+    }
   }
 
   guide = @guide else Frozen.of(Guide(@land))
@@ -165,7 +175,7 @@ fn World.load_ponds(edit self, guide: Guide) {
 // Each load goes to the market that's forecast to pay the most for what's left of it.
 fn World.first_journey(self, guide: Guide, cell: Cell, ice: Grams) -> Journey {
   claim result.cell == cell and result.decided_for == ice
-  claim result.decided_at == @hour and result.hours_done == 0
+  claim result.decided_at == @hour and result.hours_done == 0 and result.choice.plan.company is none
   claim every market in Market.all {
     @takings(journey.decide(guide, Start { market, cell, hour: @hour }, ice, []))
       <= @takings(result)
@@ -231,6 +241,16 @@ fn World.plan_journeys(edit self, guide: Guide) {
 }
 
 fn World.company_for(self, caravan: Caravan) -> List<Company> {
+  claim every company in result { @ledger.is_on_its_way(company, caravan) }
+
+  // Nobody who could join it is overlooked.
+  claim every other in @ledger.caravans {
+    if ledger.suit_each_other(caravan, other)
+        and other.journey.coming_to(caravan.journey.cell, other.ice) is some(company) {
+      result.has(company)
+    }
+  }
+
   @ledger.caravans
     .filter(other => can_combine(caravan, other))
     .filter_map(other => other.journey.coming_to(caravan.journey.cell, other.ice))
