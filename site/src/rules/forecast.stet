@@ -14,6 +14,7 @@ pub fn Plan.begins_with_rest(self) -> Bool { @legs.first()?.stage == :resting }
 // What would reach the market. Of a combined stack, only this load's own share counts.
 pub fn Plan.forecast(self, ice: Grams) -> Grams {
   claim result <= ice
+  claim if @company is none { result == after_hours(ice, heats(@legs)) }
 
   company = @company else return after_hours(ice, heats(@legs))
   own = after_hours(ice, heats(@legs[..company.hours]))

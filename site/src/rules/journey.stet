@@ -49,13 +49,25 @@ pub fn decide(guide: Guide, start: Start, ice: Grams, coming: [Company]) -> Jour
   claim result.choice.arriving == result.choice.plan.forecast(ice)
   claim result.choice.if_leaving == at_once.forecast(ice)
 
-  // It waits for company only in an ice house, and only for company that it was told of.
+  // It waits for company only in an ice house, only for company that it was told of, and for long
+  // enough to meet it.
   claim if result.choice.plan.company is some(company) {
-    guide.is_ice_house(start.cell) and coming.has(company)
+    guide.is_ice_house(start.cell)
+      and coming.has(company)
+      and (result.has_arrived()
+        or routes.stays_for(result.choice.plan.legs, company.hours, start.cell))
   }
 
   // However a caravan waits, it never expects to deliver less for it.
   claim result.choice.plan.forecast(ice) >= at_once.forecast(ice)
+
+  // Nor does it pass up a wait that would pay, whether for cooler hours or for company.
+  claim result.choice.arriving >= Plan { legs: guide.best_route(start) }.forecast(ice)
+  claim if guide.is_ice_house(start.cell) {
+    every company in coming {
+      result.choice.arriving >= meeting(guide, start, company).forecast(ice)
+    }
+  }
 
   waits = ways_to_wait(guide, start, coming)
   choice = forecast.choose(ice, Plan { legs: guide.route(start, 0) }, waits)
@@ -73,19 +85,33 @@ fn ways_to_wait(guide: Guide, start: Start, coming: [Company]) -> List<Plan> {
   claim every plan in result { routes.is_journey(plan.legs, start.hour, start.market) }
   claim every plan in result { plan.legs.is_empty() == (start.cell == start.market.cell) }
   claim every plan in result {
-    if plan.company is some(company) { guide.is_ice_house(start.cell) and coming.has(company) }
+    if plan.company is some(company) {
+      guide.is_ice_house(start.cell)
+        and coming.has(company)
+        and (plan.legs.is_empty() or routes.stays_for(plan.legs, company.hours, start.cell))
+    }
+  }
+
+  claim guide.best_rest(start) == 0 or result.has(Plan { legs: guide.best_route(start) })
+  claim if guide.is_ice_house(start.cell) {
+    every company in coming { result.has(meeting(guide, start, company)) }
   }
 
   var plans = List<Plan>()
   if guide.best_rest(start) > 0 { plans.push(Plan { legs: guide.best_route(start) }) }
   if not guide.is_ice_house(start.cell) { return plans }
 
-  for company in coming {
-    rest_together = guide.best_rest(Start { ..start, hour: start.hour + company.hours })
-    plans.push(Plan { legs: guide.route(start, company.hours + rest_together), company })
-  }
-
+  for company in coming { plans.push(meeting(guide, start, company)) }
   plans
+}
+
+// The plan to wait until the company has come, and then for the best hour to leave with it.
+fn meeting(guide: Guide, start: Start, company: Company) -> Plan {
+  claim result.company == company
+  claim start.cell == start.market.cell or routes.stays_for(result.legs, company.hours, start.cell)
+
+  rest_together = guide.best_rest(Start { ..start, hour: start.hour + company.hours })
+  Plan { legs: guide.route(start, company.hours + rest_together), company }
 }
 
 pub fn Journey.legs_ahead(self) -> [Leg] { @choice.plan.legs[@hours_done..] }

@@ -62,6 +62,8 @@ pub fn Ledger.load(edit self, take journey: Journey) {
 pub fn Ledger.pass_hour(edit self, index: Size) -> Grams {
   claim (@made, @sold) == old (@made, @sold) and @melted == old @melted + result
   claim @caravans[index].ice == old @caravans[index].ice - result
+  claim @caravans[index].ice
+    == old melting.after_hour(@caravans[index].ice, @caravans[index].journey.leg().heat)
 
   edit caravan = @caravans[index]
   drips = caravan.ice - melting.after_hour(caravan.ice, caravan.journey.leg().heat)

@@ -146,16 +146,28 @@ pub spec fn is_journey(legs: [Leg], hour: Hour, market: Market) -> Bool {
     and (legs.is_empty() or ends_at(legs, market.cell))
 }
 
+// Whether the first `hours` of these legs, at least, are spent resting in a cell.
+pub spec fn stays_for(legs: [Leg], hours: Int, cell: Cell) -> Bool {
+  hours <= legs.size and every k in 0..hours { legs[k].stage == :resting and legs[k].cell == cell }
+}
+
 // The whole journey of a caravan that first rests for just this long, and then follows the guide.
 pub fn Guide.route(self, start: Start, first_rest: Size) -> List<Leg> {
   claim if first_rest == 0 { result.first()?.stage != :resting }
   claim is_journey(result, start.hour, start.market)
+  claim result.is_empty() or stays_for(result, first_rest, start.cell)
   claim result.is_empty() == (start.cell == start.market.cell)
 
   var legs = List<Leg>(), now = start, rest = first_rest
   while now.cell != now.market.cell {
     invariant if first_rest == 0 {
       if legs.is_empty() { rest == 0 } else { legs[0].stage != :resting }
+    }
+
+    invariant if legs.is_empty() {
+      rest == first_rest
+    } else {
+      stays_for(legs, first_rest, start.cell)
     }
 
     invariant now.market == start.market and now.hour == start.hour + legs.size

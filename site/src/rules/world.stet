@@ -70,6 +70,13 @@ pub fn World.obey(edit self, order: Order) -> Refusal? {
 
 // ## The hours
 
+// None of the caravans at or after `from` could combine with an earlier one.
+spec fn are_all_combined(caravans: [Caravan], from: Size) -> Bool {
+  every late in from..caravans.size {
+    every early in 0..late { not ledger.may_combine(caravans[early], caravans[late]) }
+  }
+}
+
 // The brief's rule for waiting. The caravan made its choice in this very hour, and both forecasts
 // are for the load that it has now.
 spec fn waits_for_more(caravan: Caravan, guide: Guide, hour: Hour) -> Bool {
@@ -87,6 +94,7 @@ spec fn waits_for_more(caravan: Caravan, guide: Guide, hour: Hour) -> Bool {
 
 pub fn World.pass_hour(edit self) -> ignorable List<Event> {
   claim @hour == old @hour + 1 and identical(@land, old @land)
+  claim are_all_combined(@ledger.caravans, 0)
   claim @guide is some(guide) and every caravan in @ledger.caravans {
     if caravan.journey.is_resting() { waits_for_more(caravan, guide.value, @hour) }
   }
@@ -206,8 +214,12 @@ fn stand_together(a: Journey, b: Journey) -> Bool {
 }
 
 fn World.combine_loads(edit self) -> List<Event> {
+  claim are_all_combined(@ledger.caravans, 0)
+
   var events = List<Event>()
   for joiner in reverse 0..@ledger.caravans.size {
+    invariant joiner <= @ledger.caravans.size and are_all_combined(@ledger.caravans, joiner)
+
     late = @ledger.caravans[joiner]
     keeper = @ledger.caravans[..joiner].find_where(
       early => can_combine(early, late) and stand_together(early.journey, late.journey)
@@ -221,12 +233,14 @@ fn World.combine_loads(edit self) -> List<Event> {
 
 fn World.plan_journeys(edit self, guide: Guide) {
   claim @hour == old @hour and identical(@land, old @land)
+  claim if are_all_combined(old @ledger.caravans, 0) { are_all_combined(@ledger.caravans, 0) }
   claim every caravan in @ledger.caravans {
     if caravan.journey.is_resting() { waits_for_more(caravan, guide, @hour) }
   }
 
   for index in 0..@ledger.caravans.size {
     invariant @ledger.caravans.size == old @ledger.caravans.size
+    invariant if are_all_combined(old @ledger.caravans, 0) { are_all_combined(@ledger.caravans, 0) }
     invariant every k in 0..index {
       if @ledger.caravans[k].journey.is_resting() {
         waits_for_more(@ledger.caravans[k], guide, @hour)
