@@ -34,6 +34,16 @@ pub type Ledger {
   // Every gram that was ever made is on a pond, with a caravan, sold or melted.
   claim @made == @sheets.sum() + @caravans.sum(ice_of) + @sold + @melted
 
+  // No two caravans share an id, and the oldest comes first.
+  claim every k, caravan in @caravans {
+    caravan.id < @next_id and every earlier in 0..k { @caravans[earlier].id < caravan.id }
+  }
+
+  // What's been made, sold or melted stays so.
+  claim every method {
+    @made >= old @made and @sold >= old @sold and @melted >= old @melted
+  }
+
 fn ice_of(caravan: Caravan) -> Int { caravan.ice }
 
 pub fn Ledger.new() -> Ledger { Ledger {} }

@@ -33,11 +33,26 @@ pub type World {
   // Every caravan keeps the world's time, and so melts in the weather that the page shows.
   claim every caravan in @ledger.caravans { caravan.journey.now() == @hour }
 
+  // The towns have bought just the ice that the ledger counts as sold.
+  claim @demands.sum(demand => Int(demand.bought)) == @ledger.sold
+
 // Things that happened in an hour, which the picture and the page may want to show.
 pub type Event =
   | combined(keeper: Int, joiner: Int)
   | sold(market: Market, ice: Grams, silver: Size)
   | reached(Milestone)
+
+spec fn ice_sold(event: Event) -> Int {
+  if event is :sold(_, ice, _) { ice } else { 0 }
+}
+
+spec fn silver_earned(event: Event) -> Int {
+  match event {
+    :combined(_, _) => 0
+    :sold(_, _, silver) => silver
+    :reached(milestone) => milestone.reward
+  }
+}
 
 pub fn World.new(take land: Land, silver: Size) -> World { World { land, silver } }
 
@@ -70,6 +85,21 @@ pub fn World.obey(edit self, order: Order) -> Refusal? {
 
 // ## The hours
 
+// The ice that all the ponds make in this hour.
+spec fn World.frost(self) -> Int {
+  if weather.is_dark(@hour) {
+    @land.works.keys().count(cell => @land.works.get(cell) == :pond) * weather.at(@hour).frost
+  } else {
+    0
+  }
+}
+
+// What a caravan loses in the coming hour. It's for claims, where it's none if the call would
+// panic.
+fn drips(caravan: Caravan) -> Int? {
+  caravan.ice - melting.after_hour(caravan.ice, caravan.journey.leg().heat)
+}
+
 // None of the caravans at or after `from` could combine with an earlier one.
 spec fn are_all_combined(caravans: [Caravan], from: Size) -> Bool {
   every late in from..caravans.size {
@@ -94,7 +124,19 @@ spec fn waits_for_more(caravan: Caravan, guide: Guide, hour: Hour) -> Bool {
 
 pub fn World.pass_hour(edit self) -> ignorable List<Event> {
   claim @hour == old @hour + 1 and identical(@land, old @land)
+
+  // Ice comes only from the night's frost on the ponds, and melts only as each caravan's hour says.
+  claim @ledger.made == old (@ledger.made + @frost())
+  claim @ledger.melted == old (@ledger.melted + @ledger.caravans.sum(it => drips(it) else 0))
+
+  // No ice is sold, and no silver is earned or lost, but what the events announce.
+  claim @ledger.sold == old @ledger.sold + result.sum(ice_sold)
+  claim @silver == old @silver + result.sum(silver_earned)
+
+  // No two loads that could be one are left apart.
   claim are_all_combined(@ledger.caravans, 0)
+
+  // A caravan rests only if that delivers more, and waits for company only in an ice house.
   claim @guide is some(guide) and every caravan in @ledger.caravans {
     if caravan.journey.is_resting() { waits_for_more(caravan, guide.value, @hour) }
   }
@@ -123,15 +165,31 @@ pub fn World.pass_hour(edit self) -> ignorable List<Event> {
 fn World.ponds(self) -> List<Cell> { @land.works.keys().filter(cell => @land.has(:pond, cell)) }
 
 fn World.freeze_ponds(edit self) {
+  claim @ledger.made == old (@ledger.made + @frost())
+  claim identical(@ledger.caravans, old @ledger.caravans)
+  claim (@ledger.sold, @ledger.melted) == old (@ledger.sold, @ledger.melted)
+
   if not weather.is_dark(@hour) { return }
-  for pond in @ponds() { @ledger.freeze(pond, weather.at(@hour).frost) }
+  for k, pond in @ponds() {
+    invariant @ledger.made == old @ledger.made + k * weather.at(@hour).frost
+
+    @ledger.freeze(pond, weather.at(@hour).frost)
+  }
 }
 
 // The clock moves on with the caravans.
 fn World.move_caravans(edit self) {
   claim @hour == old @hour + 1 and identical(@land, old @land)
+  claim (@ledger.made, @ledger.sold, @silver) == old (@ledger.made, @ledger.sold, @silver)
+  claim @ledger.melted == old (@ledger.melted + @ledger.caravans.sum(it => drips(it) else 0))
 
   for index in 0..@ledger.caravans.size {
+    invariant @ledger.melted
+      == old @ledger.melted + (old @ledger.caravans)[..index].sum(it => drips(it) else 0)
+    invariant every k in index..@ledger.caravans.size {
+      identical(@ledger.caravans[k], (old @ledger.caravans)[k])
+    }
+
     invariant @ledger.caravans.size == old @ledger.caravans.size
     invariant every k, caravan in @ledger.caravans {
       caravan.journey.now() == if k < index { @hour + 1 } else { @hour }
@@ -145,22 +203,33 @@ fn World.move_caravans(edit self) {
 }
 
 fn World.end_journeys(edit self) -> List<Event> {
+  claim (@ledger.made, @ledger.melted) == old (@ledger.made, @ledger.melted)
+  claim @ledger.sold == old @ledger.sold + result.sum(ice_sold)
+  claim @silver == old @silver + result.sum(silver_earned)
+
   var events = List<Event>()
   for index in reverse 0..@ledger.caravans.size {
-    (ice, market) = (@ledger.caravans[index].ice, @ledger.caravans[index].journey.market)
-    if ice == 0 {
+    invariant (@ledger.made, @ledger.melted) == old (@ledger.made, @ledger.melted)
+    invariant @ledger.sold == old @ledger.sold + events.sum(ice_sold)
+    invariant @silver == old @silver + events.sum(silver_earned)
+
+    if @ledger.caravans[index].ice == 0 {
       @ledger.disband(index)
     } else if @ledger.caravans[index].journey.has_arrived() {
-      @ledger.sell(index)
-      events.append(@take_payment(market, ice))
+      events.append(@sell(index))
     }
   }
 
   events
 }
 
-fn World.take_payment(edit self, market: Market, ice: Grams) -> List<Event> {
+fn World.sell(edit self, index: Size) -> List<Event> {
+  claim @silver == old @silver + result.sum(silver_earned)
+  claim @ledger.sold == old @ledger.sold + result.sum(ice_sold)
+
+  (ice, market) = (@ledger.caravans[index].ice, @ledger.caravans[index].journey.market)
   city_had = @demand(:city).bought
+  @ledger.sell(index)
   silver = @demands[Int(market)].buy(market, ice)
   @silver += silver
 
@@ -215,6 +284,9 @@ fn stand_together(a: Journey, b: Journey) -> Bool {
 
 fn World.combine_loads(edit self) -> List<Event> {
   claim are_all_combined(@ledger.caravans, 0)
+  claim every event in result { event is :combined(_, _) }
+  claim (@ledger.made, @ledger.sold, @ledger.melted)
+    == old (@ledger.made, @ledger.sold, @ledger.melted)
 
   var events = List<Event>()
   for joiner in reverse 0..@ledger.caravans.size {
