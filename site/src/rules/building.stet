@@ -42,8 +42,39 @@ pub fn refund(order: Order, land: Land) -> Size {
   if order is :clear(cell) and land.has(:ice_house, cell) { ice_house_cost / 2 } else { 0 }
 }
 
+// Nobody gets rich by building a thing and clearing it away.
+pub proof fn clearing_never_pays(
+  work: Work,
+  cell: Cell,
+  before: Land,
+  after: Land,
+  verges: Verges,
+) {
+  require after.has(work, cell)
+  claim refund(:clear(cell), after) * 2 <= cost(:build(work, cell), before, verges)
+}
+
+// What may be built where.
+pub spec fn is_allowed(order: Order, land: Land) -> Bool {
+  match order {
+    :pave(stretch) => hexes.distance(stretch.from, stretch.to) == 1
+      and terrain.is_passable(stretch.from)
+      and terrain.is_passable(stretch.to)
+      and not land.roads.has(stretch)
+    :build(:pond, cell) => terrain.at(cell) == :hollow and not land.works.has(cell)
+    :build(_, cell) => terrain.at(cell) is :sand | :hollow | :lee and not land.works.has(cell)
+    :clear(cell) => if land.works.get(cell) is some(work) {
+      work != :pond
+    } else {
+      land.is_paved(cell)
+    }
+  }
+}
+
 // Why the land won't take an order, whatever is paid for it.
 pub fn obstacle(order: Order, land: Land) -> Refusal? {
+  claim (result is none) == is_allowed(order, land)
+
   match order {
     :pave(stretch) => obstacle_to_road(stretch, land)
     :build(work, cell) => obstacle_to_work(work, cell, land)
@@ -68,8 +99,34 @@ fn obstacle_to_clearing(cell: Cell, land: Land) -> Refusal? {
   if land.works.has(cell) or land.is_paved(cell) { none } else { :nothing_there }
 }
 
+// Whether `after` is `before` with this order carried out, and nothing else changed.
+pub spec fn is_carried_out(order: Order, before: Land, after: Land) -> Bool {
+  (every cell: Cell { after.works.get(cell) == work_after(order, before, cell) })
+    and every stretch: Stretch {
+      after.roads.has(stretch) == is_road_after(order, before, stretch)
+    }
+}
+
+spec fn work_after(order: Order, land: Land, cell: Cell) -> Work? {
+  match order {
+    :build(work, at) if at == cell => work
+    :clear(at) if at == cell => none
+    else => land.works.get(cell)
+  }
+}
+
+spec fn is_road_after(order: Order, land: Land, stretch: Stretch) -> Bool {
+  match order {
+    :pave(paved) if paved == stretch => true
+    :clear(at) if not land.works.has(at) and (at == stretch.from or at == stretch.to) => false
+    else => land.roads.has(stretch)
+  }
+}
+
 // Clearing takes away what stands in a cell, or its roads if nothing does.
 pub fn carry_out(order: Order, edit land: Land) {
+  claim is_carried_out(order, old land, land)
+
   match order {
     :pave(stretch) => land.roads.add(stretch)
     :build(work, cell) => land.works[cell] = work

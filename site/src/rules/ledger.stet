@@ -142,13 +142,19 @@ pub data Accounts { stored: Int, carried: Int, sold: Int, melted: Int }
 
 pub fn Accounts.total(self) -> Int { @stored + @carried + @sold + @melted }
 
+spec fn ice_in_house(caravan: Caravan) -> Int {
+  if caravan.journey.is_in_ice_house() { caravan.ice } else { 0 }
+}
+
 pub fn Ledger.accounts(self) -> Accounts {
   claim result.total() == @made and result.sold == @sold and result.melted == @melted
   claim result.stored >= 0 and result.carried >= 0
+  claim result.stored == @sheets.sum() + @caravans.sum(ice_in_house)
 
   var accounts = Accounts { stored: @sheets.sum(), carried: 0, sold: @sold, melted: @melted }
   for index, caravan in @caravans {
     invariant accounts.total() == @made - @caravans[index..].sum(ice_of)
+    invariant accounts.stored == @sheets.sum() + @caravans[..index].sum(ice_in_house)
 
     if caravan.journey.is_in_ice_house() {
       accounts.stored += caravan.ice

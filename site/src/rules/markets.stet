@@ -27,3 +27,10 @@ pub fn Demand.buy(edit self, market: Market, ice: Grams) -> Size {
 
 // A town works through half of its glut in about a day.
 pub fn Demand.pass_hour(edit self) { @glut -= @glut.ceil_div(36) }
+
+// A town never pays more for having plenty, or less for a larger load.
+pub proof fn prices_are_fair(market: Market, less: Grams, more: Grams, other: Grams) {
+  require less <= more
+  claim market.offer(other, more) <= market.offer(other, less)
+  claim market.offer(less, other) <= market.offer(more, other)
+}

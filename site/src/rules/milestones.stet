@@ -16,5 +16,7 @@ pub fn next(bought: Grams) -> Milestone? { Milestone.all.first_where(it => it.ic
 
 // Those that a sale passes, when it takes what the city has bought from `before` to `after`.
 pub fn passed(before: Grams, after: Grams) -> List<Milestone> {
+  claim every milestone: Milestone { result.has(milestone) == (before < milestone.ice <= after) }
+
   reached(after).filter(it => it.ice > before)
 }

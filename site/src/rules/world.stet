@@ -70,6 +70,14 @@ pub fn World.refusal(self, order: Order) -> Refusal? {
 // Carries out an order, or else says why not.
 pub fn World.obey(edit self, order: Order) -> Refusal? {
   claim identical(@ledger, old @ledger)
+  claim (result is none) == old (building.is_allowed(order, @land) and @cost(order) <= @silver)
+  claim if result is none { building.is_carried_out(order, old @land, @land) }
+
+  // No order takes away a pond, which would strand the ice on it.
+  claim every cell: Cell {
+    if (old @land).has(:pond, cell) { @land.has(:pond, cell) }
+  }
+
   claim if result is not none { identical(self, old self) }
   claim if result is none {
     old @cost(order) <= old @silver
