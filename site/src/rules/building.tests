@@ -16,6 +16,16 @@ test "each thing is built where it's ordered, at its price" {
   expect world.land.has(:ice_house, next_door) and world.land.has(:pond, hexes.at(2, 8))
 }
 
+test "a pond costs 100, and from the fifth on, 100 more than the last" {
+  var land = Land {}, costs = List<Size>()
+  for cell in 0..7 {
+    costs.push(pond_cost(land))
+    land.works[cell] = :pond
+  }
+
+  expect costs == [100, 100, 100, 100, 200, 300, 400]
+}
+
 test "an order that can't be carried out says why" {
   world = World(opening.old_land(), 159)
   expect world.refusal(:build(:ice_house, sand)) == :too_poor

@@ -11,3 +11,11 @@ test "a sale lowers the price, which then recovers" {
   for _ in 0..24 * 30 { demand.pass_hour() }
   expect demand == Demand { glut: 0, bought: 800 * kilogram }
 }
+
+test "sales add up to a glut, and a town uses about half of it in a day" {
+  var demand = Demand {}
+  for _ in 0..3 { _ = demand.buy(:city, 400 * kilogram) }
+  expect demand.glut == 1200 * kilogram
+  for _ in 0..24 { demand.pass_hour() }
+  expect demand.glut / kilogram == 610
+}

@@ -12,3 +12,14 @@ test "a stack that's eight times as heavy loses about half as large a share" {
 test "hours melt a stack one after another" (ice: u32, first: Heat, second: Heat) {
   expect after_hours(ice, [first, second]) == after_hour(after_hour(ice, first), second)
 }
+
+// A cube with a side of n weighs n * n * n, and the curve gives it a surface of 384 * n * n.
+test "a stack's surface keeps close to a cube's, and each line touches that curve" {
+  for side in 16..=160 {
+    expect 99 <= surface(side * side * side) * 100 / (384 * side * side) <= 112
+  }
+
+  for side in [16, 32, 43, 64, 85, 128] {
+    expect (surface(side * side * side) - 384 * side * side).abs() < 500
+  }
+}

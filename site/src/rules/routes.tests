@@ -28,9 +28,8 @@ fn least_heat_by_search(land: Land, start: Start) -> Int {
   }
 }
 
-test "no route meets less heat than the guide's, whatever has been built" {
-  set_time_limit(120s)
-  var rng = random.new(each(1, 2, 3)), land = Land {}
+fn random_land(edit rng: random.Rng) -> Land {
+  var land = Land {}
   for cell in 0..hexes.count {
     if rng.below(6) == 0 { land.works[cell] = Work.all[rng.below(3)] }
     for neighbor in hexes.neighbors(cell) {
@@ -38,10 +37,71 @@ test "no route meets less heat than the guide's, whatever has been built" {
     }
   }
 
+  land
+}
+
+test "no route meets less heat than the guide's, whatever has been built" {
+  set_time_limit(120s)
+  var rng = random.new(each(1, 2, 3))
+  land = random_land(edit rng)
   guide = Guide(land)
   for market in Market.all {
     start = Start { market, cell: hexes.at(3, 3 + rng.below(9)), hour: rng.below(1000) }
     expect total_heat(guide.best_route(start)) == least_heat_by_search(land, start)
+  }
+}
+
+// Every hour has some heat, so only the true least heats can pass this. It reaches the cells and
+// hours that the search above is too slow for.
+test "in every cell and hour, the survey has the heat of the best first move and all that follows" {
+  set_time_limit(120s)
+  var rng = random.new(4)
+  land = if each(true, false) { random_land(edit rng) } else { Land {} }
+  guide = Guide(land)
+  for market in Market.all {
+    least = guide.least_heat[Int(market)]
+    for cell in 0..hexes.count {
+      if not terrain.is_passable(cell) { continue }
+      steps = land.steps_from(cell)
+      for hour in 0..hours_in_week {
+        var best = weather.heat(land.resting_cover(cell), hour) + least[slot(cell, hour + 1)]
+        for step in steps {
+          var walked = least[slot(step.to, hour + step.hours())]
+          for k in 0..step.hours() { walked += weather.heat(step.cover_after(k), hour + k) }
+          best = min(best, walked)
+        }
+
+        expect least[slot(cell, hour)] == if cell == market.cell { 0 } else { best }
+      }
+    }
+  }
+}
+
+test "from any cell, the route takes the land's own steps and cover, and meets the least heat" {
+  set_time_limit(120s)
+  var rng = random.new(each(5, 6))
+  land = random_land(edit rng)
+  guide = Guide(land)
+  for from in 0..hexes.count {
+    if not terrain.is_passable(from) { continue }
+    start = Start { market: Market.all[rng.below(3)], cell: from, hour: rng.below(100_000) }
+    route = guide.best_route(start)
+    expect total_heat(route) == guide.least_heat[Int(start.market)][slot(from, start.hour)]
+
+    var cell = from, covers = List<Cover>()
+    for leg in route {
+      if leg.stage == :resting {
+        expect leg.cell == cell and leg.cover == land.resting_cover(cell)
+        continue
+      }
+
+      covers.push(leg.cover)
+      if leg.stage != :reaching { continue }
+      step = land.steps_from(cell).first_where(it => it.to == leg.cell) else panic("it leaps")
+      expect covers == List.filled_by(step.hours(), k => step.cover_after(k))
+      cell = leg.cell
+      covers.clear()
+    }
   }
 }
 

@@ -10,3 +10,12 @@ test "drips green both ends of their stretch and nowhere else, and then dry away
   for _ in 0..100 * 24 { verges.pass_hour() }
   expect verges.water.is_empty()
 }
+
+test "a cell is green once all its stretches have 40 kg of water between them" {
+  var verges = Verges {}
+  verges.drip(Stretch.between(5, 6), 25 * kilogram)
+  verges.drip(Stretch.between(5, 5), 15 * kilogram - 1)
+  expect verges.water_at(5) == 39_999 and not verges.is_green(5)
+  verges.drip(Stretch.between(4, 5), 1)
+  expect verges.is_green(5)
+}

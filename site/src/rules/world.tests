@@ -245,3 +245,78 @@ test "a new load turns to another market when plenty is already bound for its fi
   expect crowded.ledger.caravans.size == 4
   expect crowded.ledger.caravans[3].journey.market != first_choice
 }
+
+test "a load that melts away on the road is disbanded, and sells nothing" {
+  var world = one_road(12)
+  world.set_out(up_the_road, 20)
+  for _ in 0..12 { expect world.pass_hour().is_empty() }
+  expect world.ledger.caravans.is_empty() and world.ledger.melted == 20
+}
+
+test "as the hours pass, a town works through its glut and the verges dry" {
+  var world = one_road(19)
+  world.set_out(hexes.at(21, 8), 1000 * kilogram)
+  for _ in 0..2 { world.pass_hour() }
+  (glut, water) = (world.demand(:city).glut, world.verges.water_at(hexes.at(21, 8)))
+  expect glut == world.ledger.sold > 0 and water > 0
+
+  for _ in 0..24 { world.pass_hour() }
+  expect world.demand(:city).glut * 100 / glut == 50
+  expect world.verges.water_at(hexes.at(21, 8)) * 100 / water == 93
+}
+
+test "each night's ice leaves its pond at sunrise" {
+  var world = World(with_ponds([hexes.at(3, 4)]), 0), loads = List<(Int, Int)>()
+  for _ in 0..4 * 24 {
+    world.pass_hour()
+    if world.ledger.caravans.last() is some(newest) and newest.id > loads.size {
+      loads.push((world.hour, newest.ice / kilogram))
+    }
+  }
+
+  // A night has six hours of one day's frost, and seven of the next's.
+  expect loads == [(7, 7 * 20), (31, 6 * 20 + 7 * 32), (55, 6 * 32 + 7 * 20), (79, 6 * 20 + 7 * 9)]
+}
+
+// Takes the only caravan to its end. The guide counts heat and a forecast counts grams, so the
+// caravan may find that a rest which it had planned doesn't pay. Nothing else moves its forecast.
+fn World.expect_forecast_to_hold(edit self) {
+  var planned = copy @ledger.caravans[0].journey
+  loop {
+    @pass_hour()
+    now = @ledger.caravans.first()?.journey else break
+    planned.pass_hour()
+    if planned.is_resting() and not now.is_resting() {
+      expect now.choice.arriving >= planned.choice.arriving
+    } else {
+      expect now.choice.arriving == planned.choice.arriving
+    }
+
+    planned = copy now
+  }
+
+  expect @ledger.sold == planned.choice.arriving
+}
+
+type Load = Int where 1 <= it <= 9 * 140 * kilogram
+
+test "from anywhere, a lone caravan delivers at least what it first forecast" (
+  cell: Cell,
+  market: Market,
+  hour: u16,
+  ice: Load,
+) {
+  set_time_limit(120s)
+  if not terrain.is_passable(cell) or cell == market.cell { return }
+  var world = one_road(hour)
+  world.set_out(cell, ice, market: market)
+  world.expect_forecast_to_hold()
+}
+
+test "a load that's nearly gone can beat its forecast by a few grams, by skipping a rest" {
+  var world = one_road(46_230)
+  world.set_out(131, 25_083, market: :qaleh)
+  expect world.ledger.caravans[0].journey.choice.arriving == 1
+  world.expect_forecast_to_hold()
+  expect world.ledger.sold == 21
+}
