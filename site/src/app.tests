@@ -227,6 +227,28 @@ test "a tap on a caravan shows its load and its route, until the card is closed"
     and tab.count(css(".caravan")) == 0
 }
 
+test "the card says what a resting caravan gains, and follows it when it joins another" {
+  set_time_limit(5m)
+  var world = opening.new_world()
+  newest = copy world.ledger.caravans.last() else panic("there are no caravans")
+  tab = open_game()
+  wait(500ms)
+  tab.press("p")
+  for _ in world.ledger.caravans { tab.press("n") }
+  wait(5s)
+  gain = newest.journey.choice.arriving - newest.journey.choice.if_leaving
+  expect tab.texts(css(".caravan h2")) == ["292 kg for The Distant City"]
+  expect tab.has_text(css(".outlook"), "which is {gain} g more than if it left now.")
+
+  for _ in 0..16 { world.pass_hour() }
+  expect world.pass_hour().has(:combined(newest.id - 1, newest.id))
+  keeper = world.ledger.caravans.first_where(it => it.id == newest.id - 1) else panic("it's gone")
+  tab.press("p")
+  wait(21_250ms)
+  expect tab.texts(css(".clock")) == ["Day 2, 09:00"]
+  expect tab.texts(css(".caravan h2")) == ["{keeper.ice / 1000} kg for The Distant City"]
+}
+
 test "the city announces its first milestone, and puts up its stalls" {
   set_time_limit(12m)
   tab = open_game()

@@ -73,6 +73,13 @@ test "the trade goes on while someone builds and clears under the caravans' feet
   for hour in 0..8 * 24 {
     world.pass_hour()
     expect world.ledger.accounts().total() == world.ledger.made
+    for caravan in world.ledger.caravans {
+      journey = caravan.journey
+      is_housed = journey.is_resting() and world.land.has(:ice_house, journey.cell)
+      expect journey.is_in_ice_house() == is_housed
+      expect 0 < caravan.ice <= caravan.camels * 140_000 and caravan.camels <= 9
+    }
+
     if hour % 4 != 0 { continue }
     for caravan in copy world.ledger.caravans {
       cell = caravan.journey.cell

@@ -8,6 +8,14 @@ test "a road halves the hours of a step, in both directions" {
   expect land.step(shore, salt)?.hours() == 2 and land.step(salt, shore)?.hours() == 2
 }
 
+test "a step takes six hours over dunes, and two if they're paved" {
+  var land = Land {}
+  (from, to) = (hexes.at(3, 14), hexes.at(4, 14))
+  expect land.step(from, to)?.hours() == 6
+  land.roads.add(Stretch.between(from, to))
+  expect land.step(from, to)?.hours() == 2
+}
+
 test "a step is under the cover of one cell, and then of the other" {
   var land = Land {}
   land.works[shore] = :palms
