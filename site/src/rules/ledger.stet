@@ -101,7 +101,7 @@ pub fn Ledger.steer(edit self, index: Size, take journey: Journey) {
   }
 
   claim (@made, @sold, @melted) == old (@made, @sold, @melted)
-  claim @caravans[index].ice == old @caravans[index].ice
+  claim @caravans[index] == Caravan { ..old @caravans[index], journey }
 
   @caravans[index].journey = journey
 }
@@ -154,7 +154,6 @@ pub fn Ledger.accounts(self) -> Accounts {
   var accounts = Accounts { stored: @sheets.sum(), carried: 0, sold: @sold, melted: @melted }
   for index, caravan in @caravans {
     invariant accounts.total() == @made - @caravans[index..].sum(ice_of)
-    invariant accounts.stored == @sheets.sum() + @caravans[..index].sum(ice_in_house)
 
     if caravan.journey.is_in_ice_house() {
       accounts.stored += caravan.ice

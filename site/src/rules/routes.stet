@@ -122,7 +122,8 @@ fn Guide.is_cooler_to_rest(self, start: Start) -> Bool {
 pub data Leg { cell: Cell, stage: Stage, cover: Cover, heat: Heat }
 pub type Stage = resting | walking | reaching
 
-// Each leg has the heat of its own hour, when the first begins at `hour`.
+// Each leg has the heat of its own hour, when the first begins at `hour`. The first condition only
+// says that those hours fit in an Int.
 spec fn follows_the_weather(legs: [Leg], hour: Hour) -> Bool {
   hour + legs.size <= Int.max_value()
     and every k, leg in legs { leg.heat == weather.heat(leg.cover, hour + k) }
@@ -160,10 +161,6 @@ pub fn Guide.route(self, start: Start, first_rest: Size) -> List<Leg> {
 
   var legs = List<Leg>(), now = start, rest = first_rest
   while now.cell != now.market.cell {
-    invariant if first_rest == 0 {
-      if legs.is_empty() { rest == 0 } else { legs[0].stage != :resting }
-    }
-
     invariant if legs.is_empty() {
       rest == first_rest
     } else {

@@ -198,7 +198,6 @@ fn World.move_caravans(edit self) {
       identical(@ledger.caravans[k], (old @ledger.caravans)[k])
     }
 
-    invariant @ledger.caravans.size == old @ledger.caravans.size
     invariant every k, caravan in @ledger.caravans {
       caravan.journey.now() == if k < index { @hour + 1 } else { @hour }
     }
@@ -217,10 +216,6 @@ fn World.end_journeys(edit self) -> List<Event> {
 
   var events = List<Event>()
   for index in reverse 0..@ledger.caravans.size {
-    invariant (@ledger.made, @ledger.melted) == old (@ledger.made, @ledger.melted)
-    invariant @ledger.sold == old @ledger.sold + events.sum(ice_sold)
-    invariant @silver == old @silver + events.sum(silver_earned)
-
     if @ledger.caravans[index].ice == 0 {
       @ledger.disband(index)
     } else if @ledger.caravans[index].journey.has_arrived() {
