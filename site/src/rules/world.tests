@@ -152,11 +152,11 @@ test "loads combine only while they stand in one cell, and only if they're for o
 const house = hexes.at(6, 8)
 const up_the_road = hexes.at(3, 8)
 
-// One straight road to the city, with an ice house on it and no ponds.
-fn one_road(hour: Hour) -> World {
+// One straight road to the city, with ice houses on it and no ponds.
+fn one_road(hour: Hour, houses: [Cell] = [house]) -> World {
   var land = Land {}
   pave_row(edit land, 8, 3, 22)
-  land.works[house] = :ice_house
+  for cell in houses { land.works[cell] = :ice_house }
   World { land, silver: 0, hour, guide: Frozen.of(Guide(land)) }
 }
 
@@ -210,6 +210,15 @@ test "nobody waits for a load that's bound for another market, or that has gone 
   world.set_out(house + 1, 900 * kilogram, market: :qaleh)
   expect world.ledger.caravans[1].journey.coming_to(house, 900 * kilogram) is not none
   expect world.company_of(0) is none
+}
+
+test "nobody waits for a load that will have joined another by then, and have no room left" {
+  var world = one_road(19, houses: [house, house + 1])
+  world.set_out(house, 100 * kilogram)
+  world.set_out(up_the_road, 8 * 140 * kilogram)
+  world.set_out(house + 1, 100 * kilogram)
+  expect world.company_of(0) is not none
+  expect world.company_of(2) is none
 }
 
 // Two hours at heats of 12 and 11 leave 993.5 kg. The city pays 20 for 100 kg, times
