@@ -1,3 +1,4 @@
+import random
 import ./helpers { pave_row }
 import ./melting { kilogram }
 import ./opening
@@ -87,6 +88,55 @@ test "most caravans that wait for company do get it, and none grows too long" {
   }
 
   expect waiting.size >= 10 and met * 10 >= waiting.size * 8
+}
+
+// The old land, with ponds and ice houses wherever the seed puts them.
+fn crowded_land(seed: Int) -> Land {
+  var rng = random.new(seed), land = opening.old_land()
+  for cell in 0..hexes.count {
+    work: land.Work = if terrain.at(cell) == :hollow { :pond } else { :ice_house }
+    if rng.below(10) == 0 and building.obstacle(:build(work, cell), land) is none {
+      land.works[cell] = work
+    }
+  }
+
+  land
+}
+
+// Everyone keeps to their plans until a caravan is joined. Returns the hours that took, and the ice
+// that it gained.
+fn World.first_meeting(take self, id: Int) -> Company? {
+  for hours in 1..10_000 {
+    @move_caravans()
+    _ = @end_journeys()
+    own = try @ledger.caravans.first_where(it => it.id == id)?.ice
+    for event in @combine_loads() {
+      if event is :combined(keeper, joiner) and (id == keeper or id == joiner) {
+        stack = try @ledger.caravans.first_where(it => it.id == keeper)?.ice
+        return Company { hours, ice: stack - own }
+      }
+    }
+  }
+
+  none
+}
+
+test "if everyone keeps to their plans, a caravan that waits for company gets just that company" {
+  set_time_limit(120s)
+  var world = World(crowded_land(each(1, 2, 3)), 0), waits = 0
+  for _ in 0..21 * 24 {
+    world.pass_hour()
+    for host in world.ledger.caravans {
+      company = host.journey.choice.plan.company else continue
+
+      // Someone may have changed plans since it decided, which it will notice in an hour.
+      if not world.company_for(host).has(company) { continue }
+      expect (copy world).first_meeting(host.id) == company
+      waits += 1
+    }
+  }
+
+  expect waits > 30
 }
 
 test "every market is served, and no caravan is on the road for a fortnight" {
