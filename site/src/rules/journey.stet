@@ -137,6 +137,12 @@ pub fn Journey.pass_hour(edit self) {
   @hours_done += 1
 }
 
+// The cell that it will stand in after some more hours, unless it's then between two or has ended.
+pub fn Journey.stands_in(self, hours: Int) -> Cell? {
+  leg = try @legs_ahead().get(hours - 1)
+  if leg.stage == :walking { none } else { leg.cell }
+}
+
 spec fn Journey.reaches_in(self, hours: Int, cell: Cell) -> Bool {
   1 <= hours <= @legs_ahead().size
     and @legs_ahead()[hours - 1].cell == cell

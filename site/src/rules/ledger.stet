@@ -6,8 +6,13 @@ import ./journey { Journey }
 import ./melting { Grams, kilogram }
 
 pub const camel_load = 140 * kilogram
+pub const most_camels = 9
 
 pub data Caravan { id: Int, ice: Grams, camels: Size, journey: Journey }
+
+pub fn can_combine(a: Caravan, b: Caravan) -> Bool {
+  a.id != b.id and a.journey.market == b.journey.market and a.camels + b.camels <= most_camels
+}
 
 // The rule for combining, apart from where the two are. It's written out here for the proofs, so
 // that a slip in the code that looks for such pairs isn't made in the rule too.
@@ -86,8 +91,26 @@ pub fn Ledger.pass_hour(edit self, index: Size) -> Grams {
 // Whether a real caravan, which this one may combine with, plans to bring it just this company.
 pub spec fn Ledger.is_on_its_way(self, company: Company, host: Caravan) -> Bool {
   any other in @caravans {
-    suit_each_other(host, other) and other.journey.will_bring(company, host.journey.cell, other.ice)
+    suit_each_other(host, other)
+      and other.journey.will_bring(company, host.journey.cell, other.ice)
+      and not is_forestalled(@caravans, host, other, company.hours)
   }
+}
+
+// Whether a third caravan plans to stand with one of these two, and so join it, in the `hours` that
+// the host would wait for the guest. Then they'd meet with other loads than they have now, or have
+// no room for each other.
+pub fn is_forestalled(caravans: [Caravan], host: Caravan, guest: Caravan, hours: Size) -> Bool {
+  for third in caravans {
+    if third.id == host.id or third.id == guest.id { continue }
+    for hour in 1..=hours {
+      cell = third.journey.stands_in(hour) else continue
+      if can_combine(third, host) and host.journey.cell == cell { return true }
+      if can_combine(third, guest) and guest.journey.stands_in(hour) == cell { return true }
+    }
+  }
+
+  false
 }
 
 // Gives a standing caravan a new plan, which has to have been made for its own load, where it is

@@ -4,15 +4,13 @@ import ./forecast { Company, Plan }
 import ./hexes { Cell }
 import ./journey { Journey }
 import ./land { Land }
-import ./ledger { Caravan, Ledger }
+import ./ledger { Caravan, Ledger, can_combine, is_forestalled }
 import ./markets { Demand, Market }
 import ./melting { Grams }
 import ./milestones { Milestone }
 import ./routes { Guide, Start }
 import ./verges { Verges }
 import ./weather { Hour }
-
-pub const most_camels = 9
 
 // `guide` is none from when the land is changed until the next hour, when it's surveyed again.
 pub type World {
@@ -277,10 +275,6 @@ fn World.takings(self, journey: Journey) -> Size {
   journey.market.offer(journey.choice.arriving, @demand(journey.market).glut + on_the_way / 2)
 }
 
-fn can_combine(a: Caravan, b: Caravan) -> Bool {
-  a.id != b.id and a.journey.market == b.journey.market and a.camels + b.camels <= most_camels
-}
-
 fn stand_together(a: Journey, b: Journey) -> Bool {
   a.cell == b.cell and not a.is_between_cells() and not b.is_between_cells()
 }
@@ -332,15 +326,17 @@ fn World.plan_journeys(edit self, guide: Guide) {
 fn World.company_for(self, caravan: Caravan) -> List<Company> {
   claim every company in result { @ledger.is_on_its_way(company, caravan) }
 
-  // Nobody who could join it is overlooked.
+  // Nobody who could be the next to join it is overlooked.
   claim every other in @ledger.caravans {
     if ledger.suit_each_other(caravan, other)
-        and other.journey.coming_to(caravan.journey.cell, other.ice) is some(company) {
+        and other.journey.coming_to(caravan.journey.cell, other.ice) is some(company)
+        and not is_forestalled(@ledger.caravans, caravan, other, company.hours) {
       result.has(company)
     }
   }
 
-  @ledger.caravans
-    .filter(other => can_combine(caravan, other))
-    .filter_map(other => other.journey.coming_to(caravan.journey.cell, other.ice))
+  @ledger.caravans.filter(other => can_combine(caravan, other)).filter_map(other => {
+    company = try other.journey.coming_to(caravan.journey.cell, other.ice)
+    if is_forestalled(@ledger.caravans, caravan, other, company.hours) { none } else { company }
+  })
 }

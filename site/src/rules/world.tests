@@ -77,7 +77,7 @@ test "most caravans that wait for company do get it, and none grows too long" {
     }
 
     for caravan in world.ledger.caravans {
-      expect caravan.camels <= most_camels
+      expect caravan.camels <= ledger.most_camels
       if caravan.journey.choice.plan.company is not none { waiting.add(caravan.id) }
     }
   }
