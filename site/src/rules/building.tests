@@ -67,6 +67,14 @@ test "caravans take to a new ice house, and leave one that's pulled down" {
   expect world.ledger.caravans.any(it => it.journey.is_in_ice_house())
 }
 
+test "ice is no longer stored, or kept cool, once its ice house has been cleared" {
+  var world = World(opening.old_land(), 0)
+  while not world.ledger.caravans.any(it => it.journey.is_in_ice_house()) { world.pass_hour() }
+  expect world.obey(:clear(opening.old_ice_house)) is none
+  expect world.ledger.accounts().stored == world.ledger.sheets.sum()
+  expect world.ledger.caravans.all(it => it.journey.leg().cover != :vault)
+}
+
 test "the trade goes on while someone builds and clears under the caravans' feet" {
   set_time_limit(120s)
   var rng = random.new(each(1, 2)), world = World(opening.old_land(), 100_000)
