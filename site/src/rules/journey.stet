@@ -42,6 +42,7 @@ pub fn decide(guide: Guide, start: Start, ice: Grams, coming: [Company]) -> Jour
   spec at_once = Plan { legs: guide.route(start, 0) }
   claim result.cell == start.cell and result.market == start.market and result.hours_done == 0
   claim result.decided_at == start.hour and result.decided_for == ice
+  claim routes.begins_under(result.choice.plan.legs, guide.resting_cover(start.cell))
   claim if result.choice.plan.begins_with_rest() {
     result.choice.plan.forecast(ice) > at_once.forecast(ice)
   }
@@ -83,6 +84,10 @@ pub fn decide(guide: Guide, start: Start, ice: Grams, coming: [Company]) -> Jour
 // A caravan may wait for cooler hours anywhere, but for company only in an ice house.
 fn ways_to_wait(guide: Guide, start: Start, coming: [Company]) -> List<Plan> {
   claim every plan in result { routes.is_journey(plan.legs, start.hour, start.market) }
+  claim every plan in result {
+    routes.begins_under(plan.legs, guide.resting_cover(start.cell))
+  }
+
   claim every plan in result { plan.legs.is_empty() == (start.cell == start.market.cell) }
   claim every plan in result {
     if plan.company is some(company) {
@@ -124,7 +129,7 @@ pub fn Journey.stretch(self) -> Stretch { Stretch.between(@cell, @leg().cell) }
 
 pub fn Journey.is_resting(self) -> Bool { @legs_ahead().first()?.stage == :resting }
 
-pub fn Journey.is_in_ice_house(self) -> Bool { @legs_ahead().first()?.cover == :vault }
+pub fn Journey.is_in_ice_house(self) -> Bool { @is_resting() and @leg().cover == :vault }
 
 pub fn Journey.is_between_cells(self) -> Bool {
   @hours_done > 0 and @choice.plan.legs[@hours_done - 1].stage == :walking

@@ -20,6 +20,7 @@ fn slot(cell: Cell, hour: Hour) -> Int { hour % hours_in_week * hexes.count + ce
 
 pub fn Guide.new(land: Land) -> Guide {
   claim every cell: Cell { result.is_ice_house(cell) == land.has(:ice_house, cell) }
+  claim every cell: Cell { result.resting_cover(cell) == land.resting_cover(cell) }
 
   var guide = Guide {
     steps: List.filled_by(hexes.count, cell => land.steps_from(cell)),
@@ -95,6 +96,8 @@ fn heat_between(cover: Cover, from: Hour, to: Hour) -> Int {
 // Where a caravan is standing, and where it's going.
 pub data Start { market: Market, cell: Cell, hour: Hour }
 
+pub fn Guide.resting_cover(self, cell: Cell) -> Cover { @covers[cell] }
+
 pub fn Guide.is_ice_house(self, cell: Cell) -> Bool { @covers[cell] == :vault }
 
 // The best step for a caravan that sets off at once.
@@ -152,10 +155,16 @@ pub spec fn stays_for(legs: [Leg], hours: Int, cell: Cell) -> Bool {
   hours <= legs.size and every k in 0..hours { legs[k].stage == :resting and legs[k].cell == cell }
 }
 
+// If these legs begin with a rest, it's under this cover.
+pub spec fn begins_under(legs: [Leg], cover: Cover) -> Bool {
+  if legs.first() is some(leg) and leg.stage == :resting { leg.cover == cover }
+}
+
 // The whole journey of a caravan that first rests for just this long, and then follows the guide.
 pub fn Guide.route(self, start: Start, first_rest: Size) -> List<Leg> {
   claim if first_rest == 0 { result.first()?.stage != :resting }
   claim is_journey(result, start.hour, start.market)
+  claim begins_under(result, @resting_cover(start.cell))
   claim result.is_empty() or stays_for(result, first_rest, start.cell)
   claim result.is_empty() == (start.cell == start.market.cell)
 
@@ -175,6 +184,7 @@ pub fn Guide.route(self, start: Start, first_rest: Size) -> List<Leg> {
     }
 
     invariant follows_the_weather(legs, start.hour) and finishes_each_step(legs)
+    invariant begins_under(legs, @resting_cover(start.cell))
 
     legs.append(@rest_legs(now, rest))
     now.hour += rest
@@ -190,7 +200,7 @@ pub fn Guide.route(self, start: Start, first_rest: Size) -> List<Leg> {
 pub fn Guide.best_route(self, start: Start) -> List<Leg> { @route(start, @best_rest(start)) }
 
 fn Guide.rest_legs(self, start: Start, hours: Size) -> List<Leg> {
-  cover = @covers[start.cell]
+  cover = @resting_cover(start.cell)
   List.filled_by(hours, k => {
     Leg { cell: start.cell, stage: :resting, cover, heat: weather.heat(cover, start.hour + k) }
   })

@@ -25,7 +25,10 @@ pub type World {
   // No caravan is steered by a survey of land that has since changed.
   claim if @guide is some(guide) { guide.value == Guide(@land) }
   claim if @guide is some(guide) {
-    every cell: Cell { guide.is_ice_house(cell) == @land.has(:ice_house, cell) }
+    every cell: Cell {
+      guide.is_ice_house(cell) == @land.has(:ice_house, cell)
+        and guide.resting_cover(cell) == @land.resting_cover(cell)
+    }
   }
 
   // Every caravan keeps the world's time, and so melts in the weather that the page shows.
@@ -56,6 +59,13 @@ pub fn World.new(take land: Land, silver: Size) -> World { World { land, silver 
 
 pub fn World.demand(self, market: Market) -> Demand { @demands[Int(market)] }
 
+// Each resting load has the cover that's really over it, and each that's counted as stored is in
+// a real ice house.
+spec fn is_really_covered(journey: Journey, land: Land) -> Bool {
+  (if journey.is_resting() { journey.leg().cover == land.resting_cover(journey.cell) })
+    and journey.is_in_ice_house() == (journey.is_resting() and land.has(:ice_house, journey.cell))
+}
+
 // ## Building
 
 pub fn World.cost(self, order: Order) -> Size { building.cost(order, @land, @verges) }
@@ -70,6 +80,10 @@ pub fn World.obey(edit self, order: Order) -> Refusal? {
   claim identical(@ledger, old @ledger)
   claim (result is none) == old (building.is_allowed(order, @land) and @cost(order) <= @silver)
   claim if result is none { building.is_carried_out(order, old @land, @land) }
+
+  claim if result is none {
+    every caravan in @ledger.caravans { is_really_covered(caravan.journey, @land) }
+  }
 
   // No order takes away a pond, which would strand the ice on it.
   claim every cell: Cell {
@@ -114,7 +128,7 @@ spec fn are_all_combined(caravans: [Caravan], from: Size) -> Bool {
 }
 
 // The brief's rule for waiting. The caravan made its choice in this very hour, and both forecasts
-// are for the load that it has now.
+// are for the load and the cover that it has now.
 spec fn waits_for_more(caravan: Caravan, guide: Guide, hour: Hour) -> Bool {
   (journey, choice) = (caravan.journey, caravan.journey.choice)
   at_once = Plan {
@@ -122,6 +136,7 @@ spec fn waits_for_more(caravan: Caravan, guide: Guide, hour: Hour) -> Bool {
   }
 
   journey.hours_done == 0
+    and journey.leg().cover == guide.resting_cover(journey.cell)
     and choice.arriving > choice.if_leaving
     and choice.arriving == choice.plan.forecast(caravan.ice)
     and choice.if_leaving == at_once.forecast(caravan.ice)
@@ -138,6 +153,8 @@ pub fn World.pass_hour(edit self) -> ignorable List<Event> {
   // No ice is sold, and no silver is earned or lost, but what the events announce.
   claim @ledger.sold == old @ledger.sold + result.sum(ice_sold)
   claim @silver == old @silver + result.sum(silver_earned)
+
+  claim every caravan in @ledger.caravans { is_really_covered(caravan.journey, @land) }
 
   // No two loads that could be one are left apart.
   claim are_all_combined(@ledger.caravans, 0)
