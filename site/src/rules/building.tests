@@ -1,5 +1,8 @@
 import random
+import ./ledger
+import ./melting
 import ./opening
+import ./weather
 import ./world { World }
 
 const sand = hexes.at(9, 4)
@@ -73,6 +76,25 @@ test "ice is no longer stored, or kept cool, once its ice house has been cleared
   expect world.obey(:clear(opening.old_ice_house)) is none
   expect world.ledger.accounts().stored == world.ledger.sheets.sum()
   expect world.ledger.caravans.all(it => it.journey.leg().cover != :vault)
+}
+
+test "what's cleared or built over a resting load counts in that very hour" {
+  grove = hexes.at(12, 11)
+  var world = World(opening.old_land(), 500)
+  expect world.obey(:build(:palms, grove)) is none
+  while world.hour % 24 != 12 or resting_in(grove, world) is none { world.pass_hour() }
+  caravan = resting_in(grove, world) else panic("it has gone")
+
+  cover = each(weather.Cover.open, weather.Cover.vault)
+  expect world.obey(:clear(grove)) is none
+  left = melting.after_hour(caravan.ice, weather.heat(cover, world.hour))
+  if cover == :vault { expect world.obey(:build(:ice_house, grove)) is none }
+  world.pass_hour()
+  expect world.ledger.caravans.first_where(it => it.id == caravan.id)?.ice == left
+}
+
+fn resting_in(cell: Cell, world: World) -> ledger.Caravan? {
+  world.ledger.caravans.first_where(it => it.journey.cell == cell and it.journey.is_resting())
 }
 
 test "the trade goes on while someone builds and clears under the caravans' feet" {

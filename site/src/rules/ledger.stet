@@ -51,6 +51,18 @@ pub type Ledger {
 
 fn ice_of(caravan: Caravan) -> Int { caravan.ice }
 
+// All the ice is where it was, and bound for the same markets. Only plans may differ.
+pub spec fn has_same_ice(a: Ledger, b: Ledger) -> Bool {
+  (a.made, a.sold, a.melted) == (b.made, b.sold, b.melted)
+    and a.sheets == b.sheets
+    and a.caravans.size == b.caravans.size
+    and every k, caravan in a.caravans {
+      caravan == Caravan { ..b.caravans[k], journey: caravan.journey }
+        and (caravan.journey == b.caravans[k].journey
+          or caravan.journey.takes_over_from(b.caravans[k].journey))
+    }
+}
+
 pub fn Ledger.new() -> Ledger { Ledger {} }
 
 // This is the only way that ice comes into the world.

@@ -12,7 +12,7 @@ import ./routes { Guide, Start }
 import ./verges { Verges }
 import ./weather { Hour }
 
-// `guide` is none from when the land is changed until the next hour, when it's surveyed again.
+// `guide` is none from when the land is changed until it's surveyed again, by the next hour.
 pub type World {
   pub readonly hour: Hour = 0,
   pub readonly land: Land,
@@ -77,7 +77,7 @@ pub fn World.refusal(self, order: Order) -> Refusal? {
 
 // Carries out an order, or else says why not.
 pub fn World.obey(edit self, order: Order) -> Refusal? {
-  claim identical(@ledger, old @ledger)
+  claim ledger.has_same_ice(@ledger, old @ledger)
   claim (result is none) == old (building.is_allowed(order, @land) and @cost(order) <= @silver)
   claim if result is none { building.is_carried_out(order, old @land, @land) }
 
@@ -100,7 +100,25 @@ pub fn World.obey(edit self, order: Order) -> Refusal? {
   @silver = @silver - @cost(order) + building.refund(order, @land)
   building.carry_out(order, edit @land)
   @guide = none
+
+  // A survey is slow, and a road is many orders. So most news can wait for the next hour, but not
+  // news of what's over a load.
+  if @ledger.caravans.any(it => has_other_cover(it.journey, @land)) {
+    guide = Frozen.of(Guide(@land))
+    @guide = guide
+    @plan_journeys(guide)
+  }
+
   none
+}
+
+// Whether a caravan that's resting, or just setting off, planned for other cover than its cell has.
+fn has_other_cover(journey: Journey, land: Land) -> Bool {
+  if journey.is_resting() {
+    return journey.leg().cover != land.resting_cover(journey.cell)
+  }
+
+  not journey.is_between_cells() and journey.leg().cover != land.walking_cover(journey.cell)
 }
 
 // ## The hours
@@ -319,13 +337,14 @@ fn World.combine_loads(edit self) -> List<Event> {
 
 fn World.plan_journeys(edit self, guide: Guide) {
   claim @hour == old @hour and identical(@land, old @land)
+  claim ledger.has_same_ice(@ledger, old @ledger)
   claim if are_all_combined(old @ledger.caravans, 0) { are_all_combined(@ledger.caravans, 0) }
   claim every caravan in @ledger.caravans {
     if caravan.journey.is_resting() { waits_for_more(caravan, guide, @hour) }
   }
 
   for index in 0..@ledger.caravans.size {
-    invariant @ledger.caravans.size == old @ledger.caravans.size
+    invariant ledger.has_same_ice(@ledger, old @ledger)
     invariant if are_all_combined(old @ledger.caravans, 0) { are_all_combined(@ledger.caravans, 0) }
     invariant every k in 0..index {
       if @ledger.caravans[k].journey.is_resting() {
