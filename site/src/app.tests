@@ -175,6 +175,19 @@ test "a road is shown while it's drawn, and is paid for and paved when the drag 
   expect 255 > color_at(tab, on_the_way).b > color_at(tab, on_the_way - vec2(0, 0.5)).b + 25
 }
 
+test "a tap that slips over the edge of a cell paves no road" {
+  set_time_limit(5m)
+  tab = open_game()
+  tab.click("Pause")
+  wait(500ms)
+  (before, edge) = (silver(tab), middle_of(18, 5).mix(middle_of(19, 5), 0.5))
+  point_at(tab, edge - vec2(0.025, 0))
+  tab.pointer_down()
+  point_at(tab, edge + vec2(0.025, 0))
+  tab.pointer_up()
+  expect silver(tab) == before
+}
+
 test "an ice house is built where it's put, and can be cleared away" {
   set_time_limit(12m)
   tab = open_game()
