@@ -1,4 +1,4 @@
-import shading { vec2 }
+import shading { Vec2, vec2 }
 import test_tabs { BrowserTab, TestColor, css, open_tab, wait }
 import ./rules/hexes
 import ./rules/opening
@@ -186,6 +186,40 @@ test "a tap that slips over the edge of a cell paves no road" {
   point_at(tab, edge + vec2(0.025, 0))
   tab.pointer_up()
   expect silver(tab) == before
+}
+
+fn slide(tab: BrowserTab, from: Vec2, to: Vec2) {
+  (start, end) = (viewing.on_screen(from), viewing.on_screen(to))
+  tab.finger_down(css("canvas"), start.0, start.1)
+  tab.finger_move(css("canvas"), end.0, end.1)
+}
+
+test "of all that a finger does over each edge of a cell, only a finished drag paves it" {
+  set_time_limit(12m)
+  tab = open_game()
+  tab.click("Pause")
+  wait(500ms)
+  here = middle_of(18, 5)
+  for neighbor in hexes.neighbors(hexes.at(18, 5)) {
+    (before, there) = (silver(tab), layout.center(neighbor))
+    slide(tab, here.mix(there, 0.46), here.mix(there, 0.54))
+    tab.finger_up()
+    expect silver(tab) == before
+
+    slide(tab, here, there)
+    tab.cancel_touch()
+    expect silver(tab) == before
+
+    slide(tab, here, there)
+    tab.finger_down(css("canvas"), 300.0, 300.0, finger: 2)
+    tab.finger_up()
+    tab.finger_up(finger: 2)
+    expect silver(tab) == before
+
+    slide(tab, here, there)
+    tab.finger_up()
+    expect silver(tab) == before - 6
+  }
 }
 
 test "an ice house is built where it's put, and can be cleared away" {
