@@ -23,9 +23,12 @@ fn press(event: PointerEvent) {
   if @pointers.count() == 1 and @is_main_button { tools.begin_drag() } else { tools.cancel_drag() }
 }
 
+// There's no motion while a press may still be a tap, so a slip of the finger draws nothing.
 fn move(event: PointerEvent) {
-  if @pointers.move(event) is some(motion) and tools.draft is none { move_view(motion) }
+  motion = @pointers.move(event)
+  if motion is some(moved) and tools.draft is none { move_view(moved) }
   tools.hover(@camera.to_world(event.x, event.y))
+  if motion is not none { tools.drag_on() }
 }
 
 fn lift(event: PointerEvent) {

@@ -31,7 +31,6 @@ pub fn pick(chosen: Tool) {
 
 pub fn hover(point: Vec2?) {
   @hovered = if point is some(at) { layout.cell_under(at) } else { none }
-  if @hovered is some(cell) and edit @draft is some(draft) { draft.reach(cell) }
 }
 
 // What a tap on this cell would order.
@@ -50,6 +49,10 @@ pub fn begin_drag() {
   if @tool == :road and @hovered is some(cell) and terrain.is_passable(cell) {
     @draft = Draft { cells: [cell] }
   }
+}
+
+pub fn drag_on() {
+  if @hovered is some(cell) and edit @draft is some(draft) { draft.reach(cell) }
 }
 
 pub fn cancel_drag() { @draft = none }
