@@ -152,6 +152,14 @@ test "the game can be paused and hurried" {
   expect tab.texts(css(".clock")) == ["Day 2, 01:00"]
 }
 
+test "P goes on pausing while it's held down" {
+  set_time_limit(5m)
+  tab = open_game()
+  tab.key_down("p")
+  tab.key_repeat("p")
+  expect tab.attribute("Pause", "aria-pressed") == "true"
+}
+
 fn silver(tab: BrowserTab) -> Int {
   tab.texts(css(".purse b"))[0].to_int() else panic("no number")
 }
