@@ -21,6 +21,7 @@ var listener = shortcuts.Listener()
 
 pub fn press(event: KeyEvent) {
   chosen = @listener.press(event, commands) else return
+  if event.repeat { return }
   match chosen {
     :pick(tool) => tools.pick(tool)
     :pause => toggle(:paused)
