@@ -373,6 +373,14 @@ test "on a phone, the panels fit the screen and keep clear of each other" {
   }
 }
 
+test "on a small phone, a caravan's card leaves the forecast readable" {
+  set_time_limit(5m)
+  tab = open_tab("/")
+  tab.resize(360, 640)
+  tab.press("n")
+  expect not tab.bounding_box(css(".caravan")).overlaps(tab.bounding_box(css(".weather")))
+}
+
 // How many pixels of ice there are, in a line up through a standing camel's load.
 fn height_of_block(tab: BrowserTab, camel: Figure) -> Int {
   List
