@@ -359,18 +359,36 @@ test "at noon, drips lie on the ground under the camels that rest at a pond" {
   expect colors.any(color => is_blue(color) and color.g > color.r)
 }
 
-test "on a phone, the panels fit the screen and keep clear of each other" {
+// Phones both ways up, tablets, and windows on each side of the widths where the layout changes.
+const windows: List<(Int, Int)> = [
+  (320, 568), (360, 640), (390, 800), (560, 800), (561, 800), (768, 1024), (568, 320), (667, 375),
+  (844, 390), (900, 481), (1000, 700), (1001, 700), (1024, 768), (1280, 400), (1920, 1080),
+]
+
+test "in any window, the panels fit the screen and keep clear of each other" {
   set_time_limit(5m)
-  tab = open_game()
-  tab.resize(390, 800)
-  wait(500ms)
-  tab.press("n")
-  panels = tab.bounding_boxes(css(".panel"))
-  expect panels.size == 6
-  for k, panel in panels {
-    expect panel.x >= 0.0 and panel.x + panel.width <= 390.0 and panel.y + panel.height <= 800.0
-    expect not panels[..k].any(other => other.overlaps(panel))
+  tab = open_tab("/")
+
+  // The newest caravan is resting, and so has the longest card.
+  for _ in opening.new_world().ledger.caravans { tab.press("n") }
+  var faults = List<Text>()
+  for (width, height) in windows {
+    tab.resize(width, height)
+    expect tab.bounding_boxes(css(".panel")).size == 6
+    panels = tab.bounding_boxes(css(".panel, .advice"))
+    for k, panel in panels {
+      fits = panel.x >= 0.0
+        and panel.x + panel.width <= F64(width)
+        and panel.y >= 0.0
+        and panel.y + panel.height <= F64(height)
+      if not fits { faults.push("panel {k} is cut off at {width} by {height}") }
+      if panels[..k].any(other => other.overlaps(panel)) {
+        faults.push("panel {k} overlaps another at {width} by {height}")
+      }
+    }
   }
+
+  expect faults == []
 }
 
 test "on a small phone, a caravan's card leaves the forecast readable" {
