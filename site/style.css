@@ -23,12 +23,13 @@ h2 { font-size: 1rem; }
 .panel button { color: inherit; }
 .panel button[aria-pressed="true"] { background: var(--ink); color: #221d40; }
 
-.almanac { position: absolute; inset: 8px 12px auto; display: flex; justify-content: space-between; align-items: start; gap: 8px; pointer-events: none; }
-.almanac hgroup { display: block; padding: 5px 14px 7px; }
+.top { position: absolute; inset: 8px 12px auto; display: grid; grid-template-columns: 1fr auto 1fr; align-items: start; gap: 8px; pointer-events: none; }
+.almanac { display: contents; }
+.almanac hgroup { display: block; justify-self: start; padding: 5px 14px 7px; }
 .almanac h1 { font-size: 1.3rem; line-height: 1.25; }
 .almanac p { color: inherit; font-size: 0.85rem; }
 .clock { margin-right: 0.7em; font-weight: 700; }
-.speeds { display: flex; gap: 2px; padding: 4px; }
+.speeds { grid-area: 1 / -2; justify-self: end; display: flex; gap: 2px; padding: 4px; }
 
 .desk { position: absolute; inset: auto 12px 10px; display: grid; grid-template-columns: 1fr auto 1fr; align-items: end; gap: 10px; pointer-events: none; }
 
@@ -51,7 +52,7 @@ h2 { font-size: 1rem; }
 .sign small { color: var(--silver); font-size: 0.68rem; }
 
 .tools { position: relative; }
-.advice { position: absolute; bottom: calc(100% + 5px); left: 50%; translate: -50% 0; width: max-content; max-width: calc(100vw - 40px); padding: 2px 11px; border-radius: 12px; background: var(--panel); font-size: 0.8rem; text-align: center; }
+.advice { position: absolute; bottom: calc(100% + 5px); left: 50%; translate: -50% 0; width: max-content; box-sizing: border-box; max-width: max(100%, 100vw - 644px); padding: 2px 11px; border-radius: 12px; background: var(--panel); font-size: 0.8rem; text-align: center; }
 .toolbar { display: flex; gap: 2px; padding: 5px; }
 .toolbar button, .purse { display: flex; flex-direction: column; align-items: center; justify-content: start; gap: 0; width: 60px; height: 60px; padding: 6px 0 0; box-sizing: border-box; font-size: 0.74rem; line-height: 1.25; }
 .toolbar svg { width: 20px; height: 20px; margin-bottom: 2px; }
@@ -62,7 +63,7 @@ h2 { font-size: 1rem; }
 .purse b { font-size: 0.95rem; line-height: 1; }
 .toasts { --toasts-inset: 4rem 0.75rem auto auto; }
 
-.caravan { position: absolute; top: 8px; left: 50%; translate: -50% 0; width: min(420px, 100vw - 24px); padding: 4px 6px 8px 14px; border-left: 4px solid var(--cloth); font-size: 0.86rem; line-height: 1.35; }
+.caravan { grid-area: 1 / 2; justify-self: center; width: min(420px, 100vw - 24px); padding: 4px 6px 8px 14px; border-left: 4px solid var(--cloth); font-size: 0.86rem; line-height: 1.35; }
 .caravan header { display: flex; justify-content: space-between; align-items: center; }
 .legend { color: var(--faint-ink); font-size: 0.75rem; }
 .legend i { font-style: normal; font-weight: 600; }
@@ -78,8 +79,9 @@ h2 { font-size: 1rem; }
 @media (max-width: 1000px) {
   .desk { grid-template-columns: 1fr 1fr; gap: 6px; }
   .tools { grid-row: 2; grid-column: 1 / -1; justify-self: center; display: grid; justify-items: center; gap: 4px; }
-  .advice { position: static; translate: none; }
-  .caravan { top: 100px; }
+  .advice { position: static; translate: none; max-width: calc(100vw - 24px); }
+  .top { grid-template-columns: 1fr auto; }
+  .caravan { grid-area: 2 / 1 / auto / -1; }
   .goal small { display: none; }
 }
 
@@ -97,4 +99,5 @@ h2 { font-size: 1rem; }
   .tools { grid-row: auto; grid-column: auto; }
   .advice, .sign small, .almanac h1, .accounts dl, .goal p, .goal small { display: none; }
   .accounts h2, .goal h2 { font-size: 0.8rem; }
+  .toolbar button, .purse { width: min(60px, 8.8vw); }
 }

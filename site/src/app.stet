@@ -58,8 +58,10 @@ view Page() {
   <main class="dark" on.keydown={keys.press(event)}>
     <Stage/>
     if @has_gpu == true { <Signs/> }
-    <Almanac/>
-    if following.caravan is some(caravan) { <CaravanCard caravan={caravan}/> }
+    <div class="top">
+      <Almanac/>
+      if following.caravan is some(caravan) { <CaravanCard caravan={caravan}/> }
+    </div>
     <footer class="desk"><Accounts/><Toolbar/><Goal/></footer>
     <ToastList/>
     <Tooltips/>
