@@ -14,6 +14,7 @@
 html, body { margin: 0; height: 100%; overflow: hidden; background: #181630; }
 main { position: fixed; inset: 0; overflow: hidden; color: var(--ink); font-variant-numeric: tabular-nums; user-select: none; }
 canvas { position: absolute; inset: 0; width: 100%; height: 100%; touch-action: none; outline: none; cursor: grab; }
+canvas:focus-visible { outline: 3px solid var(--ink); outline-offset: -3px; }
 canvas.building { cursor: crosshair; }
 h1, h2, p, dl, dd { margin: 0; }
 h2 { font-size: 1rem; }
@@ -30,6 +31,9 @@ h2 { font-size: 1rem; }
 .almanac p { color: inherit; font-size: 0.85rem; }
 .clock { margin-right: 0.7em; font-weight: 700; }
 .speeds { grid-area: 1 / -2; justify-self: end; display: flex; gap: 2px; padding: 4px; }
+
+#map-keys { display: none; grid-column: 1 / -1; justify-self: center; padding: 2px 11px; border-radius: 12px; background: var(--panel); font-size: 0.8rem; text-align: center; }
+canvas:focus-visible ~ .top #map-keys { display: block; }
 
 .desk { position: absolute; inset: auto 12px 10px; display: grid; grid-template-columns: 1fr auto 1fr; align-items: end; gap: 10px; pointer-events: none; }
 

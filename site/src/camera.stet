@@ -44,6 +44,13 @@ pub fn Camera.follow(edit self, motion: Motion) {
   @keep_in_sight()
 }
 
+// The least motion that brings a point to the middle of the window, clear of the panels.
+pub fn Camera.motion_to_show(self, point: Vec2) -> Motion {
+  (x, y) = @to_screen(point)
+  (goal_x, goal_y) = (x.clamp(@width * 0.2, @width * 0.8), y.clamp(@height * 0.3, @height * 0.55))
+  Motion { x: goal_x, y: goal_y, dx: goal_x - x, dy: goal_y - y }
+}
+
 fn Camera.keep_in_sight(edit self) {
   sky = sky_height * @place.scale
   @place.x = within(@place.x, @width - whole_width * @place.scale)

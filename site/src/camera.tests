@@ -1,3 +1,5 @@
+import ./rules/hexes
+
 fn is_near(a: Vec2, b: Vec2) -> Bool { (a - b).length() < 0.001 }
 
 test "a wide window shows the whole map, and can't be dragged or zoomed away from it" {
@@ -28,4 +30,14 @@ test "a window that's resized keeps its zoom, or else goes on showing the whole 
   zoomed.resize(1060.0, 600.0)
   whole.resize(1060.0, 600.0)
   expect is_near(zoomed.shown().top_left, corner) and whole == Camera(1060.0, 600.0)
+}
+
+test "any cell can be brought into view, at any zoom" {
+  var camera = each(Camera(1060.0, 652.0), Camera(390.0, 800.0))
+  camera.follow(Motion { x: 300.0, y: 400.0, scale: each(1.0, 3.0, 99.0) })
+  for cell in 0..hexes.count {
+    camera.follow(camera.motion_to_show(layout.center(cell)))
+    (x, y) = camera.to_screen(layout.center(cell))
+    expect 0.0 < x < camera.width and 0.0 < y < camera.height
+  }
 }

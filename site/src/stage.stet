@@ -1,7 +1,8 @@
-// The canvas, and what the pointer does on it.
+// The canvas, and what the pointer and the keys do on it.
 import browser
 import extra/gestures { Motion }
 import ./camera { Camera }
+import ./cursor
 import ./tools
 
 pub var canvas: HTMLCanvasElement? = none
@@ -32,6 +33,8 @@ fn move(event: PointerEvent) {
 }
 
 fn lift(event: PointerEvent) {
+  // A press that began on a panel mustn't finish a road that the keyboard is drawing.
+  if @pointers.count() == 0 { return }
   if @pointers.lift(event) and @is_main_button { tools.tap(@camera.to_world(event.x, event.y)) }
   tools.end_drag()
 }
@@ -41,10 +44,19 @@ fn cancel(event: PointerEvent) {
   tools.cancel_drag()
 }
 
+fn press_key(event: KeyEvent) {
+  if cursor.press(event) {
+    event.prevent_default()
+  } else if gestures.key(event, @camera.width, @camera.height) is some(motion) {
+    move_view(motion)
+  }
+}
+
 pub view Stage() {
   <canvas
-    role="img"
+    role="application"
     aria-label="A desert, with ice ponds under the mountains in the west and a city on the sea in the east. Caravans carry blue blocks of ice between them."
+    aria-describedby="map-keys"
     tabindex="0"
     class.building={tools.tool != :look}
     on.mount={@canvas = element}
@@ -55,8 +67,6 @@ pub view Stage() {
     on.pointerleave={tools.hover(none)}
     on.contextmenu.prevent={}
     on.wheel.prevent={move_view(gestures.wheel(event, always_zooms: true))}
-    on.keydown={
-      if gestures.key(event, @camera.width, @camera.height) is some(motion) { move_view(motion) }
-    }
+    on.keydown={press_key(event)}
   ></canvas>
 }

@@ -1,6 +1,6 @@
 import test_tabs { BrowserTab, css, wait }
 import ./tools { Tool }
-import ./viewing { middle_of, open_game, point_at }
+import ./viewing { brightness, color_at, draw, middle_of, open_game, point_at }
 
 with test_tabs
 
@@ -72,4 +72,46 @@ test "every tool does the same from the keyboard as from the pointer" {
     press_all(by_keys, "{k + 1} {keys_for(tool)}")
     expect outcome(by_keys) == outcomes[k]
   }
+}
+
+test "the keys are explained and the cursor is drawn, and Escape drops a road unpaid" {
+  set_time_limit(12m)
+  tab = open_by_keyboard()
+  expect tab.has_text(css("#map-keys"), "Arrows move.")
+  press_all(tab, "up up up enter left left")
+  draw(tab)
+  expect tab.is_visible("This road costs 12 silver.")
+  expect brightness(color_at(tab, middle_of(12, 4).mix(middle_of(13, 4), 0.5))) == 255
+  press_all(tab, "escape left")
+  expect not tab.has_text(css(".advice"), "This road costs")
+  expect tab.texts(css(".purse b")) == ["344"]
+}
+
+test "Enter builds or clears only once while it's held, and Shift with an arrow moves the view" {
+  set_time_limit(5m)
+  tab = open_by_keyboard()
+
+  // This clears the old ice house. Its road would go next.
+  press_all(tab, "6 left left left left left left left left")
+  tab.key_down("enter")
+  tab.key_repeat("enter")
+  tab.key_up("enter")
+  expect tab.texts(css(".purse b")) == ["424"]
+  expect tab.is_visible(Tool.clear.advice)
+
+  press_all(tab, "+ + +")
+  before = tab.bounding_box(css(".sign.anar")).x
+  tab.press("shift+left")
+  expect tab.bounding_box(css(".sign.anar")).x > before + 100.0
+}
+
+test "a click that slides off a panel doesn't pay for the keyboard's road" {
+  set_time_limit(5m)
+  tab = open_by_keyboard()
+  press_all(tab, "up enter left")
+  tab.point_at(css(".accounts"), 20.0, 20.0)
+  tab.pointer_down()
+  point_at(tab, middle_of(5, 5))
+  tab.pointer_up()
+  expect tab.is_visible("This road costs 6 silver.") and tab.texts(css(".purse b")) == ["344"]
 }

@@ -46,6 +46,7 @@ pub fn tap(point: Vec2) {
 }
 
 pub fn begin_drag() {
+  @draft = none
   if @tool == :road and @hovered is some(cell) and terrain.is_passable(cell) {
     @draft = Draft { cells: [cell] }
   }
@@ -71,11 +72,11 @@ pub live draft_cost: Int = (@draft?.orders(game.world.land).size else 0) * build
 
 pub fn preview() -> Preview {
   if @draft is some(drawn) {
-    return Preview { road: drawn.cells, is_allowed: @draft_cost <= game.world.silver }
+    return Preview { cell: @hovered, road: drawn.cells, is_allowed: @draft_cost <= game.world.silver }
   }
 
   cell = @hovered else return Preview {}
-  if @tool == :look { return Preview {} }
+  if @tool == :look { return Preview { cell } }
   order = order_at(cell) else return Preview { cell, is_allowed: terrain.is_passable(cell) }
   Preview { cell, work: @tool.work, is_allowed: game.world.refusal(order) is none }
 }

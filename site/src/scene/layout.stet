@@ -27,6 +27,16 @@ pub fn cell_under(point: Vec2) -> Cell? {
   }
 }
 
+// The same, for a point that may be anywhere.
+pub fn nearest_cell(point: Vec2) -> Cell {
+  var nearest: Cell = 0
+  for cell in 1..hexes.count {
+    if (center(cell) - point).length() < (center(nearest) - point).length() { nearest = cell }
+  }
+
+  nearest
+}
+
 // A point within `reach` of the origin, which depends on the seed alone.
 pub fn scatter(seed: Int, reach: F32) -> Vec2 {
   vec2(random(seed * 2) - 0.5, (random(seed * 2 + 1) - 0.5) * row_height) * (reach * 2)
