@@ -1,4 +1,5 @@
 // The game that's being played, and its clock.
+import router
 import ./rules/building { Order, Refusal }
 import ./rules/opening
 import ./rules/world { Event }
@@ -17,6 +18,13 @@ pub var speed = Speed.normal
 
 // How far the picture has got through the world's present hour, from 0.0 to 1.0.
 pub var progress = 0.0
+
+// Nothing is saved, so what the player has built would go with the page.
+task ask_before_leaving {
+  run while @world.land != opening.old_land()
+
+  await router.ask_before_leaving("Leave, and lose all that you've built?")
+}
 
 pub fn set_speed(chosen: Speed) { @speed = chosen }
 

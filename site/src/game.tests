@@ -13,3 +13,12 @@ test "a reload doesn't throw away an ice house unasked" {
   tab.reload()
   expect tab.browser_messages() == ["Leave site?"]
 }
+
+test "someone who has only watched can leave unasked" {
+  set_time_limit(5m)
+  tab = open_game()
+  tab.click("Hurry")
+  wait(3s)
+  tab.reload()
+  expect tab.browser_messages() == []
+}
