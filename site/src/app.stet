@@ -61,7 +61,9 @@ view Page() {
     <div class="top">
       <Almanac/>
       if following.caravan is some(caravan) { <CaravanCard caravan={caravan}/> }
-      <p id="map-keys">"Arrows move. Enter uses the tool, once at each end of a road. N follows a caravan. + and − zoom."</p>
+      <p id="map-keys">
+        "Arrows move. Enter uses the tool, once at each end of a road. N follows a caravan. + and − zoom."
+      </p>
     </div>
     <footer class="desk"><Accounts/><Toolbar/><Goal/></footer>
     <ToastList/>

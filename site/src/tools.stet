@@ -72,7 +72,11 @@ pub live draft_cost: Int = (@draft?.orders(game.world.land).size else 0) * build
 
 pub fn preview() -> Preview {
   if @draft is some(drawn) {
-    return Preview { cell: @hovered, road: drawn.cells, is_allowed: @draft_cost <= game.world.silver }
+    return Preview {
+      cell: @hovered,
+      road: drawn.cells,
+      is_allowed: @draft_cost <= game.world.silver,
+    }
   }
 
   cell = @hovered else return Preview {}
