@@ -39,6 +39,9 @@ pub type Ledger {
   // Every gram that was ever made is on a pond, with a caravan, sold or melted.
   claim @made == @sheets.sum() + @caravans.sum(ice_of) + @sold + @melted
 
+  // A caravan has camels enough for its ice, so a limit on camels is a limit on the stack.
+  claim every caravan in @caravans { caravan.ice <= caravan.camels * camel_load }
+
   // No two caravans share an id, and the oldest comes first.
   claim every k, caravan in @caravans {
     caravan.id < @next_id and every earlier in 0..k { @caravans[earlier].id < caravan.id }

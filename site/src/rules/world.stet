@@ -161,6 +161,16 @@ spec fn waits_for_more(caravan: Caravan, guide: Guide, hour: Hour) -> Bool {
     and (choice.plan.company is none or guide.is_ice_house(journey.cell))
 }
 
+// The caravan chose in this very hour, and expects no less than the coolest way would deliver.
+spec fn has_just_chosen(caravan: Caravan, guide: Guide, hour: Hour) -> Bool {
+  journey = caravan.journey
+  coolest = Plan {
+    legs: guide.best_route(Start { market: journey.market, cell: journey.cell, hour }),
+  }
+
+  journey.hours_done == 0 and journey.choice.arriving >= coolest.forecast(caravan.ice)
+}
+
 pub fn World.pass_hour(edit self) -> ignorable List<Event> {
   claim @hour == old @hour + 1 and identical(@land, old @land)
 
@@ -176,6 +186,11 @@ pub fn World.pass_hour(edit self) -> ignorable List<Event> {
 
   // No two loads that could be one are left apart.
   claim are_all_combined(@ledger.caravans, 0)
+
+  // Nobody walks on by an old plan, past a wait or a new road that would pay.
+  claim @guide is some(guide) and every caravan in @ledger.caravans {
+    caravan.journey.is_between_cells() or has_just_chosen(caravan, guide.value, @hour)
+  }
 
   // A caravan rests only if that delivers more, and waits for company only in an ice house.
   claim @guide is some(guide) and every caravan in @ledger.caravans {
@@ -203,16 +218,28 @@ pub fn World.pass_hour(edit self) -> ignorable List<Event> {
   events
 }
 
-fn World.ponds(self) -> List<Cell> { @land.works.keys().filter(cell => @land.has(:pond, cell)) }
+fn World.ponds(self) -> List<Cell> {
+  claim result.size == @land.works.keys().count(cell => @land.works.get(cell) == :pond)
+  claim every cell in result { @land.has(:pond, cell) }
+
+  @land.works.keys().filter(cell => @land.has(:pond, cell))
+}
 
 fn World.freeze_ponds(edit self) {
   claim @ledger.made == old (@ledger.made + @frost())
+  claim every cell: Cell {
+    @land.has(:pond, cell) or @ledger.sheets[cell] == (old @ledger.sheets)[cell]
+  }
+
   claim identical(@ledger.caravans, old @ledger.caravans)
   claim (@ledger.sold, @ledger.melted) == old (@ledger.sold, @ledger.melted)
 
   if not weather.is_dark(@hour) { return }
   for k, pond in @ponds() {
     invariant @ledger.made == old @ledger.made + k * weather.at(@hour).frost
+    invariant every cell: Cell {
+      @land.has(:pond, cell) or @ledger.sheets[cell] == (old @ledger.sheets)[cell]
+    }
 
     @ledger.freeze(pond, weather.at(@hour).frost)
   }
@@ -262,6 +289,14 @@ fn World.end_journeys(edit self) -> List<Event> {
 fn World.sell(edit self, index: Size) -> List<Event> {
   claim @silver == old @silver + result.sum(silver_earned)
   claim @ledger.sold == old @ledger.sold + result.sum(ice_sold)
+
+  // The caravan's own market buys the whole load, at its offer of the moment.
+  spec seller = old @ledger.caravans[index]
+  spec town = seller.journey.market
+  claim result.first() is some(:sold(buyer, weight, paid))
+    and (buyer, weight) == (town, seller.ice)
+    and paid == town.offer(seller.ice, (old self).demand(town).glut)
+  claim @demand(town).bought == (old self).demand(town).bought + seller.ice
 
   (ice, market) = (@ledger.caravans[index].ice, @ledger.caravans[index].journey.market)
   city_had = @demand(:city).bought
@@ -343,6 +378,10 @@ fn World.plan_journeys(edit self, guide: Guide) {
     if caravan.journey.is_resting() { waits_for_more(caravan, guide, @hour) }
   }
 
+  claim every caravan in @ledger.caravans {
+    caravan.journey.is_between_cells() or has_just_chosen(caravan, guide, @hour)
+  }
+
   for index in 0..@ledger.caravans.size {
     invariant ledger.has_same_ice(@ledger, old @ledger)
     invariant if are_all_combined(old @ledger.caravans, 0) { are_all_combined(@ledger.caravans, 0) }
@@ -350,6 +389,11 @@ fn World.plan_journeys(edit self, guide: Guide) {
       if @ledger.caravans[k].journey.is_resting() {
         waits_for_more(@ledger.caravans[k], guide, @hour)
       }
+    }
+
+    invariant every k in 0..index {
+      @ledger.caravans[k].journey.is_between_cells()
+        or has_just_chosen(@ledger.caravans[k], guide, @hour)
     }
 
     caravan = @ledger.caravans[index]
