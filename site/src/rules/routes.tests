@@ -51,6 +51,46 @@ test "no route meets less heat than the guide's, whatever has been built" {
   }
 }
 
+// The brief's own measure: the most grams that any route and rests could deliver. It carries the
+// largest load that can be in each cell forward, hour by hour, until none could do better.
+fn most_ice_by_search(land: Land, start: Start, ice: Int) -> Int {
+  steps = List.filled_by(hexes.count, cell => land.steps_from(cell))
+  var largest = Map<(Int, Int), Int>(), most = 0, hour = start.hour
+  largest[(start.cell, hour)] = ice
+  while not largest.is_empty() {
+    for cell in 0..hexes.count {
+      left = largest.swap_remove((cell, hour)) else continue
+      if cell == start.market.cell { most = max(most, left) }
+      if left <= most { continue }
+      rested = melting.after_hour(left, weather.heat(land.resting_cover(cell), hour))
+      largest[(cell, hour + 1)] = max(largest.get((cell, hour + 1)) else 0, rested)
+      for step in steps[cell] {
+        heats = List.filled_by(step.hours(), k => weather.heat(step.cover_after(k), hour + k))
+        end = (Int(step.to), hour + step.hours())
+        largest[end] = max(largest.get(end) else 0, melting.after_hours(left, heats))
+      }
+    }
+
+    hour += 1
+  }
+
+  most
+}
+
+test "the coolest route delivers within half a kilogram of the most that any could" {
+  set_time_limit(120s)
+  var rng = random.new(each(7, 8))
+  land = random_land(edit rng)
+  guide = Guide(land)
+  for market in Market.all {
+    for ice in [25_000, 300_000, 1_260_000] {
+      start = Start { market, cell: hexes.at(3, 3 + rng.below(9)), hour: rng.below(1000) }
+      delivered = melting.after_hours(ice, guide.best_route(start).map(leg => leg.heat))
+      expect 0 <= most_ice_by_search(land, start, ice) - delivered < 500
+    }
+  }
+}
+
 // Every hour has some heat, so only the true least heats can pass this. It reaches the cells and
 // hours that the search above is too slow for.
 test "in every cell and hour, the survey has the heat of the best first move and all that follows" {
