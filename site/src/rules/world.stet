@@ -85,6 +85,13 @@ pub fn World.obey(edit self, order: Order) -> Refusal? {
     every caravan in @ledger.caravans { is_really_covered(caravan.journey, @land) }
   }
 
+  // If an order makes a caravan think again, the rule for waiting holds of its new plan.
+  claim every k, caravan in @ledger.caravans {
+    if caravan.journey.is_resting() and caravan != (old @ledger.caravans)[k] {
+      @guide is some(guide) and waits_for_more(caravan, guide.value, @hour)
+    }
+  }
+
   // No order takes away a pond, which would strand the ice on it.
   claim every cell: Cell {
     if (old @land).has(:pond, cell) { @land.has(:pond, cell) }

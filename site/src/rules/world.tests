@@ -271,6 +271,19 @@ test "nobody waits for a load that will have joined another by then, and have no
   expect world.company_of(2) is none
 }
 
+test "a third load is no reason not to wait, if it can join neither or comes later" {
+  var world = one_road(19)
+  match each("another market", "too long", "later") {
+    "another market" => world.set_out(up_the_road + 1, 100 * kilogram, market: :qaleh)
+    "too long" => world.set_out(up_the_road + 1, 9 * 140 * kilogram)
+    else => world.set_out(up_the_road - 1, 100 * kilogram)
+  }
+
+  world.set_out(up_the_road + 1, 900 * kilogram)
+  world.set_out(house, 100 * kilogram)
+  expect world.company_of(2)?.hours == 4
+}
+
 // Two hours at heats of 12 and 11 leave 993.5 kg. The city pays 20 for 100 kg, times
 // 3000 / (3000 + glut), and the gluts here are 0, 500, 1000 and 3000 kg.
 test "half of the ice that's bound for a market counts against its price, and no other ice does" {
