@@ -249,6 +249,22 @@ test "an ice house is built where it's put, and can be cleared away" {
   expect silver(tab) == before - 80 and is_sandy(color_at(tab, door))
 }
 
+test "palms under the cliffs are shown as refused before the tap, and cost nothing" {
+  set_time_limit(12m)
+  tab = open_game()
+  tab.click("Pause")
+  tab.click("Palms")
+  wait(500ms)
+  point_at(tab, middle_of(11, 3))
+  draw(tab)
+  expect tab.texts(css(".advice")) == ["The cliffs shade that ground already."]
+  ring = color_at(tab, middle_of(11, 3) + vec2(0.44, 0))
+  expect ring.r > 200 and ring.g < 100
+
+  tap(tab, middle_of(11, 3))
+  expect tab.has_text(css(".toast"), "The cliffs shade that ground already.") and silver(tab) == 344
+}
+
 test "the toolbar has the prices, and palms are cheaper over a verge" {
   set_time_limit(5m)
   tab = open_game()

@@ -13,6 +13,7 @@ pub table Refusal | reason: Str {
   soft_ground     | "Nothing will stand on that ground."
   too_warm        | "A pond freezes only in the frost hollow, under the mountains."
   occupied        | "Something stands there already."
+  shaded_already  | "The cliffs shade that ground already."
   nothing_there   | "There's nothing there to clear."
   pond_in_use     | "The ice makers won't give up a pond."
 }
@@ -62,7 +63,9 @@ pub spec fn is_allowed(order: Order, land: Land) -> Bool {
       and terrain.is_passable(stretch.to)
       and not land.roads.has(stretch)
     :build(:pond, cell) => terrain.at(cell) == :hollow and not land.works.has(cell)
-    :build(_, cell) => terrain.at(cell) is :sand | :hollow | :lee and not land.works.has(cell)
+    :build(:palms, cell) => terrain.at(cell) is :sand | :hollow and not land.works.has(cell)
+    :build(:ice_house, cell) =>
+      terrain.at(cell) is :sand | :hollow | :lee and not land.works.has(cell)
     :clear(cell) => if land.works.get(cell) is some(work) {
       work != :pond
     } else {
@@ -74,6 +77,9 @@ pub spec fn is_allowed(order: Order, land: Land) -> Bool {
 // Why the land won't take an order, whatever is paid for it.
 pub fn obstacle(order: Order, land: Land) -> Refusal? {
   claim (result is none) == is_allowed(order, land)
+
+  // Nobody pays for palms that leave a load with the cover that it had.
+  claim if order is :build(:palms, cell) and result is none { land.resting_cover(cell) != :shade }
 
   match order {
     :pave(stretch) => obstacle_to_road(stretch, land)
@@ -91,6 +97,7 @@ fn obstacle_to_road(stretch: Stretch, land: Land) -> Refusal? {
 fn obstacle_to_work(work: Work, cell: Cell, land: Land) -> Refusal? {
   if land.works.has(cell) { return :occupied }
   if work == :pond and terrain.at(cell) != :hollow { return :too_warm }
+  if work == :palms and terrain.at(cell) == :lee { return :shaded_already }
   if terrain.at(cell).is_firm { none } else { :soft_ground }
 }
 

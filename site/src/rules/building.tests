@@ -43,6 +43,28 @@ test "an order that can't be carried out says why" {
   expect world.refusal(:clear(hexes.at(2, 7))) == :pond_in_use
 }
 
+test "palms are refused under the cliffs, but an ice house or a road isn't" {
+  var world = opening.new_world()
+  (lee, far_lee) = (hexes.at(11, 3), hexes.at(20, 4))
+  expect world.obey(:build(:palms, lee))?.reason == "The cliffs shade that ground already."
+  expect world.obey(:build(:palms, far_lee)) == :shaded_already and world.silver == 344
+  expect world.obey(:build(:ice_house, lee)) is none and world.silver == 184
+  expect world.obey(:build(:palms, lee))?.reason == "Something stands there already."
+  expect world.obey(:pave(Stretch.between(lee, lee + 1))) is none
+}
+
+test "the cliffs' shade is the reason on just their eight cells, even for someone with no silver" {
+  world = World(Land {}, 0)
+  var shaded = List<(Int, Int)>()
+  for cell in 0..hexes.count {
+    if world.refusal(:build(:palms, cell)) == :shaded_already {
+      shaded.push((hexes.column_of(cell), hexes.row_of(cell)))
+    }
+  }
+
+  expect shaded == [(9, 2), (10, 2), (11, 2), (11, 3), (12, 3), (20, 4), (17, 11), (18, 11)]
+}
+
 test "clearing takes the ice house first, for half its price, and then the roads" {
   var world = World(opening.old_land(), 0)
   roads = world.land.roads.size
