@@ -142,8 +142,17 @@ pub fn Journey.pass_hour(edit self) {
   @hours_done += 1
 }
 
+// Whether, after some more hours, it will just have rested in a cell or finished a step into it.
+pub spec fn Journey.will_stand_in(self, hours: Int, cell: Cell) -> Bool {
+  1 <= hours <= @legs_ahead().size
+    and @legs_ahead()[hours - 1].cell == cell
+    and @legs_ahead()[hours - 1].stage is :resting | :reaching
+}
+
 // The cell that it will stand in after some more hours, unless it's then between two or has ended.
 pub fn Journey.stands_in(self, hours: Int) -> Cell? {
+  claim every cell: Cell { (result == cell) == @will_stand_in(hours, cell) }
+
   leg = try @legs_ahead().get(hours - 1)
   if leg.stage == :walking { none } else { leg.cell }
 }

@@ -112,10 +112,24 @@ pub spec fn Ledger.is_on_its_way(self, company: Company, host: Caravan) -> Bool 
   }
 }
 
+// A third load is in the way at some hour only if it will then be standing where one of the two is.
+// It doesn't count if either is partway through a step toward that cell.
+spec fn is_in_the_way(third: Caravan, host: Caravan, guest: Caravan, hour: Int) -> Bool {
+  third.id != host.id and third.id != guest.id and any cell: Cell {
+    third.journey.will_stand_in(hour, cell)
+      and ((suit_each_other(third, host) and host.journey.cell == cell)
+        or (suit_each_other(third, guest) and guest.journey.will_stand_in(hour, cell)))
+  }
+}
+
 // Whether a third caravan plans to stand with one of these two, and so join it, in the `hours` that
 // the host would wait for the guest. Then they'd meet with other loads than they have now, or have
 // no room for each other.
 pub fn is_forestalled(caravans: [Caravan], host: Caravan, guest: Caravan, hours: Size) -> Bool {
+  claim result == any third in caravans {
+    any hour in 1..=hours { is_in_the_way(third, host, guest, hour) }
+  }
+
   for third in caravans {
     if third.id == host.id or third.id == guest.id { continue }
     for hour in 1..=hours {

@@ -284,6 +284,17 @@ test "a third load is no reason not to wait, if it can join neither or comes lat
   expect world.company_of(2)?.hours == 4
 }
 
+test "a third load that's only partway through a step toward one of the two stops no wait" {
+  var world = opening.new_world()
+  new_house = hexes.at(7, 4)
+  expect world.obey(:build(:ice_house, new_house)) is none
+  for _ in 0..15 { world.pass_hour() }
+  inside =
+    world.ledger.caravans.filter(it => it.journey.cell == new_house and it.journey.is_resting())
+  expect inside.map(it => (it.ice, it.journey.choice.plan.company, it.journey.choice.arriving))
+    == [(540_659, Company { hours: 24, ice: 288_647 }, 275_063)]
+}
+
 // Two hours at heats of 12 and 11 leave 993.5 kg. The city pays 20 for 100 kg, times
 // 3000 / (3000 + glut), and the gluts here are 0, 500, 1000 and 3000 kg.
 test "half of the ice that's bound for a market counts against its price, and no other ice does" {
