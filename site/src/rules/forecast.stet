@@ -1,4 +1,5 @@
 // How much of a load a plan would deliver, and whether waiting beats leaving at once.
+import json { Json }
 import ./melting { Grams, Heat, after_hours }
 import ./routes { Leg }
 
@@ -29,8 +30,10 @@ pub type Choice {
   pub readonly arriving: Grams,
   pub readonly if_leaving: Grams,
 }
-  // Nothing but `choose` can make one, and no caravan can rest without one that says it pays.
+  // Only `choose` and a save can make one, and no caravan can rest without one that says it pays.
   claim if @plan.begins_with_rest() { @arriving > @if_leaving }
+
+pub Choice is Json
 
 // Picks the plan that delivers the most. If waiting is only as good as leaving, the caravan leaves.
 pub fn choose(ice: Grams, at_once: Plan, waits: [Plan]) -> Choice {

@@ -1,4 +1,5 @@
 // One caravan's way to market. Whenever it's standing in a cell, it decides afresh what to do.
+import json { Json }
 import ./forecast { Choice, Company, Plan }
 import ./hexes { Cell }
 import ./land { Stretch }
@@ -20,6 +21,8 @@ pub type Journey {
   claim routes.is_journey(@choice.plan.legs, @decided_at, @market)
   claim @hours_done < @choice.plan.legs.size
     or (@hours_done == @choice.plan.legs.size and @has_arrived())
+
+pub Journey is Json
 
 // The hour that it has got to.
 pub spec fn Journey.now(self) -> Int { @decided_at + @hours_done }

@@ -1,5 +1,6 @@
 // All the ice in the world. Other modules can change it only through these methods, so its rule
 // holds whatever they do.
+import json { Json }
 import ./forecast { Company }
 import ./hexes { Cell }
 import ./journey { Journey }
@@ -43,6 +44,7 @@ pub type Ledger {
   claim every caravan in @caravans { caravan.ice <= caravan.camels * camel_load }
 
   // No two caravans share an id, and the oldest comes first.
+  // allow(slow-guard): a save has a hundred or so caravans at most, and is read once.
   claim every k, caravan in @caravans {
     caravan.id < @next_id and every earlier in 0..k { @caravans[earlier].id < caravan.id }
   }
@@ -51,6 +53,9 @@ pub type Ledger {
   claim every method {
     @made >= old @made and @sold >= old @sold and @melted >= old @melted
   }
+
+// A ledger that's read from a save is tested against those claims, so its ice adds up too.
+pub Ledger is Json
 
 fn ice_of(caravan: Caravan) -> Int { caravan.ice }
 

@@ -1,4 +1,5 @@
 // The whole ice trade, which moves on an hour at a time.
+import json { Json }
 import ./building { Order, Refusal }
 import ./forecast { Company, Plan }
 import ./hexes { Cell }
@@ -64,6 +65,43 @@ pub fn World.demand(self, market: Market) -> Demand { @demands[Int(market)] }
 spec fn is_really_covered(journey: Journey, land: Land) -> Bool {
   (if journey.is_resting() { journey.leg().cover == land.resting_cover(journey.cell) })
     and journey.is_in_ice_house() == (journey.is_resting() and land.has(:ice_house, journey.cell))
+}
+
+// ## Saving
+
+// All of a world but its survey, which the land gives again.
+pub data Save {
+  hour: Hour,
+  silver: Size,
+  demands: List<Demand>,
+  land: Land,
+  verges: Verges,
+  ledger: Ledger,
+}
+
+pub Save is Json { is_saved = true }
+
+pub fn World.save(self) -> Save {
+  Save {
+    hour: @hour,
+    silver: @silver,
+    demands: @demands,
+    land: @land,
+    verges: @verges,
+    ledger: @ledger,
+  }
+}
+
+// Returns none if the save's parts don't agree with each other.
+pub fn World.restore(take save: Save) -> World? {
+  Save { hour, silver, demands, land, verges, ledger } = take save
+  if demands.size != Market.all.size { return none }
+  if demands.sum(it => i128(it.bought)) != ledger.sold { return none }
+  if ledger.caravans.any(it => it.journey.decided_at != hour - it.journey.hours_done) {
+    return none
+  }
+
+  World { hour, silver, demands, land, verges, ledger }
 }
 
 // ## Building

@@ -1,0 +1,79 @@
+import random
+import ./building { Order }
+import ./hexes
+import ./land { Work }
+import ./ledger { Accounts }
+import ./opening
+
+fn reopened(world: World) -> World { read(write(world)) else panic("a real save was refused") }
+
+fn with_ice_house() -> World {
+  var world = opening.new_world()
+  expect world.obey(:build(:ice_house, hexes.at(12, 11))) is none
+  world
+}
+
+test "with two breaks, the game comes to just the figures that it would have without them" {
+  var world = reopened(with_ice_house())
+  expect (world.hour, world.silver) == (opening.first_hour, 184)
+  for _ in 0..20 { world.pass_hour() }
+  world = reopened(world)
+  for _ in 0..48 { world.pass_hour() }
+  expect (world.silver, world.ledger.caravans.size, world.ledger.made) == (327, 9, 11_536_000)
+  expect world.ledger.accounts()
+    == Accounts { stored: 1_447_315, carried: 1_797_024, sold: 3_502_885, melted: 4_788_776 }
+  expect world.demand(:city).bought == 1_461_680
+}
+
+// An order for wherever a caravan is, since that's where building changes the most.
+fn some_order(world: World, edit rng: random.Rng) -> Order {
+  caravans = world.ledger.caravans
+  journey = caravans[rng.below(caravans.size)].journey
+  match rng.below(3) {
+    0 => :pave(journey.stretch())
+    1 => :build(Work.all[rng.below(3)], journey.cell)
+    else => :clear(journey.cell)
+  }
+}
+
+// A survey is slow, so the game is really broken off only now and then.
+test "whatever is built, every save reads back, and the game goes on from it as if unbroken" {
+  set_time_limit(5m)
+  var rng = random.new(each(1, 2)), unbroken = World(opening.old_land(), 100_000)
+  for _ in 0..24 { unbroken.pass_hour() }
+  var broken = reopened(unbroken), milestones = 0
+  for hour in 0..12 * 24 {
+    events = unbroken.pass_hour()
+    expect broken.pass_hour() == events and broken == unbroken
+    milestones += events.count(it => it is :reached(_))
+    if hour % 6 == 0 {
+      order = some_order(unbroken, edit rng)
+      expect broken.obey(order) == unbroken.obey(order)
+    }
+
+    again = reopened(broken)
+    expect write(again) == write(unbroken)
+    if rng.below(12) == 0 { broken = again }
+  }
+
+  expect milestones == 1
+}
+
+test "a save that's cut short can't be read" {
+  text = write(with_ice_house())
+  expect read(text.first_bytes(each(0, 1, text.size / 2, text.size - 1))) is none
+}
+
+test "a save whose ice is a kilogram out, either way and in any account, can't be read" {
+  world = with_ice_house()
+  (name, grams) = each(
+    ("made", world.ledger.made),
+    ("sold", world.ledger.sold),
+    ("melted", world.ledger.melted),
+    ("ice", world.ledger.caravans[0].ice),
+    ("bought", world.demand(:city).bought),
+  )
+
+  text = write(world)
+  expect read(text.replace("\"{name}\":{grams}", "\"{name}\":{grams + each(-1000, 1000)}")) is none
+}
