@@ -19,8 +19,10 @@ pub type Journey {
   pub readonly hours_done: Size = 0,
 }
   claim routes.is_journey(@choice.plan.legs, @decided_at, @market)
+
+  // This doesn't call `has_arrived`, since a save couldn't then be tested against it.
   claim @hours_done < @choice.plan.legs.size
-    or (@hours_done == @choice.plan.legs.size and @has_arrived())
+    or (@hours_done == @choice.plan.legs.size and @cell == @market.cell)
 
 pub Journey is Json
 

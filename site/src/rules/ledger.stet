@@ -35,7 +35,7 @@ pub type Ledger {
   pub readonly made: Grams = 0,
   pub readonly sold: Grams = 0,
   pub readonly melted: Grams = 0,
-  next_id: Int = 1,
+  pub readonly next_id: Int = 1,
 } where sheets.size == hexes.count
   // Every gram that was ever made is on a pond, with a caravan, sold or melted.
   claim @made == @sheets.sum() + @caravans.sum(ice_of) + @sold + @melted

@@ -77,3 +77,42 @@ test "a save whose ice is a kilogram out, either way and in any account, can't b
   text = write(world)
   expect read(text.replace("\"{name}\":{grams}", "\"{name}\":{grams + each(-1000, 1000)}")) is none
 }
+
+test "a save can't be read if its ice adds up, but it isn't a game that could be played" {
+  world = with_ice_house()
+  (hour, caravan) = (world.hour, world.ledger.caravans[0])
+  (was, damaged): (Text, Text) = each(
+    ("\"hour\":{hour}", "\"hour\":{hour + 1}"),
+    (`"silver":184`, `"silver":9007199254740991`),
+    (`"silver":184`, `"silver":-1`),
+    (`"demands":[`, `"demands":[{"glut":0,"bought":0},`),
+    (`"roads":`, `"toads":`),
+    (`"roads":[`, `"roads":[{"from":0,"to":389},`),
+    (`"water":[`, `"water":[[{"from":0,"to":389},5],`),
+    (`[56,"pond"]`, "[{hexes.at(22, 8)},\"pond\"]"),
+    (`[239,"palms"]`, `[0,"palms"]`),
+    ("\"camels\":{caravan.camels}", `"camels":10`),
+    ("\"id\":{caravan.id},", `"id":-1,`),
+    ("\"cell\":{caravan.journey.cell},\"decided_at\"", `"cell":0,"decided_at"`),
+    ("\"cell\":{caravan.journey.cell},\"decided_at\"", `"cell":7,"decided_at"`),
+  )
+
+  text = write(world)
+  expect text.contains(was) and read(text.replace(was, damaged)) is none
+}
+
+test "a save can't be read if it counts ice as stored where there's no pond or ice house" {
+  var world = opening.new_world()
+  while world.ledger.sheets[56] == 0 or not world.ledger.caravans.any(is_in_old_ice_house) {
+    world.pass_hour()
+  }
+
+  (was, damaged) = each((`[56,"pond"]`, `[56,"palms"]`), (`[162,"ice_house"]`, `[162,"palms"]`))
+
+  text = write(world)
+  expect text.contains(was) and read(text.replace(was, damaged)) is none
+}
+
+fn is_in_old_ice_house(caravan: Caravan) -> Bool {
+  caravan.journey.is_in_ice_house() and caravan.journey.cell == opening.old_ice_house
+}

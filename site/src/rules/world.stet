@@ -62,7 +62,7 @@ pub fn World.demand(self, market: Market) -> Demand { @demands[Int(market)] }
 
 // Each resting load has the cover that's really over it, and each that's counted as stored is in
 // a real ice house.
-spec fn is_really_covered(journey: Journey, land: Land) -> Bool {
+pub spec fn is_really_covered(journey: Journey, land: Land) -> Bool {
   (if journey.is_resting() { journey.leg().cover == land.resting_cover(journey.cell) })
     and journey.is_in_ice_house() == (journey.is_resting() and land.has(:ice_house, journey.cell))
 }
