@@ -11,9 +11,11 @@ import ./panels/accounts { Accounts }
 import ./panels/almanac { Almanac }
 import ./panels/caravan_card { CaravanCard }
 import ./panels/goal { Goal }
+import ./panels/saving { UnsavedWarning }
 import ./panels/signs { Signs }
 import ./panels/toolbar { Toolbar }
 import ./scene/scene { Scene }
+import ./sitting
 import ./stage { Stage }
 import ./tools
 
@@ -37,6 +39,7 @@ task find_gpu {
 
 task play {
   run while @has_gpu == true and stage.canvas is some(canvas)
+  restart on game.beginnings
 
   var scene = Scene(game.world, game.progress), last_frame = await Window.next_frame()
   loop {
@@ -61,6 +64,7 @@ view Page() {
     <div class="top">
       <Almanac/>
       if following.caravan is some(caravan) { <CaravanCard caravan={caravan}/> }
+      <UnsavedWarning/>
       <p id="map-keys">
         "Arrows move. Enter uses the tool, once at each end of a road. N follows a caravan. + and − zoom."
       </p>

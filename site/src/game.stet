@@ -2,8 +2,10 @@
 import router
 import ./rules/building { Order, Refusal }
 import ./rules/opening
-import ./rules/world { Event }
+import ./rules/saves
+import ./rules/world { Event, World }
 import ./scene/scene { Tick }
+import ./shelf
 
 pub const seconds_per_hour = 1.25
 
@@ -19,16 +21,39 @@ pub var speed = Speed.normal
 // How far the picture has got through the world's present hour, from 0.0 to 1.0.
 pub var progress = 0.0
 
-// Nothing is saved, so what the player has built would go with the page.
+// This counts the times that one world has been put in place of another.
+pub var beginnings = 0
+
+// Without a save, what the player has built would go with the page.
 task ask_before_leaving {
-  run while @world.land != opening.old_land()
+  run while shelf.has_failed and @world.land != opening.old_land()
 
   await router.ask_before_leaving("Leave, and lose all that you've built?")
 }
 
+pub fn begin(take next: World, chosen: Speed) {
+  @world = next
+  @speed = chosen
+  @progress = 0.0
+  @beginnings += 1
+}
+
+pub fn save() { shelf.put(saves.write(@world)) }
+
 pub fn set_speed(chosen: Speed) { @speed = chosen }
 
-pub fn obey(order: Order) -> Refusal? { @world.obey(order) }
+// Carries out orders until one is refused. A road is many, and is saved once.
+pub fn obey(orders: [Order]) -> Refusal? {
+  var refusal: Refusal? = none, has_built = false
+  for order in orders {
+    refusal = @world.obey(order)
+    if refusal is not none { break }
+    has_built = true
+  }
+
+  if has_built { save() }
+  refusal
+}
 
 pub fn advance(seconds: F64) -> Tick {
   hours = seconds * @speed.factor / seconds_per_hour
@@ -37,6 +62,7 @@ pub fn advance(seconds: F64) -> Tick {
   while @progress >= 1.0 {
     @progress -= 1.0
     events.append(@world.pass_hour())
+    save()
   }
 
   Tick { seconds, hours, progress: @progress, events }

@@ -1,24 +1,186 @@
-import test_tabs { css, wait }
-import ./viewing { middle_of, open_game, tap }
+import test_tabs { BrowserTab, becomes_true, css, open_blank_tab, wait }
+import ./rules/hexes
+import ./viewing { middle_of, open_game, point_at, tap }
 
 with test_tabs
 
-test "a reload doesn't throw away an ice house unasked" {
-  set_time_limit(5m)
+const game_key = "ice-for-the-distant-city/game"
+
+fn clock_and_silver(tab: BrowserTab) -> List<Text> { tab.texts(css(".clock, .purse b")) }
+
+fn is_paused(tab: BrowserTab) -> Bool { tab.attribute("Pause", "aria-pressed") == "true" }
+
+fn open_paused() -> BrowserTab {
   tab = open_game()
+  tab.click("Pause")
   wait(500ms)
+  tab
+}
+
+fn build_ice_house(tab: BrowserTab) {
   tab.click("Ice house")
-  tap(tab, middle_of(19, 6))
-  expect tab.texts(css(".purse b")) == ["184"]
+  tap(tab, middle_of(12, 11))
+}
+
+fn hurry_to(tab: BrowserTab, time: Str) {
+  tab.click("Hurry")
+  for _ in 0..400 {
+    if tab.texts(css(".clock")) == [time] { break }
+    wait(250ms)
+  }
+
+  tab.click("Pause")
+}
+
+fn saved_world(tab: BrowserTab) -> World {
+  saves.read(tab.stored(:local, game_key) else panic("there's no save")) else panic("it's damaged")
+}
+
+test "an ice house outlasts a reload, which asks nothing, and the game comes back paused" {
+  set_time_limit(5m)
+  tab = open_paused()
+  expect not tab.is_visible("Your game is as you left it.")
+  build_ice_house(tab)
+  tab.reload()
+  wait(5s)
+  expect tab.browser_messages() == [] and tab.is_visible("Your game is as you left it.")
+  expect clock_and_silver(tab) == ["Day 1, 16:00", "184"] and is_paused(tab)
+  tab.click("Look")
+  point_at(tab, middle_of(12, 11))
+  expect tab.has_text(css(".advice"), "Ice house")
+
+  tab.click("Play on")
+  wait(1500ms)
+  expect clock_and_silver(tab) == ["Day 1, 17:00", "184"]
+}
+
+test "with two reloads and a week away, the game comes to just what it would have" {
+  set_time_limit(12m)
+  tab = open_paused()
+  build_ice_house(tab)
+  tab.reload()
+  hurry_to(tab, "Day 2, 12:00")
+  tab.close()
+  wait(7 * 24h)
+
+  again = open_game()
+  expect again.texts(css(".clock")) == ["Day 2, 12:00"]
+  hurry_to(again, "Day 4, 12:00")
+  expect clock_and_silver(again) == ["Day 4, 12:00", "327"]
+  expect again.texts(css(".accounts h2, .accounts dd, .goal p")) == [
+    "11,536 kg of ice made",
+    "1,447",
+    "1,797",
+    "3,502",
+    "4,790",
+    "The city has had 1,461 kg of 2,000 kg.",
+  ]
+
+  var unbroken = opening.new_world()
+  expect unbroken.obey(:build(:ice_house, hexes.at(12, 11))) is none
+  for _ in 0..68 { unbroken.pass_hour() }
+  expect again.stored(:local, game_key) == saves.write(unbroken)
+}
+
+test "as much of a road as is paid for is saved, and an order that's refused saves nothing" {
+  set_time_limit(5m)
+  tab = open_paused()
+  tab.click("Pond")
+  tap(tab, middle_of(12, 11))
+  expect tab.stored(:local, game_key) is none
+
+  build_ice_house(tab)
+  tap(tab, middle_of(13, 11))
+  tab.click("Road")
+  point_at(tab, middle_of(10, 4))
+  tab.pointer_down()
+  point_at(tab, middle_of(18, 4))
+  tab.pointer_up()
+  expect tab.is_visible("There isn't enough silver for that yet.")
+  saved = saved_world(tab)
+  expect saved.silver == 0 and saved.land.roads.size == opening.old_land().roads.size + 4
+}
+
+// Opens the page in a browser that has this save.
+fn open_with(text: Str) -> BrowserTab {
+  blank = open_blank_tab()
+  blank.store(:local, game_key, text)
+  blank.close()
+  open_game()
+}
+
+test "a milestone that has been paid is neither announced nor paid again" {
+  set_time_limit(5m)
+  var trade = opening.new_world(), before = ""
+  while trade.demand(:city).bought < 2_000_000 {
+    before = saves.write(trade)
+    trade.pass_hour()
+  }
+
+  news = "The sherbet sellers have set up their stalls. It sends you 60 silver."
+  tab = open_with(before)
+  tab.click("Play")
+  expect becomes_true(2s, () => tab.is_visible(news))
+  tab.click("Pause")
+  expect tab.texts(css(".purse b, .goal h2")) == ["{trade.silver}", "Gardens by the gate"]
+
+  tab.reload()
+  wait(1s)
+  expect tab.texts(css(".purse b, .goal h2")) == ["{trade.silver}", "Gardens by the gate"]
+  tab.click("Play")
+  wait(1500ms)
+  trade.pass_hour()
+  expect not tab.is_visible(news) and tab.stored(:local, game_key) == saves.write(trade)
+}
+
+test "a save that's cut in half, or whose ice is a kilogram out, gives way to a new game" {
+  set_time_limit(5m)
+  var trade = opening.new_world()
+  expect trade.obey(:build(:ice_house, hexes.at(12, 11))) is none
+  text = saves.write(trade)
+  tab = open_with(
+    each(text.first_bytes(text.size / 2), text.replace(`"made":8100000`, `"made":8101000`))
+  )
+  expect tab.is_visible("The saved game couldn't be read, so this is a new one.")
+  expect clock_and_silver(tab) == ["Day 1, 16:00", "344"]
+  wait(2s)
+  expect saved_world(tab).hour == opening.first_hour + 1
+}
+
+test "while the storage is full, play goes on, the page says so, and a reload asks first" {
+  set_time_limit(5m)
+  tab = open_paused()
+  tab.set_storage_full(true)
+  build_ice_house(tab)
+  expect clock_and_silver(tab) == ["Day 1, 16:00", "184"]
+  hurry_to(tab, "Day 1, 18:00")
+  expect tab.texts(css(".clock")) == ["Day 1, 18:00"]
+  expect tab.is_visible("This game isn't being saved.")
   tab.reload()
   expect tab.browser_messages() == ["Leave site?"]
 }
 
-test "someone who has only watched can leave unasked" {
+test "once a save succeeds, the warning goes and a reload asks nothing" {
+  set_time_limit(5m)
+  tab = open_paused()
+  tab.set_storage_full(true)
+  build_ice_house(tab)
+  tab.set_storage_full(false)
+  expect tab.is_visible("This game isn't being saved.")
+  hurry_to(tab, "Day 1, 17:00")
+  expect not tab.is_visible("This game isn't being saved.")
+  tab.reload()
+  expect tab.browser_messages() == [] and clock_and_silver(tab) == ["Day 1, 17:00", "184"]
+}
+
+test "someone who has only watched can leave unasked, even if nothing is being saved" {
   set_time_limit(5m)
   tab = open_game()
+  is_full = each(false, true)
+  tab.set_storage_full(is_full)
   tab.click("Hurry")
   wait(3s)
+  expect tab.is_visible("This game isn't being saved.") == is_full
   tab.reload()
   expect tab.browser_messages() == []
 }

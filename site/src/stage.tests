@@ -5,8 +5,8 @@ import ./viewing { brightness, color_at, draw, middle_of, open_game, point_at }
 with test_tabs
 
 // The game is paused, and the map has the focus.
-fn open_by_keyboard() -> BrowserTab {
-  tab = open_game()
+fn open_by_keyboard(browser: Str = "tab") -> BrowserTab {
+  tab = open_game(browser: browser)
   tab.press("p")
   wait(500ms)
   tab.press("tab")
@@ -67,7 +67,7 @@ test "every tool does the same from the keyboard as from the pointer" {
     == ["344", "338", "298", "138", "138", "218"]
   by_pointer.close()
 
-  by_keys = open_by_keyboard()
+  by_keys = open_by_keyboard(browser: "another")
   for k, tool in Tool.all {
     press_all(by_keys, "{k + 1} {keys_for(tool)}")
     expect outcome(by_keys) == outcomes[k]

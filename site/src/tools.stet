@@ -41,8 +41,11 @@ pub fn order_at(cell: Cell) -> Order? {
 // A tool that does nothing with a tap picks out a caravan.
 pub fn tap(point: Vec2) {
   if @tool is :look | :road { following.pick_at(point) }
-  order = order_at(@hovered else return) else return
-  if game.obey(order) is some(refusal) { toasts.show(refusal.reason, kind: :warning, duration: 3s) }
+  give([order_at(@hovered else return) else return])
+}
+
+fn give(orders: [Order]) {
+  if game.obey(orders) is some(refusal) { toasts.show(refusal.reason, kind: :warning, duration: 3s) }
 }
 
 pub fn begin_drag() {
@@ -61,11 +64,7 @@ pub fn cancel_drag() { @draft = none }
 // The road is paved from its start, for as far as the silver goes.
 pub fn end_drag() {
   drawn = @draft.take() else return
-  for order in drawn.orders(game.world.land) {
-    refusal = game.obey(order) else continue
-    toasts.show(refusal.reason, kind: :warning, duration: 3s)
-    return
-  }
+  give(drawn.orders(game.world.land))
 }
 
 pub live draft_cost: Int = (@draft?.orders(game.world.land).size else 0) * building.road_cost

@@ -9,8 +9,8 @@ import ./scene/layout
 import ./scene/tracks
 
 // In this window, a cell is 40 pixels wide and the map's top edge is 116 pixels down.
-pub fn open_game() -> BrowserTab {
-  tab = open_blank_tab()
+pub fn open_game(browser: Str = "tab") -> BrowserTab {
+  tab = open_blank_tab(browser: browser)
   tab.add_gpu()
   tab.resize(1060, 652)
   tab.set_frame_rate(4)
