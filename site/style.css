@@ -33,6 +33,8 @@ h2 { font-size: 1rem; }
 .speeds { grid-area: 1 / -2; justify-self: end; display: flex; gap: 2px; padding: 4px; }
 
 .unsaved { grid-column: 1 / -1; justify-self: center; padding: 2px 11px; border-radius: 12px; background: var(--silver); color: #221d40; font-weight: 600; }
+.elsewhere { width: fit-content; text-align: center; }
+.elsewhere button { margin-top: 12px; }
 
 #map-keys { display: none; grid-column: 1 / -1; justify-self: center; padding: 2px 11px; border-radius: 12px; background: var(--panel); font-size: 0.8rem; text-align: center; }
 canvas:focus-visible ~ .top #map-keys { display: block; }

@@ -11,11 +11,10 @@ import ./panels/accounts { Accounts }
 import ./panels/almanac { Almanac }
 import ./panels/caravan_card { CaravanCard }
 import ./panels/goal { Goal }
-import ./panels/saving { UnsavedWarning }
+import ./panels/saving { OtherTabNotice, UnsavedWarning }
 import ./panels/signs { Signs }
 import ./panels/toolbar { Toolbar }
 import ./scene/scene { Scene }
-import ./sitting
 import ./stage { Stage }
 import ./tools
 
@@ -70,6 +69,7 @@ view Page() {
       </p>
     </div>
     <footer class="desk"><Accounts/><Toolbar/><Goal/></footer>
+    <OtherTabNotice/>
     <ToastList/>
     <Tooltips/>
     if @has_gpu == false { <p class="no-gpu">"This page needs WebGPU."</p> }

@@ -44,6 +44,7 @@ pub fn set_speed(chosen: Speed) { @speed = chosen }
 
 // Carries out orders until one is refused. A road is many, and is saved once.
 pub fn obey(orders: [Order]) -> Refusal? {
+  if not shelf.still_holds() { return none }
   var refusal: Refusal? = none, has_built = false
   for order in orders {
     refusal = @world.obey(order)
@@ -56,7 +57,7 @@ pub fn obey(orders: [Order]) -> Refusal? {
 }
 
 pub fn advance(seconds: F64) -> Tick {
-  hours = seconds * @speed.factor / seconds_per_hour
+  hours = if shelf.still_holds() { seconds * @speed.factor / seconds_per_hour } else { 0.0 }
   var events = List<Event>()
   @progress += hours
   while @progress >= 1.0 {

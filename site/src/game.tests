@@ -1,40 +1,12 @@
-import test_tabs { BrowserTab, becomes_true, css, open_blank_tab, wait }
+import test_tabs { becomes_true, css, wait }
+import ./playing {
+  build_ice_house, clock_and_silver, game_key, hurry_to, is_paused, open_paused, open_with,
+  saved_world,
+}
 import ./rules/hexes
 import ./viewing { middle_of, open_game, point_at, tap }
 
 with test_tabs
-
-const game_key = "ice-for-the-distant-city/game"
-
-fn clock_and_silver(tab: BrowserTab) -> List<Text> { tab.texts(css(".clock, .purse b")) }
-
-fn is_paused(tab: BrowserTab) -> Bool { tab.attribute("Pause", "aria-pressed") == "true" }
-
-fn open_paused() -> BrowserTab {
-  tab = open_game()
-  tab.click("Pause")
-  wait(500ms)
-  tab
-}
-
-fn build_ice_house(tab: BrowserTab) {
-  tab.click("Ice house")
-  tap(tab, middle_of(12, 11))
-}
-
-fn hurry_to(tab: BrowserTab, time: Str) {
-  tab.click("Hurry")
-  for _ in 0..400 {
-    if tab.texts(css(".clock")) == [time] { break }
-    wait(250ms)
-  }
-
-  tab.click("Pause")
-}
-
-fn saved_world(tab: BrowserTab) -> World {
-  saves.read(tab.stored(:local, game_key) else panic("there's no save")) else panic("it's damaged")
-}
 
 test "an ice house outlasts a reload, which asks nothing, and the game comes back paused" {
   set_time_limit(5m)
@@ -99,14 +71,6 @@ test "as much of a road as is paid for is saved, and an order that's refused sav
   expect tab.is_visible("There isn't enough silver for that yet.")
   saved = saved_world(tab)
   expect saved.silver == 0 and saved.land.roads.size == opening.old_land().roads.size + 4
-}
-
-// Opens the page in a browser that has this save.
-fn open_with(text: Str) -> BrowserTab {
-  blank = open_blank_tab()
-  blank.store(:local, game_key, text)
-  blank.close()
-  open_game()
 }
 
 test "a milestone that has been paid is neither announced nor paid again" {

@@ -1,10 +1,61 @@
-// The place in the browser where the saved game is kept.
+// The place in the browser where the saved game is kept. One tab holds it at a time.
+//
+// A tab takes it by leaving a new mark beside the save. Any other looks at the mark before it acts,
+// so one that has slept through the news still finds out in time.
+import browser
+import page
+import storage
 
 const game_key = "ice-for-the-distant-city/game"
+const mark_key = "ice-for-the-distant-city/tab"
+
+pub var is_held = true
 
 // Whether the browser refused the latest save.
 pub var has_failed = false
 
-pub fn saved_game() -> Text? { Storage.get(:local, game_key) }
+var own_mark = ""
 
-pub fn put(text: Str) { @has_failed = not Storage.set(:local, game_key, text) }
+// This is the last holder's mark, if the browser wouldn't store this tab's over it.
+var mark_left: Text? = none
+
+// A tab that can't leave its mark tells the others by this.
+var channel: BroadcastChannel? = BroadcastChannel(mark_key) catch _ { none }
+
+live other_tabs = storage.watch(mark_key, on.outside_change: _ = still_holds())
+
+task hear_unmarked_tabs {
+  run while @channel is some(channel)
+
+  loop {
+    _ = await channel.next_message()
+    @is_held = false
+  }
+}
+
+// Takes the shelf from any other tab, and returns the newest save.
+pub fn take_over() -> Text? {
+  @own_mark = page.uuid()
+  if not leave_mark() and @channel is some(channel) { channel.post_message(none) }
+  @mark_left = Storage.get(:local, mark_key)
+  @is_held = true
+  Storage.get(:local, game_key)
+}
+
+fn leave_mark() -> Bool {
+  Storage.get(:local, mark_key) == @own_mark or Storage.set(:local, mark_key, @own_mark)
+}
+
+pub fn still_holds() -> Bool {
+  if Storage.get(:local, mark_key) is some(mark) and mark != @own_mark and mark != @mark_left {
+    @is_held = false
+  }
+
+  @is_held
+}
+
+pub fn put(text: Str) {
+  if still_holds() {
+    @has_failed = not (leave_mark() and Storage.set(:local, game_key, text))
+  }
+}

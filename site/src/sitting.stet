@@ -1,20 +1,45 @@
 // How a sitting at the game begins.
 import widgets/toasts
-import ./game
+import ./following
+import ./game { Speed }
+import ./rules/opening
 import ./rules/saves
+import ./rules/world { World }
 import ./shelf
-
-task open { take_up() }
+import ./tools
 
 // With nothing to take up, the game stays the new one that the page begins with.
-fn take_up() {
-  text = shelf.saved_game() else return
+task open {
+  if shelf.take_over() is some(text) { take_up(text, if_new: :normal) }
+}
+
+// If no tab has managed to save, this one's game is all that there is to go on with.
+pub fn play_here() {
+  if shelf.take_over() is some(text) {
+    take_up(text, if_new: :paused)
+  } else {
+    begin(if shelf.has_failed { game.world } else { opening.new_world() }, :paused)
+  }
+}
+
+fn take_up(text: Str, if_new: Speed) {
   if saves.read(text) is some(world) {
-    game.begin(world, :paused)
+    begin(world, :paused)
     welcome_back()
   } else {
-    toasts.show("The saved game couldn't be read, so this is a new one.", kind: :warning, duration: 0s)
+    begin(opening.new_world(), if_new)
+    toasts.show(
+      "The saved game couldn't be read, so this is a new one.",
+      kind: :warning,
+      duration: 0s,
+    )
   }
+}
+
+fn begin(take world: World, speed: Speed) {
+  game.begin(world, speed)
+  tools.cancel_drag()
+  following.stop()
 }
 
 action welcome_back() {
@@ -23,4 +48,10 @@ action welcome_back() {
   if await toasts.show_with_button("Your game is as you left it.", "Play on") {
     game.set_speed(:normal)
   }
+}
+
+task fall_silent {
+  run while not shelf.is_held
+
+  welcome_back.stop()
 }

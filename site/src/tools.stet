@@ -45,7 +45,9 @@ pub fn tap(point: Vec2) {
 }
 
 fn give(orders: [Order]) {
-  if game.obey(orders) is some(refusal) { toasts.show(refusal.reason, kind: :warning, duration: 3s) }
+  if game.obey(orders) is some(refusal) {
+    toasts.show(refusal.reason, kind: :warning, duration: 3s)
+  }
 }
 
 pub fn begin_drag() {

@@ -1,0 +1,110 @@
+import test_tabs { BrowserTab, css, open_tab, wait }
+import ./playing {
+  build_ice_house, clock_and_silver, hurry_to, is_paused, open_paused, saved_world,
+}
+import ./viewing { middle_of, open_game, point_at }
+
+with test_tabs
+
+fn is_stopped(tab: BrowserTab) -> Bool { tab.is_visible("This game is open in another tab.") }
+
+fn pave_one_stretch(tab: BrowserTab) {
+  tab.click("Road")
+  point_at(tab, middle_of(18, 5))
+  tab.pointer_down()
+  point_at(tab, middle_of(19, 5))
+  tab.pointer_up()
+}
+
+test "a second tab takes the game, and Play here takes it back with what was built there" {
+  set_time_limit(12m)
+  first = open_paused()
+  build_ice_house(first)
+  first.click("Play")
+  expect not is_stopped(first)
+
+  second = open_game()
+  wait(500ms)
+  pave_one_stretch(second)
+  for key in ["escape", "escape", "f"] { first.press(key) }
+  wait(3s)
+  expect is_stopped(first) and clock_and_silver(first) == ["Day 1, 16:00", "184"]
+  expect not is_stopped(second) and clock_and_silver(second) == ["Day 1, 16:00", "178"]
+  expect saved_world(first).silver == 178
+
+  first.click("Play here")
+  wait(2s)
+  expect not is_stopped(first) and is_paused(first) and is_stopped(second)
+  expect clock_and_silver(first) == ["Day 1, 16:00", "178"]
+  pave_one_stretch(first)
+  expect clock_and_silver(first) == ["Day 1, 16:00", "178"]
+}
+
+test "a tab that has slept through another's opening builds nothing, and saves nothing" {
+  set_time_limit(5m)
+  tab = open_paused()
+  tab.click("Ice house")
+  is_running = each(false, true)
+  if is_running { tab.click("Hurry") }
+  point_at(tab, middle_of(12, 11))
+  tab.pointer_down()
+  tab.store(:local, mark_key, "another tab's mark", is_heard: false)
+  tab.store(:local, game_key, "another tab's game", is_heard: false)
+  if is_running { wait(2s) } else { tab.pointer_up() }
+  expect is_stopped(tab) and clock_and_silver(tab) == ["Day 1, 16:00", "344"]
+  expect tab.stored(:local, game_key) == "another tab's game"
+}
+
+test "three tabs that each hurry in turn play one game, whose clock never goes back" {
+  set_time_limit(12m)
+  tabs = [open_game(), open_game(), open_game()]
+  var hour = 16
+  for turn in [0, 2, 1, 0, 1] {
+    tabs[turn].click("Play here")
+    expect tabs[turn].texts(css(".clock")) == ["Day 1, {hour}:00"]
+    tabs[turn].click("Hurry")
+    while tabs[turn].texts(css(".clock")) == ["Day 1, {hour}:00"] { wait(250ms) }
+    hour += 1
+    expect saved_world(tabs[turn]).hour % 24 == hour
+    expect tabs.map(is_stopped) == [0, 1, 2].map(k => k != turn)
+  }
+}
+
+test "one tab has the game at a time, even while the storage is full" {
+  set_time_limit(5m)
+  first = open_tab("/")
+  first.set_storage_full(true)
+  if each(false, true) { first.store(:local, mark_key, none) }
+  second = open_tab("/")
+  wait(1s)
+  expect is_stopped(first) and not is_stopped(second)
+  first.click("Play here")
+  wait(1s)
+  expect not is_stopped(first) and is_stopped(second)
+
+  first.set_storage_full(false)
+  second.click("Play here")
+  wait(1s)
+  expect is_stopped(first) and not is_stopped(second)
+}
+
+test "if nothing could be saved, Play here goes on with what the tab had" {
+  set_time_limit(5m)
+  first = open_paused()
+  first.set_storage_full(true)
+  build_ice_house(first)
+  open_game().close()
+  wait(500ms)
+  first.click("Play here")
+  expect clock_and_silver(first) == ["Day 1, 16:00", "184"]
+  expect first.is_visible("This game isn't being saved.")
+}
+
+test "if the browser's data is cleared during play, the game goes on and is saved again" {
+  set_time_limit(5m)
+  tab = open_paused()
+  build_ice_house(tab)
+  for key in tab.stored_keys(:local) { tab.store(:local, key, none) }
+  hurry_to(tab, "Day 1, 17:00")
+  expect not is_stopped(tab) and saved_world(tab).silver == 184
+}
