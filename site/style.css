@@ -30,7 +30,8 @@ h2 { font-size: 1rem; }
 .almanac h1 { font-size: 1.3rem; line-height: 1.25; }
 .almanac p { color: inherit; font-size: 0.85rem; }
 .clock { margin-right: 0.7em; font-weight: 700; }
-.speeds { grid-area: 1 / -2; justify-self: end; display: flex; gap: 2px; padding: 4px; }
+.controls { grid-area: 1 / -2; justify-self: end; display: flex; align-items: center; gap: 2px 6px; padding: 4px; white-space: nowrap; }
+.speeds { display: flex; gap: 2px; }
 
 .unsaved { grid-column: 1 / -1; justify-self: center; padding: 2px 11px; border-radius: 12px; background: var(--silver); color: #221d40; font-weight: 600; }
 .elsewhere { width: fit-content; text-align: center; }
@@ -99,6 +100,9 @@ canvas:focus-visible ~ .top #map-keys { display: block; }
   .accounts, .goal { padding: 7px 10px; }
   .toolbar button, .purse { width: 12.6vw; font-size: 0.8rem; }
   .weather { display: block; }
+  /* The speeds go underneath, where their tooltips cover no button. */
+  .controls { flex-direction: column-reverse; align-items: stretch; }
+  .toasts { --toasts-inset: 6.5rem 0.75rem auto auto; }
 }
 
 /* A phone on its side has hardly any height to spare. */

@@ -2,6 +2,7 @@
 import browser
 import gpu
 import graphics
+import widgets/dialog { ConfirmDialog }
 import widgets/toasts { ToastList }
 import widgets/tooltips { Tooltips }
 import ./following
@@ -15,6 +16,7 @@ import ./panels/saving { OtherTabNotice, UnsavedWarning }
 import ./panels/signs { Signs }
 import ./panels/toolbar { Toolbar }
 import ./scene/scene { Scene }
+import ./sitting
 import ./stage { Stage }
 import ./tools
 
@@ -46,7 +48,8 @@ task play {
     seconds = min((now - last_frame) / 1000.0, longest_frame_seconds)
     last_frame = now
 
-    tick = game.advance(seconds)
+    // The clock waits for the question, so that declining to start over changes nothing.
+    tick = game.advance(if sitting.offer_to_start_over.running { 0.0 } else { seconds })
     scene.step(game.world, tick)
     following.keep_up(scene.herd, tick.events)
     goal.announce(tick.events)
@@ -69,6 +72,7 @@ view Page() {
       </p>
     </div>
     <footer class="desk"><Accounts/><Toolbar/><Goal/></footer>
+    <ConfirmDialog/>
     <OtherTabNotice/>
     <ToastList/>
     <Tooltips/>

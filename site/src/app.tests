@@ -1,5 +1,6 @@
 import shading { Vec2, vec2 }
-import test_tabs { BrowserTab, TestColor, css, open_tab, wait }
+import test_tabs { BoundingBox, BrowserTab, TestColor, css, open_blank_tab, open_tab, wait }
+import ./playing
 import ./rules/hexes
 import ./rules/opening
 import ./scene/art/figure { Figure }
@@ -381,9 +382,22 @@ const windows: List<(Int, Int)> = [
   (844, 390), (900, 481), (1000, 700), (1001, 700), (1024, 768), (1280, 400), (1920, 1080),
 ]
 
+fn fits(box: BoundingBox, width: Int, height: Int) -> Bool {
+  box.x >= 0.0
+    and box.x + box.width <= F64(width)
+    and box.y >= 0.0
+    and box.y + box.height <= F64(height)
+}
+
 test "in any window, the panels fit the screen and keep clear of each other" {
   set_time_limit(5m)
   tab = open_tab("/")
+
+  // Starting over tries a save, and the warning that it failed has to fit too.
+  tab.set_storage_full(true)
+  tab.click("Start over")
+  tab.click("Throw it away")
+  expect tab.is_visible("This game isn't being saved.")
 
   // The newest caravan is resting, and so has the longest card.
   for _ in opening.new_world().ledger.caravans { tab.press("n") }
@@ -391,13 +405,12 @@ test "in any window, the panels fit the screen and keep clear of each other" {
   for (width, height) in windows {
     tab.resize(width, height)
     expect tab.bounding_boxes(css(".panel")).size == 6
-    panels = tab.bounding_boxes(css(".panel, .advice"))
+    panels = tab.bounding_boxes(css(".panel, .advice, .unsaved"))
     for k, panel in panels {
-      fits = panel.x >= 0.0
-        and panel.x + panel.width <= F64(width)
-        and panel.y >= 0.0
-        and panel.y + panel.height <= F64(height)
-      if not fits { faults.push("panel {k} is cut off at {width} by {height}") }
+      if not fits(panel, width, height) {
+        faults.push("panel {k} is cut off at {width} by {height}")
+      }
+
       if panels[..k].any(other => other.overlaps(panel)) {
         faults.push("panel {k} overlaps another at {width} by {height}")
       }
@@ -405,6 +418,28 @@ test "in any window, the panels fit the screen and keep clear of each other" {
   }
 
   expect faults == []
+}
+
+test "in any window, a finger can reach Start over, and its question and Play here fit" {
+  set_time_limit(5m)
+  tab = open_blank_tab()
+  tab.add_touch_screen()
+  tab.visit("/")
+  for (width, height) in windows {
+    tab.resize(width, height)
+    tab.tap("Start over")
+    expect fits(tab.bounding_box(css("dialog")), width, height)
+    tab.tap("Throw it away")
+
+    // The save is taken up, so a toast is showing.
+    tab.store(:local, playing.mark_key, "another tab's mark")
+    expect fits(tab.bounding_box(css("dialog")), width, height)
+    tab.tap("Play here")
+    wait(500ms)
+    controls = tab.bounding_box(css(".controls"))
+    expect fits(controls, width, height) and not tab.overflows_horizontally(css(".controls"))
+    expect not controls.overlaps(tab.bounding_box(css(".toast")))
+  }
 }
 
 test "on a small phone, a caravan's card leaves the forecast readable" {

@@ -5,6 +5,7 @@ import ./rules/world { World }
 import ./viewing { middle_of, open_game, tap }
 
 pub const game_key = "ice-for-the-distant-city/game"
+pub const mark_key = "ice-for-the-distant-city/tab"
 
 pub fn clock_and_silver(tab: BrowserTab) -> List<Text> { tab.texts(css(".clock, .purse b")) }
 

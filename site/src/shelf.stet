@@ -54,6 +54,11 @@ pub fn still_holds() -> Bool {
   @is_held
 }
 
+// A full browser still lets a save be removed.
+pub fn clear() {
+  if still_holds() { _ = Storage.set(:local, game_key, none) }
+}
+
 pub fn put(text: Str) {
   if still_holds() {
     @has_failed = not (leave_mark() and Storage.set(:local, game_key, text))

@@ -1,4 +1,5 @@
-// How a sitting at the game begins.
+// How a sitting at the game begins: as the page opens, by "Play here" or by "Start over".
+import widgets/dialog
 import widgets/toasts
 import ./following
 import ./game { Speed }
@@ -6,6 +7,7 @@ import ./rules/opening
 import ./rules/saves
 import ./rules/world { World }
 import ./shelf
+import ./stage
 import ./tools
 
 // With nothing to take up, the game stays the new one that the page begins with.
@@ -31,7 +33,7 @@ fn take_up(text: Str, if_new: Speed) {
     toasts.show(
       "The saved game couldn't be read, so this is a new one.",
       kind: :warning,
-      duration: 0s,
+      duration: 20s,
     )
   }
 }
@@ -42,6 +44,31 @@ fn begin(take world: World, speed: Speed) {
   following.stop()
 }
 
+pub action offer_to_start_over() {
+  skip if running
+
+  is_agreed = await dialog.confirm(
+    "Throw this game away?",
+    detail: "All that you've built and earned will be gone, and a new game will begin.",
+    accept: "Throw it away",
+    decline: "Keep playing",
+    is_destructive: true,
+  )
+
+  if is_agreed { start_over() }
+}
+
+// The old save goes first, so that it can't come back even if the new one is refused.
+fn start_over() {
+  shelf.clear()
+  begin(opening.new_world(), :normal)
+  game.save()
+  tools.pick(tools.first_tool)
+  tools.hover(none)
+  stage.reset_view()
+  welcome_back.stop()
+}
+
 action welcome_back() {
   restart if running
 
@@ -50,8 +77,10 @@ action welcome_back() {
   }
 }
 
-task fall_silent {
+// These were about a game that's now another tab's.
+task withdraw_offers {
   run while not shelf.is_held
 
+  offer_to_start_over.stop()
   welcome_back.stop()
 }

@@ -14,6 +14,8 @@ pub fn fit(width: F64, height: F64) {
   if (width, height) != (@camera.width, @camera.height) { @camera.resize(width, height) }
 }
 
+pub fn reset_view() { @camera = Camera(@camera.width, @camera.height) }
+
 pub fn move_view(motion: Motion) { @camera.follow(motion) }
 
 // The main button draws a road. Any other drag moves the view, as do two fingers.

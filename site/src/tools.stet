@@ -20,7 +20,9 @@ pub table Tool | label: Str  | work: Work? | advice: Str {
   clear        | "Clear"     | none        | "Take away palms, an ice house or a road."
 }
 
-pub var tool = Tool.road
+pub const first_tool = Tool.road
+
+pub var tool = first_tool
 pub var hovered: Cell? = none
 pub var draft: Draft? = none
 

@@ -1,7 +1,8 @@
-// The title, the clock and the weather, and the buttons that set the game's speed.
+// The title, the clock and the weather, and the buttons that set the game's speed or start it over.
 import icons { Icon }
 import ../game { Speed }
 import ../rules/weather
+import ../sitting
 import ../words
 
 pub view Almanac() {
@@ -17,10 +18,13 @@ pub view Almanac() {
         </span>
       </p>
     </hgroup>
-    <div class="speeds panel" role="group" aria-label="Speed">
-      <SpeedButton speed={:paused}><Icon name={icons.pause}/></SpeedButton>
-      <SpeedButton speed={:normal}><Icon name={icons.play}/></SpeedButton>
-      <SpeedButton speed={:fast}><Icon name={icons.fast_forward}/></SpeedButton>
+    <div class="controls panel">
+      <div class="speeds" role="group" aria-label="Speed">
+        <SpeedButton speed={:paused}><Icon name={icons.pause}/></SpeedButton>
+        <SpeedButton speed={:normal}><Icon name={icons.play}/></SpeedButton>
+        <SpeedButton speed={:fast}><Icon name={icons.fast_forward}/></SpeedButton>
+      </div>
+      <button class="ghost small" on.click={sitting.offer_to_start_over()}>"Start over"</button>
     </div>
   </header>
 }
