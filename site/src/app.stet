@@ -16,9 +16,16 @@ import ./panels/saving { OtherTabNotice, UnsavedWarning }
 import ./panels/signs { Signs }
 import ./panels/toolbar { Toolbar }
 import ./scene/scene { Scene }
+import ./shelf
 import ./sitting
 import ./stage { Stage }
 import ./tools
+
+// Nothing is stored but by the shelf, whose claims say when.
+claim never uses Storage.set except [shelf.take_over, shelf.put, shelf.clear]
+
+// A game is only thrown away once the player has agreed.
+claim before shelf.clear() { dialog.confirm returned true }
 
 // A hidden tab gets no frames, and the game shouldn't leap ahead when it's shown again.
 const longest_frame_seconds = 0.25

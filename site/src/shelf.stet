@@ -35,6 +35,8 @@ task hear_unmarked_tabs {
 
 // Takes the shelf from any other tab, and returns the newest save.
 pub fn take_over() -> Text? {
+  claim before Storage.set(_, key, _) { key != game_key }
+
   @own_mark = page.uuid()
   if not leave_mark() and @channel is some(channel) { channel.post_message(none) }
   @mark_left = Storage.get(:local, mark_key)
@@ -56,10 +58,14 @@ pub fn still_holds() -> Bool {
 
 // A full browser still lets a save be removed.
 pub fn clear() {
+  claim before Storage.set(_, _, _) { last still_holds returned true }
+
   if still_holds() { _ = Storage.set(:local, game_key, none) }
 }
 
 pub fn put(text: Str) {
+  claim before Storage.set(_, _, _) { last still_holds returned true }
+
   if still_holds() {
     @has_failed = not (leave_mark() and Storage.set(:local, game_key, text))
   }

@@ -3,13 +3,13 @@
 // A save may hold anything by the time that it's read. Each type's claims are tested as it's read,
 // and this module tests the rest of what the trade and its picture take for granted.
 import json
-import ./hexes
+import ./hexes { Cell }
 import ./journey { Journey }
 import ./land { Land }
 import ./ledger { Caravan, Ledger }
 import ./melting { kilogram }
 import ./terrain
-import ./world { Save, World }
+import ./world { Save, World, is_really_covered }
 
 // Decades of play at Hurry wouldn't count this far, and nothing that's worked out from such a
 // number overflows.
@@ -19,8 +19,23 @@ pub fn write(world: World) -> Text { json.encode(world.save()) }
 
 // Returns none if the text is damaged.
 pub fn read(text: Str) -> World? {
+  // Whatever the text held, every gram is stored, carried, sold or melted, and what's stored is
+  // on a real pond or in a real ice house.
+  claim if result is some(again) {
+    again.ledger.accounts().total() == again.ledger.made
+      and (every cell: Cell {
+        again.ledger.sheets[cell] == 0 or again.land.has(:pond, cell)
+      })
+      and every caravan in again.ledger.caravans { is_really_covered(caravan.journey, again.land) }
+  }
+
   save = json.decode_saved<Save>(text) catch _ { return none }
   if is_playable(save) { World.restore(save) } else { none }
+}
+
+// A game that's read back is exactly the one that was written, down to the order of its ponds.
+pub proof fn reads_back(world: World) {
+  claim if read(write(world)) is some(again) { json.is_copy(again.save(), world.save()) }
 }
 
 fn is_playable(save: Save) -> Bool {

@@ -35,6 +35,8 @@ pub type World {
   // Every caravan keeps the world's time, and so melts in the weather that the page shows.
   claim every caravan in @ledger.caravans { caravan.journey.now() == @hour }
 
+  claim @demands.size == Market.all.size
+
   // The towns have bought just the ice that the ledger counts as sold.
   claim @demands.sum(demand => Int(demand.bought)) == @ledger.sold
 
@@ -94,6 +96,8 @@ pub fn World.save(self) -> Save {
 
 // Returns none if the save's parts don't agree with each other.
 pub fn World.restore(take save: Save) -> World? {
+  claim if result is some(world) { identical(world.save(), old save) }
+
   Save { hour, silver, demands, land, verges, ledger } = take save
   if demands.size != Market.all.size { return none }
   if demands.sum(it => i128(it.bought)) != ledger.sold { return none }
@@ -102,6 +106,13 @@ pub fn World.restore(take save: Save) -> World? {
   }
 
   World { hour, silver, demands, land, verges, ledger }
+}
+
+// Nothing is left out of a save but the survey, and any survey is the one that the land gives.
+pub spec fn World.without_survey(self) -> World { World { ..self, guide: none } }
+
+pub proof fn a_save_has_everything(world: World) {
+  claim World.restore(world.save()) is some(again) and identical(again, world.without_survey())
 }
 
 // ## Building
