@@ -38,8 +38,12 @@ pub fn take_over() -> Text? {
   claim before Storage.set(_, key, _) { key != game_key }
 
   @own_mark = page.uuid()
-  if not leave_mark() and @channel is some(channel) { channel.post_message(none) }
-  @mark_left = Storage.get(:local, mark_key)
+  @mark_left = none
+  if not leave_mark() {
+    @mark_left = Storage.get(:local, mark_key)
+    if @channel is some(channel) { channel.post_message(none) }
+  }
+
   @is_held = true
   Storage.get(:local, game_key)
 }
