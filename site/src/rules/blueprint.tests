@@ -1,0 +1,93 @@
+import random
+import ./helpers { build, clear, plan_of, road }
+import ./hexes
+import ./opening
+
+test "each step is priced and judged on the land that the earlier ones would leave" {
+  world = opening.new_world()
+  var plan = plan_of([build(:pond, 3, 3)], world)
+  expect plan.estimate(world).cost == 200
+  expect plan.add(build(:pond, 2, 8), world) is none
+  expect plan.add(build(:palms, 3, 3), world) == :occupied
+  expect plan.add(clear(3, 3), world) == :pond_in_use
+  expect plan.steps.size == 2 and plan.estimate(world).cost == 500
+  expect plan.estimate(world).needed == 344 + 156 and plan.built_in(world) is none
+}
+
+test "a whole road is one step, and a road with nothing to pave is none" {
+  world = opening.new_world()
+  var plan = plan_of([road(4, 7, 19), road(0, 20, 22), [], build(:palms, 22, 3)], world)
+  for cost in [124, 84, 72, 0, 0] {
+    expect plan.estimate(world).cost == cost
+    plan.undo()
+  }
+}
+
+test "a refund pays only for the steps after it" {
+  world = opening.new_world()
+  works = [build(:ice_house, 12, 11), build(:ice_house, 7, 4), build(:palms, 18, 5)]
+  (last, first) = (plan_of(works + [clear(6, 6)], world), plan_of([clear(6, 6)] + works, world))
+  expect (last.estimate(world).cost, last.estimate(world).needed) == (280, 344 + 16)
+  expect (first.estimate(world).cost, first.estimate(world).needed) == (280, 280)
+  expect last.built_in(world) is none and first.built_in(world)?.silver == 64
+}
+
+test "what has since been built over, paved or cleared is dropped" {
+  var world = opening.new_world()
+  plan = plan_of([build(:ice_house, 12, 11), road(5, 17, 20), clear(6, 6)], world)
+  expect plan.refitted(world) == plan
+  for order in build(:palms, 12, 11) + road(5, 17, 18) + clear(6, 6) {
+    expect world.obey(order) is none
+  }
+
+  kept = plan.refitted(world)
+  expect world.silver == 398 and kept == plan_of([road(5, 18, 20)], world)
+  built = kept.built_in(world) else panic("it was refused")
+  expect built.silver == 386 and built.land.is_paved(opening.old_ice_house)
+}
+
+test "a step that rested on a dropped one goes with it" {
+  var world = opening.new_world()
+  plan = plan_of([build(:palms, 18, 5), clear(18, 5), build(:ice_house, 18, 5)], world)
+  expect world.obey(:build(:ice_house, hexes.at(18, 5))) is none
+  expect plan.refitted(world).is_empty()
+}
+
+test "a clearing of roads is dropped once a work stands on them" {
+  var world = opening.new_world()
+  plan = plan_of([clear(5, 5)], world)
+  expect world.obey(:build(:palms, hexes.at(5, 5))) is none
+  expect plan.refitted(world).is_empty()
+}
+
+// These fall on a few cells by the ponds, so that they often meet each other and a resting load.
+fn some_orders(edit rng: random.Rng) -> List<Order> {
+  column = 2 + rng.below(4)
+  match rng.below(5) {
+    0 => road(4, column, column + 1)
+    1 | 2 => build(Work.all[rng.below(3)], column, 4)
+    else => clear(column, 4)
+  }
+}
+
+fn with_silver(silver: Size) -> World {
+  World.restore(world.Save { ..opening.new_world().save(), silver }) else panic("it's damaged")
+}
+
+test "a plan refuses, costs and builds just what its orders would, given one by one" {
+  set_time_limit(2m)
+  var rng = random.new(each(0..6)), plan = Blueprint {}, by_hand = with_silver(100_000)
+  var lowest = by_hand.silver
+  start = opening.new_world()
+  for _ in 0..25 {
+    orders = some_orders(edit rng)
+    expect plan.add(orders, start) == by_hand.obey(orders[0])
+    lowest = min(lowest, by_hand.silver)
+  }
+
+  estimate = plan.estimate(start)
+  expect (estimate.cost, estimate.needed) == (100_000 - by_hand.silver, 100_000 - lowest)
+  expect estimate.land == by_hand.land and plan.built_in(with_silver(100_000)) == by_hand
+  expect plan.built_in(with_silver(estimate.needed)) is not none
+  expect plan.built_in(with_silver(estimate.needed - 1)) is none
+}
