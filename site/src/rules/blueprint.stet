@@ -74,6 +74,15 @@ pub fn Blueprint.refitted(self, world: World) -> Blueprint {
   kept
 }
 
+// The plan's own works and roads, without any that a later step would clear again.
+pub fn Blueprint.additions(self, world: World) -> Land {
+  orders = @orders()
+  var land = @estimate(world).land
+  land.works.retain((cell, work) => orders.has(:build(work, cell)))
+  land.roads.retain(road => orders.has(:pave(road)))
+  land
+}
+
 // ## Building
 
 // The world with all of the plan built, or none if any order would be refused.

@@ -60,6 +60,15 @@ test "a clearing of roads is dropped once a work stands on them" {
   expect plan.refitted(world).is_empty()
 }
 
+test "a plan's additions are what it builds and doesn't clear again, each counted once" {
+  world = opening.new_world()
+  gone = [build(:palms, 18, 5), clear(18, 5), road(0, 20, 22), clear(22, 0)]
+  again = [clear(6, 6), build(:ice_house, 6, 6), clear(6, 6), build(:ice_house, 6, 6)]
+  added = plan_of(gone[..] + again, world).additions(world)
+  expect added.works.keys() == [opening.old_ice_house]
+  expect added.roads.map(it => Order.pave(it)) == road(0, 20, 21)
+}
+
 // These fall on a few cells by the ponds, so that they often meet each other and a resting load.
 fn some_orders(edit rng: random.Rng) -> List<Order> {
   column = 2 + rng.below(4)
@@ -70,15 +79,11 @@ fn some_orders(edit rng: random.Rng) -> List<Order> {
   }
 }
 
-fn with_silver(silver: Size) -> World {
-  World.restore(world.Save { ..opening.new_world().save(), silver }) else panic("it's damaged")
-}
-
 test "a plan refuses, costs and builds just what its orders would, given one by one" {
   set_time_limit(2m)
-  var rng = random.new(each(0..6)), plan = Blueprint {}, by_hand = with_silver(100_000)
-  var lowest = by_hand.silver
   start = opening.new_world()
+  var rng = random.new(each(0..6)), plan = Blueprint {}, by_hand = start.with_silver(100_000)
+  var lowest = by_hand.silver
   for _ in 0..25 {
     orders = some_orders(edit rng)
     expect plan.add(orders, start) == by_hand.obey(orders[0])
@@ -87,7 +92,7 @@ test "a plan refuses, costs and builds just what its orders would, given one by 
 
   estimate = plan.estimate(start)
   expect (estimate.cost, estimate.needed) == (100_000 - by_hand.silver, 100_000 - lowest)
-  expect estimate.land == by_hand.land and plan.built_in(with_silver(100_000)) == by_hand
-  expect plan.built_in(with_silver(estimate.needed)) is not none
-  expect plan.built_in(with_silver(estimate.needed - 1)) is none
+  expect estimate.land == by_hand.land and plan.built_in(start.with_silver(100_000)) == by_hand
+  expect plan.built_in(start.with_silver(estimate.needed)) is not none
+  expect plan.built_in(start.with_silver(estimate.needed - 1)) is none
 }

@@ -60,6 +60,9 @@ spec fn silver_earned(event: Event) -> Int {
 
 pub fn World.new(take land: Land, silver: Size) -> World { World { land, silver } }
 
+// This is for a forecast, which builds what the player can't yet pay for.
+pub fn World.with_silver(self, silver: Size) -> World { World { ..self, silver } }
+
 pub fn World.demand(self, market: Market) -> Demand { @demands[Int(market)] }
 
 // Each resting load has the cover that's really over it, and each that's counted as stored is in

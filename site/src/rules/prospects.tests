@@ -1,0 +1,78 @@
+import ./building { Order }
+import ./helpers { build, clear, plan_of, road }
+import ./hexes
+import ./opening
+
+fn listed(prospect: Prospect) -> List<Int> {
+  Figures { made, sold, melted, bought, silver } = prospect.figures
+  [made, sold, melted, bought, silver]
+}
+
+// The five figures for a plan at the opening, and what it would leave unused.
+fn tried(steps: List<List<Order>>) -> (List<Int>, Land) {
+  world = opening.new_world()
+  plan = plan_of(steps, world)
+  prospect = with_plan(world, plan)
+  (listed(prospect), prospect.unused(plan.additions(world)))
+}
+
+const as_it_is: List<Int> = [30_160, 14_304, 16_103, 6771, 1845]
+
+test "one ice house earns 218 silver, another loses 29, and a third goes unused" {
+  expect listed(of(opening.new_world())) == as_it_is
+  expect tried([build(:ice_house, 12, 11)]) == ([30_160, 14_626, 15_566, 8637, 2063], Land {})
+  expect tried([build(:ice_house, 5, 2)]).0 == [30_160, 14_637, 15_510, 6736, 1816]
+  (figures, unused) = tried([build(:ice_house, 22, 3)])
+  expect figures == as_it_is and unused.works.keys() == [hexes.at(22, 3)]
+}
+
+test "a road that nobody walks and palms that nobody passes change nothing, and are unused" {
+  (figures, unused) = tried([road(4, 7, 19), road(0, 20, 22), build(:palms, 22, 3)])
+  expect figures == [30_160, 16_050, 14_270, 10_739, 2301]
+  expect unused.works.keys() == [hexes.at(22, 3)]
+  expect unused.roads.map(it => Order.pave(it)) == road(0, 20, 22)
+  expect tried([road(4, 7, 19)]) == (figures, Land {})
+}
+
+test "a plan is forecast whether or not there's the silver for it" {
+  expect tried([build(:pond, 3, 3), build(:pond, 2, 8)])
+    == ([45_240, 21_156, 23_120, 10_315, 2548], Land {})
+
+  works = [build(:ice_house, 12, 11), build(:ice_house, 7, 4), build(:palms, 18, 5)]
+  expect tried(each([clear(6, 6)][..] + works, works[..] + [clear(6, 6)])).0
+    == [30_160, 14_961, 15_231, 8265, 2044]
+}
+
+test "a plan that's built comes to just what was forecast, and the rewards are extra" {
+  start = opening.new_world()
+  var world = plan_of([build(:ice_house, 12, 11)], start).built_in(start) else panic("it's refused")
+  expect world.silver == 184
+  for _ in 0..672 { world.pass_hour() }
+  expect (world.ledger.made, world.ledger.sold, world.ledger.melted)
+    == (38_260_000, 17_040_876, 18_795_185)
+  expect (world.demand(:city).bought, world.silver) == (9_518_858, 184 + 2063 + 180)
+}
+
+test "a work is used by a load that rests in its cell or walks from it, and a road only by a walk" {
+  (here, east, west) = (hexes.at(18, 5), hexes.at(19, 5), hexes.at(17, 5))
+  var built = Land {}
+  built.works[here] = :palms
+  built.roads.add(Stretch.between(here, east))
+  (from, to, works, roads) =
+    each((here, here, 0, 1), (west, here, 0, 1), (east, here, 0, 0), (east, east, 1, 1))
+  figures = Figures { made: 0, sold: 0, melted: 0, bought: 0, silver: 0 }
+  unused = Prospect { figures, trodden: Set.of([Stretch.between(from, to)]) }.unused(built)
+  expect (unused.works.size, unused.roads.size) == (works, roads)
+}
+
+test payback {
+  160, 218 => :after(21)
+  124, 456 => :after(8)
+  500, 703 => :after(20)
+  100, 100 => :after(28)
+  160, -29 => :nothing_more
+  160, 0   => :nothing_more
+  -80, 0   => :nothing_more
+  -80, 1   => :at_once
+  0, 1     => :at_once
+}
