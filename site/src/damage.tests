@@ -1,5 +1,6 @@
 // Whatever is done to a save, either it's refused or the game can be shown and played from it.
 import random
+import ./rules/helpers { build, clear, plan_of, road }
 import ./rules/hexes
 import ./rules/markets { Market }
 import ./rules/opening
@@ -23,6 +24,10 @@ fn at_dawn() -> World {
   world
 }
 
+fn saved_with_a_plan(world: World) -> Text {
+  saves.write(world, plan_of([road(5, 17, 20), build(:palms, 18, 5), clear(7, 4)], world))
+}
+
 // Works out what a frame would, short of drawing it.
 fn show(world: World) {
   points = tracks.waypoints(world.land)
@@ -41,7 +46,9 @@ fn show(world: World) {
 
 // Returns whether it could be read.
 fn try_to_play(text: Str) -> Bool {
-  var world = saves.read(text) else return false
+  game = saves.read(text) else return false
+  var world = game.world
+  expect game.plan.refitted(world).estimate(world).fits
   for _ in 0..8 {
     show(world)
     world.pass_hour()
@@ -70,7 +77,7 @@ const digits = ascii_set("0123456789")
 
 test "with any kind of number changed, a save is refused or can be played" {
   set_time_limit(5m)
-  text = saves.write(at_dawn())
+  text = saved_with_a_plan(at_dawn())
   number = each(-1, 0, 1, 230, 389, 1_000_000_000_000, 9_007_199_254_740_991, Int.max_value())
   var rng = random.new(1), played = 0, refused = 0
   for _, places in numbers_by_name(text) {
@@ -84,7 +91,7 @@ test "with any kind of number changed, a save is refused or can be played" {
 
 test "with a stretch of its text lost, a save is refused or can be played" {
   set_time_limit(5m)
-  text = saves.write(at_dawn())
+  text = saved_with_a_plan(at_dawn())
   expect try_to_play(text)
 
   // Cutting from one brace to another often leaves good JSON.

@@ -1,9 +1,10 @@
 // The game that's being played, and its clock.
 import router
+import ./rules/blueprint { Blueprint }
 import ./rules/building { Order, Refusal }
 import ./rules/opening
-import ./rules/saves
-import ./rules/world { Event, World }
+import ./rules/saves { Game }
+import ./rules/world { Event }
 import ./scene/scene { Tick }
 import ./shelf
 
@@ -16,6 +17,7 @@ pub table Speed | label: Str | factor: F64 {
 }
 
 pub var world = opening.new_world()
+pub var plan = Blueprint {}
 pub var speed = Speed.normal
 
 // How far the picture has got through the world's present hour, from 0.0 to 1.0.
@@ -31,14 +33,14 @@ task ask_before_leaving {
   await router.ask_before_leaving("Leave, and lose all that you've built?")
 }
 
-pub fn begin(take next: World, chosen: Speed) {
-  @world = next
+pub fn begin(take next: Game, chosen: Speed) {
+  (@world, @plan) = (next.world, next.plan)
   @speed = chosen
   @progress = 0.0
   @beginnings += 1
 }
 
-pub fn save() { shelf.put(saves.write(@world)) }
+pub fn save() { shelf.put(saves.write(@world, @plan)) }
 
 pub fn set_speed(chosen: Speed) { @speed = chosen }
 

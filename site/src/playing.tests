@@ -34,7 +34,8 @@ pub fn hurry_to(tab: BrowserTab, time: Str) {
 }
 
 pub fn saved_world(tab: BrowserTab) -> World {
-  saves.read(tab.stored(:local, game_key) else panic("there's no save")) else panic("it's damaged")
+  saves.read(tab.stored(:local, game_key) else panic("there's no save"))?.world
+    else panic("it's damaged")
 }
 
 // Opens the page in a browser that has this save.

@@ -3,9 +3,9 @@ import widgets/dialog
 import widgets/toasts
 import ./following
 import ./game { Speed }
+import ./rules/blueprint { Blueprint }
 import ./rules/opening
-import ./rules/saves
-import ./rules/world { World }
+import ./rules/saves { Game }
 import ./shelf
 import ./stage
 import ./tools
@@ -19,17 +19,19 @@ task open {
 pub fn play_here() {
   if shelf.take_over() is some(text) {
     take_up(text, if_new: :paused)
+  } else if shelf.has_failed {
+    begin(Game { world: game.world, plan: game.plan }, :paused)
   } else {
-    begin(if shelf.has_failed { game.world } else { opening.new_world() }, :paused)
+    begin(new_game(), :paused)
   }
 }
 
 fn take_up(text: Str, if_new: Speed) {
-  if saves.read(text) is some(world) {
-    begin(world, :paused)
+  if saves.read(text) is some(saved) {
+    begin(saved, :paused)
     welcome_back()
   } else {
-    begin(opening.new_world(), if_new)
+    begin(new_game(), if_new)
     toasts.show(
       "The saved game couldn't be read, so this is a new one.",
       kind: :warning,
@@ -38,8 +40,10 @@ fn take_up(text: Str, if_new: Speed) {
   }
 }
 
-fn begin(take world: World, speed: Speed) {
-  game.begin(world, speed)
+fn new_game() -> Game { Game { world: opening.new_world(), plan: Blueprint {} } }
+
+fn begin(take next: Game, speed: Speed) {
+  game.begin(next, speed)
   tools.cancel_drag()
   following.stop()
 }
@@ -61,7 +65,7 @@ pub action offer_to_start_over() {
 // The old save goes first, so that it can't come back even if the new one is refused.
 fn start_over() {
   shelf.clear()
-  begin(opening.new_world(), :normal)
+  begin(new_game(), :normal)
   game.save()
   tools.pick(tools.first_tool)
   tools.hover(none)

@@ -1,8 +1,9 @@
-// A world as text, to be kept while the page is closed.
+// A world and the player's plan as text, to be kept while the page is closed.
 //
 // A save may hold anything by the time that it's read. Each type's claims are tested as it's read,
 // and this module tests the rest of what the trade and its picture take for granted.
 import json
+import ./blueprint { Blueprint }
 import ./hexes { Cell }
 import ./journey { Journey }
 import ./land { Land }
@@ -15,13 +16,16 @@ import ./world { Save, World, is_really_covered }
 // number overflows.
 const largest_count = 1_000_000_000_000
 
-pub fn write(world: World) -> Text { json.encode(world.save()) }
+// The plan needs no tests of its own here, since it's judged afresh before it's shown.
+pub data Game { world: World, plan: Blueprint }
+
+pub fn write(world: World, plan: Blueprint = Blueprint {}) -> Text { json.encode(world.save(plan)) }
 
 // Returns none if the text is damaged.
-pub fn read(text: Str) -> World? {
+pub fn read(text: Str) -> Game? {
   // Whatever the text held, every gram is stored, carried, sold or melted, and what's stored is
   // on a real pond or in a real ice house.
-  claim if result is some(again) {
+  claim if result?.world is some(again) {
     again.ledger.accounts().total() == again.ledger.made
       and (every cell: Cell {
         again.ledger.sheets[cell] == 0 or again.land.has(:pond, cell)
@@ -30,12 +34,16 @@ pub fn read(text: Str) -> World? {
   }
 
   save = json.decode_saved<Save>(text) catch _ { return none }
-  if is_playable(save) { World.restore(save) } else { none }
+  if not is_playable(save) { return none }
+  plan = save.plan
+  Game { world: try World.restore(save), plan }
 }
 
 // A game that's read back is exactly the one that was written, down to the order of its ponds.
-pub proof fn reads_back(world: World) {
-  claim if read(write(world)) is some(again) { json.is_copy(again.save(), world.save()) }
+pub proof fn reads_back(world: World, plan: Blueprint) {
+  claim if read(write(world, plan)) is some(again) {
+    json.is_copy(again.world.save(again.plan), world.save(plan))
+  }
 }
 
 fn is_playable(save: Save) -> Bool {

@@ -1,11 +1,14 @@
 import random
 import ./building { Order }
+import ./helpers { build, clear, plan_of, road }
 import ./hexes
 import ./land { Work }
 import ./ledger { Accounts }
 import ./opening
 
-fn reopened(world: World) -> World { read(write(world)) else panic("a real save was refused") }
+fn reopened(world: World) -> World {
+  read(write(world))?.world else panic("a real save was refused")
+}
 
 fn with_ice_house() -> World {
   var world = opening.new_world()
@@ -57,6 +60,18 @@ test "whatever is built, every save reads back, and the game goes on from it as 
   }
 
   expect milestones == 1
+}
+
+test "a plan comes back with its game, step for step" {
+  world = with_ice_house()
+  plan = plan_of([road(5, 17, 20), build(:palms, 18, 5), clear(6, 6), clear(6, 6)], world)
+  expect read(write(world, plan)) == Game { world, plan }
+}
+
+const save_before_plans: Str = embed "../golden/save_before_plans.json"
+
+test "a game that was saved before there were plans opens with none" {
+  expect read(save_before_plans) == Game { world: with_ice_house(), plan: Blueprint {} }
 }
 
 test "a save that's cut short can't be read" {
