@@ -8,6 +8,7 @@
   --ink: #fdf4e3;
   --faint-ink: #cfc6d6;
   --silver: #f6d57c;
+  --planned: #6cc8f5;
   --panel: rgb(24 22 48 / 0.86);
 }
 
@@ -84,6 +85,15 @@ canvas:focus-visible ~ .top #map-keys { display: block; }
 .goal small { color: var(--faint-ink); font-size: 0.75rem; }
 .delivered { --part: #b07cf0; }
 
+#plan { position: relative; }
+#plan[aria-pressed="true"] { background: var(--planned); }
+#plan-waiting { position: absolute; top: -9px; right: -6px; padding: 0 5px; border-radius: 8px; background: var(--silver); color: #221d40; font-size: 0.68rem; line-height: 1.3; }
+.planning::after { content: ""; position: absolute; inset: 0; border: 3px dashed var(--planned); pointer-events: none; }
+.plan { justify-self: end; width: min(100%, 300px); font-size: 0.86rem; line-height: 1.3; }
+.choices { display: flex; gap: 4px; margin-top: 6px; }
+.choices button { flex: auto; padding-inline: 2px; white-space: nowrap; }
+.choices .primary { color: #221d40; }
+
 /* A narrow window has no room beside the tools, so the other panels go above them. */
 @media (max-width: 1000px) {
   .desk { grid-template-columns: 1fr 1fr; gap: 6px; }
@@ -102,7 +112,7 @@ canvas:focus-visible ~ .top #map-keys { display: block; }
   .weather { display: block; }
   /* The speeds go underneath, where their tooltips cover no button. */
   .controls { flex-direction: column-reverse; align-items: stretch; }
-  .toasts { --toasts-inset: 6.5rem 0.75rem auto auto; }
+  .toasts { --toasts-inset: 8rem 0.75rem auto auto; }
 }
 
 /* A phone on its side has hardly any height to spare. */

@@ -12,9 +12,11 @@ import ./panels/accounts { Accounts }
 import ./panels/almanac { Almanac }
 import ./panels/caravan_card { CaravanCard }
 import ./panels/goal { Goal }
+import ./panels/plan { PlanCard }
 import ./panels/saving { OtherTabNotice, UnsavedWarning }
 import ./panels/signs { Signs }
 import ./panels/toolbar { Toolbar }
+import ./planning
 import ./scene/scene { Scene }
 import ./shelf
 import ./sitting
@@ -67,7 +69,7 @@ task play {
 }
 
 view Page() {
-  <main class="dark" on.keydown={keys.press(event)}>
+  <main class="dark" class.planning={planning.is_open} on.keydown={keys.press(event)}>
     <Stage/>
     if @has_gpu == true { <Signs/> }
     <div class="top">
@@ -75,10 +77,14 @@ view Page() {
       if following.caravan is some(caravan) { <CaravanCard caravan={caravan}/> }
       <UnsavedWarning/>
       <p id="map-keys">
-        "Arrows move. Enter uses the tool, once at each end of a road. N follows a caravan. + and − zoom."
+        "Arrows move. Enter uses the tool, once at each end of a road. N follows a caravan. B opens the plan, and U undoes a step. + and − zoom."
       </p>
     </div>
-    <footer class="desk"><Accounts/><Toolbar/><Goal/></footer>
+    <footer class="desk">
+      <Accounts/>
+      <Toolbar/>
+      if planning.estimate is some(estimate) { <PlanCard cost={estimate.cost}/> } else { <Goal/> }
+    </footer>
     <ConfirmDialog/>
     <OtherTabNotice/>
     <ToastList/>

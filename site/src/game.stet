@@ -1,5 +1,6 @@
 // The game that's being played, and its clock.
 import router
+import ./planning
 import ./rules/blueprint { Blueprint }
 import ./rules/building { Order, Refusal }
 import ./rules/opening
@@ -58,8 +59,28 @@ pub fn obey(orders: [Order]) -> Refusal? {
   refusal
 }
 
+// Returns false, and changes nothing, if another tab has the game.
+pub fn set_plan(next: Blueprint) -> ignorable Bool {
+  if not shelf.still_holds() { return false }
+  if next != @plan {
+    @plan = next
+    save()
+  }
+
+  true
+}
+
+// One save has both the built world and the emptied plan, so it can't be built twice.
+pub fn build_plan() {
+  if not shelf.still_holds() { return }
+  @world = @plan.built_in(@world) else return
+  @plan = Blueprint {}
+  save()
+}
+
 pub fn advance(seconds: F64) -> Tick {
-  hours = if shelf.still_holds() { seconds * @speed.factor / seconds_per_hour } else { 0.0 }
+  is_running = shelf.still_holds() and not planning.is_open
+  hours = if is_running { seconds * @speed.factor / seconds_per_hour } else { 0.0 }
   var events = List<Event>()
   @progress += hours
   while @progress >= 1.0 {

@@ -2,9 +2,10 @@
 import widgets/shortcuts { Command }
 import ./following
 import ./game
+import ./planning
 import ./tools { Tool }
 
-type Action = pick(Tool) | pause | hurry | follow
+type Action = pick(Tool) | pause | hurry | follow | plan | undo
 
 const commands: List<Command<Action>> = Tool.all.map(tool => Command {
   id: Action.pick(tool),
@@ -15,6 +16,8 @@ const commands: List<Command<Action>> = Tool.all.map(tool => Command {
     Command { id: Action.pause, label: "Pause or play", keys: "p" },
     Command { id: Action.hurry, label: "Hurry or play", keys: "f" },
     Command { id: Action.follow, label: "Follow the next caravan", keys: "n" },
+    Command { id: Action.plan, label: "Open the plan, or put it aside", keys: "b" },
+    Command { id: Action.undo, label: "Undo the plan's last step", keys: "u" },
   ]
 
 var listener = shortcuts.Listener()
@@ -27,6 +30,8 @@ pub fn press(event: KeyEvent) {
     :pause => toggle(:paused)
     :hurry => toggle(:fast)
     :follow => following.pick_next()
+    :plan => planning.toggle()
+    :undo => planning.undo()
   }
 }
 

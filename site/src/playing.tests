@@ -2,7 +2,7 @@
 import test_tabs { BrowserTab, css, open_blank_tab, wait }
 import ./rules/saves
 import ./rules/world { World }
-import ./viewing { middle_of, open_game, tap }
+import ./viewing { middle_of, open_game, point_at, tap }
 
 pub const game_key = "ice-for-the-distant-city/game"
 pub const mark_key = "ice-for-the-distant-city/tab"
@@ -21,6 +21,26 @@ pub fn open_paused() -> BrowserTab {
 pub fn build_ice_house(tab: BrowserTab) {
   tab.click("Ice house")
   tap(tab, middle_of(12, 11))
+}
+
+pub fn use_tool(tab: BrowserTab, tool: Str, column: Int, row: Int) {
+  tab.click(tool)
+  tap(tab, middle_of(column, row))
+}
+
+pub fn draw_road(tab: BrowserTab, row: Int, from_column: Int, to_column: Int) {
+  tab.click("Road")
+  point_at(tab, middle_of(from_column, row))
+  tab.pointer_down()
+  point_at(tab, middle_of(to_column, row))
+  tab.pointer_up()
+}
+
+// The game is paused at its opening, with the plan open.
+pub fn open_planning() -> BrowserTab {
+  tab = open_paused()
+  tab.click("Plan")
+  tab
 }
 
 pub fn hurry_to(tab: BrowserTab, time: Str) {

@@ -3,6 +3,7 @@ import widgets/dialog
 import widgets/toasts
 import ./following
 import ./game { Speed }
+import ./planning
 import ./rules/blueprint { Blueprint }
 import ./rules/opening
 import ./rules/saves { Game }
@@ -43,6 +44,7 @@ fn take_up(text: Str, if_new: Speed) {
 fn new_game() -> Game { Game { world: opening.new_world(), plan: Blueprint {} } }
 
 fn begin(take next: Game, speed: Speed) {
+  planning.put_aside()
   game.begin(next, speed)
   tools.cancel_drag()
   following.stop()

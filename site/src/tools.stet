@@ -4,9 +4,10 @@ import widgets/toasts
 import ./draft { Draft }
 import ./following
 import ./game
-import ./rules/building { Order }
+import ./planning
+import ./rules/building { Order, Refusal }
 import ./rules/hexes { Cell }
-import ./rules/land { Work }
+import ./rules/land { Land, Work }
 import ./rules/terrain
 import ./scene/layout
 import ./scene/overlay { Preview }
@@ -25,6 +26,17 @@ pub const first_tool = Tool.road
 pub var tool = first_tool
 pub var hovered: Cell? = none
 pub var draft: Draft? = none
+
+// While the plan is open, the tools work on the land as it would leave it, and silver is no object.
+live land_in_hand: Land = planning.estimate?.land else game.world.land
+
+pub fn cost(order: Order) -> Size { building.cost(order, @land_in_hand, game.world.verges) }
+
+pub fn can_spend(silver: Int) -> Bool { planning.is_open or silver <= game.world.silver }
+
+pub fn refusal(order: Order) -> Refusal? {
+  if planning.is_open { building.obstacle(order, @land_in_hand) } else { game.world.refusal(order) }
+}
 
 pub fn pick(chosen: Tool) {
   @tool = chosen
@@ -47,8 +59,9 @@ pub fn tap(point: Vec2) {
 }
 
 fn give(orders: [Order]) {
-  if game.obey(orders) is some(refusal) {
-    toasts.show(refusal.reason, kind: :warning, duration: 3s)
+  refused = if planning.is_open { planning.add(orders) } else { game.obey(orders) }
+  if refused is some(why) {
+    toasts.show(why.reason, kind: :warning, duration: 3s)
   }
 }
 
@@ -68,22 +81,22 @@ pub fn cancel_drag() { @draft = none }
 // The road is paved from its start, for as far as the silver goes.
 pub fn end_drag() {
   drawn = @draft.take() else return
-  give(drawn.orders(game.world.land))
+  give(drawn.orders(@land_in_hand))
 }
 
-pub live draft_cost: Int = (@draft?.orders(game.world.land).size else 0) * building.road_cost
+pub live draft_cost: Int = (@draft?.orders(@land_in_hand).size else 0) * building.road_cost
 
 pub fn preview() -> Preview {
   if @draft is some(drawn) {
     return Preview {
       cell: @hovered,
       road: drawn.cells,
-      is_allowed: @draft_cost <= game.world.silver,
+      is_allowed: can_spend(@draft_cost),
     }
   }
 
   cell = @hovered else return Preview {}
   if @tool == :look { return Preview { cell } }
   order = order_at(cell) else return Preview { cell, is_allowed: terrain.is_passable(cell) }
-  Preview { cell, work: @tool.work, is_allowed: game.world.refusal(order) is none }
+  Preview { cell, work: @tool.work, is_allowed: refusal(order) is none }
 }

@@ -6,6 +6,8 @@ import ./rules/weather { Cover, Hour }
 
 pub fn weight(ice: Grams) -> Text { "{(ice / kilogram).with_commas()} kg" }
 
+pub fn figure(number: Int) -> Text { number.with_commas().replace("-", "−") }
+
 pub fn time_of_day(hour: Hour) -> Text { "{(hour % 24).zero_pad(2)}:00" }
 
 // The player's first day is day 1, though the trade began before it.

@@ -1,9 +1,10 @@
-// The title, the clock and the weather, and the buttons that set the game's speed or start it over.
+// The title, the clock and the weather, and the buttons for the speed, starting over and the plan.
 import icons { Icon }
 import ../game { Speed }
 import ../rules/weather
 import ../sitting
 import ../words
+import ./plan { PlanButton }
 
 pub view Almanac() {
   live hour = game.world.hour
@@ -25,6 +26,7 @@ pub view Almanac() {
         <SpeedButton speed={:fast}><Icon name={icons.fast_forward}/></SpeedButton>
       </div>
       <button class="ghost small" on.click={sitting.offer_to_start_over()}>"Start over"</button>
+      <PlanButton/>
     </div>
   </header>
 }

@@ -26,7 +26,7 @@ pub view Goal() {
         <i class="delivered" style.width="{@bought * 100 / milestone.ice}%"></i>
       </div>
       <p>"The city has had {words.weight(@bought)} of {words.weight(milestone.ice)}."</p>
-      <small>"Build an ice house where the verge is greenest."</small>
+      <small>"Try a plan before you build."</small>
     } else {
       <h2>"The city is never without ice"</h2>
       <p>"It has had {words.weight(@bought)}."</p>

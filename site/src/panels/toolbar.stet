@@ -23,7 +23,7 @@ view ToolButton(tool: Tool) {
 
   <button
     class="ghost"
-    class.too-dear={@cost > game.world.silver}
+    class.too-dear={not tools.can_spend(@cost)}
     aria-label={tool.label}
     aria-pressed={tools.tool == tool}
     data-tip={tool.advice}
@@ -46,7 +46,7 @@ view ToolButton(tool: Tool) {
 fn price(tool: Tool) -> Int {
   if tool == :road { return building.road_cost }
   work = tool.work else return 0
-  game.world.cost(:build(work, tools.hovered else 0))
+  tools.cost(:build(work, tools.hovered else 0))
 }
 
 fn advice() -> Text {
@@ -54,7 +54,7 @@ fn advice() -> Text {
   cell = tools.hovered else return tools.tool.advice
   if tools.tool == :look { return describe(cell) }
   order = tools.order_at(cell) else return tools.tool.advice
-  game.world.refusal(order)?.reason else tools.tool.advice
+  tools.refusal(order)?.reason else tools.tool.advice
 }
 
 fn describe(cell: Cell) -> Text {

@@ -1,0 +1,63 @@
+// The plan while it's open: the clock waits, and the tools add steps in place of building.
+import widgets/toasts
+import ./game
+import ./rules/blueprint { Blueprint, Estimate }
+import ./rules/building { Order, Refusal }
+import ./rules/land { Land }
+import ./tools
+
+pub var is_open = false
+
+// A plan that's put aside counts for nothing, and may no longer fit the land.
+pub live estimate: Estimate? = if @is_open { game.plan.estimate(game.world) } else { none }
+
+pub fn open() {
+  kept = game.plan.refitted(game.world)
+  has_dropped = kept != game.plan
+  if not game.set_plan(kept) { return }
+  set_open(true)
+  if has_dropped {
+    toasts.show("Part of your plan no longer fits, and was dropped.", kind: :warning, duration: 10s)
+  }
+}
+
+pub fn put_aside() { set_open(false) }
+
+pub fn toggle() {
+  if @is_open { put_aside() } else { open() }
+}
+
+// A road that was begun for the plan mustn't be finished for real, or the other way round.
+fn set_open(wanted: Bool) {
+  @is_open = wanted
+  tools.cancel_drag()
+}
+
+pub fn add(orders: [Order]) -> Refusal? {
+  var plan = copy game.plan
+  refusal = plan.add(orders, game.world)
+  game.set_plan(plan)
+  refusal
+}
+
+pub fn undo() {
+  if not @is_open { return }
+  var plan = copy game.plan
+  plan.undo()
+  game.set_plan(plan)
+}
+
+pub fn discard() {
+  game.set_plan(Blueprint {})
+  put_aside()
+}
+
+pub fn build() {
+  lacking = (@estimate?.needed else return) - game.world.silver
+  if lacking > 0 {
+    return toasts.show("You need {lacking.with_commas()} more silver.", kind: :warning)
+  }
+
+  game.build_plan()
+  put_aside()
+}
