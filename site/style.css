@@ -9,6 +9,7 @@
   --faint-ink: #cfc6d6;
   --silver: #f6d57c;
   --planned: #6cc8f5;
+  --unused: #ff9a3c;
   --panel: rgb(24 22 48 / 0.86);
 }
 
@@ -90,6 +91,15 @@ canvas:focus-visible ~ .top #map-keys { display: block; }
 #plan-waiting { position: absolute; top: -9px; right: -6px; padding: 0 5px; border-radius: 8px; background: var(--silver); color: #221d40; font-size: 0.68rem; line-height: 1.3; }
 .planning::after { content: ""; position: absolute; inset: 0; border: 3px dashed var(--planned); pointer-events: none; }
 .plan { justify-self: end; width: min(100%, 300px); font-size: 0.86rem; line-height: 1.3; }
+.verdict { min-height: 2.6em; }
+.unused { color: var(--unused); }
+.forecast { width: min(100%, 340px); padding: 6px 10px; }
+.forecast div { border: 0; border-radius: 0; background: none; box-shadow: none; }
+.forecast table { width: 100%; font-size: 0.75rem; line-height: 1.3; }
+.forecast :is(tr, th, td) { height: auto; padding: 0; border: 0; background: none; box-shadow: none; color: inherit; font-size: inherit; }
+.forecast :is(th, td) + * { padding-left: 5px; }
+.forecast th, .forecast td:first-child { color: var(--faint-ink); }
+.forecast tbody tr:last-child td { color: var(--silver); }
 .choices { display: flex; gap: 4px; margin-top: 6px; }
 .choices button { flex: auto; padding-inline: 2px; white-space: nowrap; }
 .choices .primary { color: #221d40; }

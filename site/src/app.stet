@@ -11,6 +11,7 @@ import ./keys
 import ./panels/accounts { Accounts }
 import ./panels/almanac { Almanac }
 import ./panels/caravan_card { CaravanCard }
+import ./panels/forecast { Forecast }
 import ./panels/goal { Goal }
 import ./panels/plan { PlanCard }
 import ./panels/saving { OtherTabNotice, UnsavedWarning }
@@ -81,7 +82,7 @@ view Page() {
       </p>
     </div>
     <footer class="desk">
-      <Accounts/>
+      if planning.is_open { <Forecast/> } else { <Accounts/> }
       <Toolbar/>
       if planning.estimate is some(estimate) { <PlanCard cost={estimate.cost}/> } else { <Goal/> }
     </footer>

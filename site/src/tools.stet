@@ -60,9 +60,7 @@ pub fn tap(point: Vec2) {
 
 fn give(orders: [Order]) {
   refused = if planning.is_open { planning.add(orders) } else { game.obey(orders) }
-  if refused is some(why) {
-    toasts.show(why.reason, kind: :warning, duration: 3s)
-  }
+  if refused is some(why) { toasts.show(why.reason, kind: :warning, duration: 3s) }
 }
 
 pub fn begin_drag() {
@@ -88,11 +86,7 @@ pub live draft_cost: Int = (@draft?.orders(@land_in_hand).size else 0) * buildin
 
 pub fn preview() -> Preview {
   if @draft is some(drawn) {
-    return Preview {
-      cell: @hovered,
-      road: drawn.cells,
-      is_allowed: can_spend(@draft_cost),
-    }
+    return Preview { cell: @hovered, road: drawn.cells, is_allowed: can_spend(@draft_cost) }
   }
 
   cell = @hovered else return Preview {}

@@ -2,11 +2,32 @@
 import ./rules/journey { Journey }
 import ./rules/melting { Grams, kilogram }
 import ./rules/opening
+import ./rules/prospects { Payback }
 import ./rules/weather { Cover, Hour }
 
 pub fn weight(ice: Grams) -> Text { "{(ice / kilogram).with_commas()} kg" }
 
 pub fn figure(number: Int) -> Text { number.with_commas().replace("-", "−") }
+
+pub fn change(by: Int) -> Text {
+  if by > 0 { "+{figure(by)}" } else { figure(by) }
+}
+
+pub fn verdict(payback: Payback) -> Text {
+  match payback {
+    :nothing_more => "This would earn nothing more."
+    :at_once => "It pays at once."
+    :after(days) => "It pays for itself in about {days.with_noun("day")}."
+  }
+}
+
+pub fn unused(things: Int) -> Text {
+  if things == 0 {
+    "Nothing is unused."
+  } else {
+    "{things.with_noun("thing is", "things are")} unused."
+  }
+}
 
 pub fn time_of_day(hour: Hour) -> Text { "{(hour % 24).zero_pad(2)}:00" }
 

@@ -15,6 +15,10 @@ fn from_the_gate(hour: Hour, coming: [Company]) -> Journey {
 
 expect weight(1_234_999) == "1,234 kg"
 
+expect [1866, 0, -1537].map(change) == ["+1,866", "0", "−1,537"]
+expect verdict(:at_once) == "It pays at once."
+expect verdict(:after(1)) == "It pays for itself in about 1 day."
+
 expect [5, 30, 60].map(it => when(first_midnight + it, first_midnight + 4))
   == ["05:00", "06:00 tomorrow", "12:00 on day 3"]
 

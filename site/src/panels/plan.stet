@@ -1,7 +1,9 @@
-// The button that opens the plan, and the open plan's cost and buttons.
+// The button that opens the plan, and the open plan's cost, verdict and buttons.
 import icons { Icon }
+import ../foresight
 import ../game
 import ../planning
+import ../rules/prospects
 import ../words
 
 pub view PlanButton() {
@@ -16,7 +18,9 @@ pub view PlanButton() {
     on.click={planning.toggle()}
   >
     <Icon name={icons.drafting_compass}/>"Plan"
-    <small id="plan-waiting" hidden={not @is_waiting}>if @is_waiting { "waiting" }</small>
+    <small id="plan-waiting" hidden={not @is_waiting}>
+      if @is_waiting { "waiting" }
+    </small>
   </button>
 }
 
@@ -26,22 +30,35 @@ pub view PlanCard(cost: Int) {
   <section class="plan panel" aria-label="Your plan">
     if @steps == 0 {
       <h2>"Your plan is empty"</h2>
-      <p>"The tools add steps, and build nothing."</p>
     } else {
       <h2>"{@steps.with_noun("step")}, {words.figure(cost)} silver"</h2>
     }
-    <div class="choices">
-      <button class="primary small" disabled={@steps == 0} on.click={planning.build(); refocus()}>
-        "Build it"
-      </button>
+    <div class="verdict" role="status"><Verdict cost={cost}/></div>
+    <div class="choices" on.click={refocus()}>
+      <button class="primary small" disabled={@steps == 0} on.click={planning.build()}>"Build it"</button>
       <button class="small" disabled={@steps == 0} on.click={planning.undo()}>"Undo"</button>
-      <button class="small" on.click={planning.put_aside(); refocus()}>"Put aside"</button>
-      <button class="small" on.click={planning.discard(); refocus()}>"Discard"</button>
+      <button class="small" on.click={planning.put_aside()}>"Put aside"</button>
+      <button class="small" on.click={planning.discard()}>"Discard"</button>
     </div>
   </section>
 }
 
-// The button that closed the plan has gone with it.
+view Verdict(cost: Int) {
+  live unused = foresight.unused.works.size + foresight.unused.roads.size
+
+  if (foresight.as_it_is, foresight.with_plan) is (some(before), some(after)) {
+    <p>{words.verdict(prospects.payback(cost, after.figures.silver - before.figures.silver))}</p>
+    <p class.unused={@unused > 0}>{words.unused(@unused)}</p>
+  } else if foresight.as_it_is is not none and game.plan.is_empty() {
+    <p>"The tools add steps, and build nothing."</p>
+  } else if foresight.has_no_worker {
+    <p>"The forecast couldn't be loaded. Trying again…"</p>
+  } else {
+    <p>"Working it out…"</p>
+  }
+}
+
+// A button that closes the plan goes with it, and would leave the keyboard nowhere.
 fn refocus() {
   if not planning.is_open { Window.focus("plan") }
 }

@@ -10,6 +10,8 @@ pub const days = 28
 // The first four are in kilograms, rounded down. `silver` is from sales, without rewards.
 pub data Figures { made: Int, sold: Int, melted: Int, bought: Int, silver: Int }
 
+pub fn Figures.listed(self) -> List<Int> { [@made, @sold, @melted, @bought, @silver] }
+
 // `trodden` has each stretch that a caravan walks, and each place where one rests.
 pub data Prospect { figures: Figures, trodden: Set<Stretch> }
 

@@ -3,23 +3,18 @@ import ./helpers { build, clear, plan_of, road }
 import ./hexes
 import ./opening
 
-fn listed(prospect: Prospect) -> List<Int> {
-  Figures { made, sold, melted, bought, silver } = prospect.figures
-  [made, sold, melted, bought, silver]
-}
-
 // The five figures for a plan at the opening, and what it would leave unused.
 fn tried(steps: List<List<Order>>) -> (List<Int>, Land) {
   world = opening.new_world()
   plan = plan_of(steps, world)
   prospect = with_plan(world, plan)
-  (listed(prospect), prospect.unused(plan.additions(world)))
+  (prospect.figures.listed(), prospect.unused(plan.additions(world)))
 }
 
 const as_it_is: List<Int> = [30_160, 14_304, 16_103, 6771, 1845]
 
 test "one ice house earns 218 silver, another loses 29, and a third goes unused" {
-  expect listed(of(opening.new_world())) == as_it_is
+  expect of(opening.new_world()).figures.listed() == as_it_is
   expect tried([build(:ice_house, 12, 11)]) == ([30_160, 14_626, 15_566, 8637, 2063], Land {})
   expect tried([build(:ice_house, 5, 2)]).0 == [30_160, 14_637, 15_510, 6736, 1816]
   (figures, unused) = tried([build(:ice_house, 22, 3)])
