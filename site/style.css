@@ -9,7 +9,7 @@
   --faint-ink: #cfc6d6;
   --silver: #f6d57c;
   --planned: #6cc8f5;
-  --unused: #ff9a3c;
+  --unused: #ff9ae2;
   --panel: rgb(24 22 48 / 0.86);
 }
 

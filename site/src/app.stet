@@ -65,7 +65,14 @@ task play {
     goal.announce(tick.events)
     graphics.resize_to_display(canvas)
     stage.fit(F64(max(canvas.client_width, 1)), F64(max(canvas.client_height, 1)))
-    scene.draw(canvas, stage.camera.shown(), game.world, tools.preview(), following.caravan)
+    scene.draw(
+      canvas,
+      stage.camera.shown(),
+      game.world,
+      planning.ghosts,
+      tools.preview(),
+      following.caravan,
+    )
   }
 }
 

@@ -1,15 +1,28 @@
 // The plan while it's open: the clock waits, and the tools add steps in place of building.
 import widgets/toasts
+import ./foresight
 import ./game
 import ./rules/blueprint { Blueprint, Estimate }
 import ./rules/building { Order, Refusal }
-import ./rules/land { Land }
+import ./scene/ghosts { Ghosts }
 import ./tools
 
 pub var is_open = false
 
 // A plan that's put aside counts for nothing, and may no longer fit the land.
 pub live estimate: Estimate? = if @is_open { game.plan.estimate(game.world) } else { none }
+
+pub live ghosts: Ghosts = if @estimate is some(planned) {
+  Ghosts {
+    added: game.plan.additions(game.world),
+    unused: foresight.unused,
+    cleared: game.plan.orders()
+      .filter_map(order => if order is :clear(cell) { cell } else { none }),
+    torn_up: game.world.land.roads.difference(planned.land.roads).into_list(),
+  }
+} else {
+  Ghosts {}
+}
 
 pub fn open() {
   kept = game.plan.refitted(game.world)

@@ -35,7 +35,9 @@ pub view PlanCard(cost: Int) {
     }
     <div class="verdict" role="status"><Verdict cost={cost}/></div>
     <div class="choices" on.click={refocus()}>
-      <button class="primary small" disabled={@steps == 0} on.click={planning.build()}>"Build it"</button>
+      <button class="primary small" disabled={@steps == 0} on.click={planning.build()}>
+        "Build it"
+      </button>
       <button class="small" disabled={@steps == 0} on.click={planning.undo()}>"Undo"</button>
       <button class="small" on.click={planning.put_aside()}>"Put aside"</button>
       <button class="small" on.click={planning.discard()}>"Discard"</button>

@@ -45,6 +45,10 @@ pub fn Preview.strokes(self) -> List<Stroke> {
 
 pub fn Preview.ghosts(self) -> List<Figure> {
   (some(work), some(cell), true) = (@work, @cell, @is_allowed) else return []
+  ghost(work, cell)
+}
+
+pub fn ghost(work: Work, cell: Cell) -> List<Figure> {
   settlements.of_work(work, cell, 0).map(figure => Figure { ..figure, opacity: 0.55 })
 }
 

@@ -6,6 +6,7 @@ import shading { Camera2d, Vec2, white }
 import ../rules/ledger { Caravan }
 import ../rules/world { Event, World }
 import ./art/figure { Figure }
+import ./ghosts { Ghosts }
 import ./herd { Herd }
 import ./itinerary
 import ./light { Light }
@@ -73,6 +74,7 @@ pub fn Scene.draw(
   canvas: HTMLCanvasElement,
   camera: Camera2d,
   world: World,
+  plan: Ghosts,
   preview: Preview,
   followed: Caravan?,
 ) {
@@ -82,8 +84,10 @@ pub fn Scene.draw(
     camera,
     light: Light(F64(world.hour) + @progress, F32(@time), camera.size.y / F32(frame.height)),
     tracks: gpu.Buffer.of(tracks.all(world.land, world.verges, points)),
-    strokes: gpu.Buffer.of(preview.strokes() + @strokes_for(followed, points)),
-    figures: gpu.Buffer.of((@figures(world) + preview.ghosts()).sorted_by(it => it.foot.y)),
+    strokes: gpu.Buffer.of(plan.strokes() + preview.strokes() + @strokes_for(followed, points)),
+    figures: gpu.Buffer.of(
+      (@figures(world) + plan.figures() + preview.ghosts()).sorted_by(it => it.foot.y)
+    ),
     motes: gpu.Buffer.of(@motes.all),
   }
 
