@@ -65,7 +65,7 @@ canvas:focus-visible ~ .top #map-keys { display: block; }
 .tools { position: relative; }
 .advice { position: absolute; bottom: calc(100% + 5px); left: 50%; translate: -50% 0; width: max-content; box-sizing: border-box; max-width: max(100%, 100vw - 644px); padding: 2px 11px; border-radius: 12px; background: var(--panel); font-size: 0.8rem; text-align: center; }
 .toolbar { display: flex; gap: 2px; padding: 5px; }
-.toolbar button, .purse { display: flex; flex-direction: column; align-items: center; justify-content: start; gap: 0; width: 60px; height: 60px; padding: 6px 0 0; box-sizing: border-box; font-size: 0.74rem; line-height: 1.25; }
+.toolbar button, .purse { display: flex; flex-direction: column; align-items: center; justify-content: start; gap: 0; width: 60px; min-width: max-content; height: 60px; padding: 6px 3px 0; box-sizing: border-box; font-size: 0.74rem; line-height: 1.25; }
 .toolbar svg { width: 20px; height: 20px; margin-bottom: 2px; }
 .toolbar small { color: var(--silver); font-size: 0.7rem; }
 .toolbar [aria-pressed="true"] small { color: #7a5200; }
@@ -118,7 +118,8 @@ canvas:focus-visible ~ .top #map-keys { display: block; }
   :root { --font-size: 12px; }
   .desk { inset-inline: 6px; grid-template-columns: 3fr 2fr; align-items: stretch; }
   .accounts, .goal { padding: 7px 10px; }
-  .toolbar button, .purse { width: 12.6vw; font-size: 0.8rem; }
+  .toolbar { box-sizing: border-box; width: min(446px, 100vw - 12px); }
+  .toolbar button, .purse { flex: 1; font-size: min(0.8rem, 3.5vw); }
   .weather { display: block; }
   /* The speeds go underneath, where their tooltips cover no button. */
   .controls { flex-direction: column-reverse; align-items: stretch; }

@@ -328,6 +328,7 @@ test "the city announces its first milestone, and puts up its stalls" {
   draw(tab)
   bought = opening.new_world().demand(:city).bought / 1000
   expect tab.texts(css(".goal p")) == ["The city has had {bought.with_commas()} kg of 2,000 kg."]
+  expect tab.texts(css(".goal small")) == ["Try a plan before you build."]
   expect not awning.any(point => is_striped(color_at(tab, point)))
 
   tab.click("Hurry")
@@ -418,6 +419,20 @@ test "in any window, the panels fit the screen and keep clear of each other" {
   }
 
   expect faults == []
+}
+
+test "in any window, each tool's name stays inside its own button" {
+  set_time_limit(5m)
+  tab = open_tab("/")
+  for (width, height) in windows {
+    tab.resize(width, height)
+    names = tab.bounding_boxes(css(".toolbar button span"))
+    for k, button in tab.bounding_boxes(css(".toolbar button")) {
+      expect button.x <= names[k].x and names[k].width <= button.width
+      expect k == 0 or names[k - 1].x + names[k - 1].width + 6.0 <= names[k].x
+      expect fits(button, width, height)
+    }
+  }
 }
 
 test "in any window, a finger can reach Start over, and its question and Play here fit" {
