@@ -86,18 +86,20 @@ canvas:focus-visible ~ .top #map-keys { display: block; }
 .goal small { color: var(--faint-ink); font-size: 0.75rem; }
 .delivered { --part: #b07cf0; }
 
-#plan { position: relative; }
+#plan { position: relative; align-items: center; }
+#plan, .choices button:not(.primary) { background: rgb(255 255 255 / 0.16); }
 #plan[aria-pressed="true"] { background: var(--planned); }
 #plan-waiting { position: absolute; top: -9px; right: -6px; padding: 0 5px; border-radius: 8px; background: var(--silver); color: #221d40; font-size: 0.68rem; line-height: 1.3; }
 .planning::after { content: ""; position: absolute; inset: 0; border: 3px dashed var(--planned); pointer-events: none; }
 .plan { justify-self: end; width: min(100%, 300px); font-size: 0.86rem; line-height: 1.3; }
 .verdict { min-height: 2.6em; }
 .unused { color: var(--unused); }
-.forecast { width: min(100%, 340px); padding: 6px 10px; }
-.forecast div { border: 0; border-radius: 0; background: none; box-shadow: none; }
-.forecast table { width: 100%; font-size: 0.75rem; line-height: 1.3; }
+.forecast { width: min(100%, 340px); padding: 6px 8px; }
+.forecast div { margin: 0; padding: 0; border: 0; border-radius: 0; background: none; box-shadow: none; }
+.forecast table { width: 100%; font-size: 0.75rem; line-height: 1.25; }
 .forecast :is(tr, th, td) { height: auto; padding: 0; border: 0; background: none; box-shadow: none; color: inherit; font-size: inherit; }
 .forecast :is(th, td) + * { padding-left: 5px; }
+.forecast th, .forecast th * { white-space: normal; vertical-align: bottom; }
 .forecast th, .forecast td:first-child { color: var(--faint-ink); }
 .forecast tbody tr:last-child td { color: var(--silver); }
 .choices { display: flex; gap: 4px; margin-top: 6px; }
@@ -123,7 +125,24 @@ canvas:focus-visible ~ .top #map-keys { display: block; }
   .weather { display: block; }
   /* The speeds go underneath, where their tooltips cover no button. */
   .controls { flex-direction: column-reverse; align-items: stretch; }
-  .toasts { --toasts-inset: 8rem 0.75rem auto auto; }
+  .toasts { --toasts-inset: 8.5rem 0.75rem auto auto; }
+
+  /* The open plan takes the whole width, so the rest gives up some height for it. */
+  .planning :is(h1, .weather) { display: none; }
+  .planning .controls { display: grid; column-gap: 2px; }
+  .planning .speeds { grid-area: 2 / 1 / auto / 3; justify-self: center; }
+  .planning .desk { grid-template-columns: 1fr; gap: 4px; }
+  .planning .tools { grid-row: 3; }
+  .forecast, .plan { width: 100%; padding: 5px 10px; }
+  .forecast table { line-height: 1.15; }
+  .plan { font-size: 0.75rem; }
+  .plan h2 { font-size: 0.8rem; line-height: inherit; }
+  .choices { margin-top: 3px; }
+  .planning .toasts { --toasts-inset: 6.5rem 0.75rem auto auto; }
+}
+
+@media (max-width: 560px) and (max-height: 700px) {
+  .planning .advice { display: none; }
 }
 
 /* A phone on its side has hardly any height to spare. */
@@ -133,4 +152,16 @@ canvas:focus-visible ~ .top #map-keys { display: block; }
   .advice, .sign small, .almanac h1, .accounts dl, .goal p, .goal small { display: none; }
   .accounts h2, .goal h2 { font-size: 0.8rem; }
   .toolbar button, .purse { width: min(60px, 8.8vw); }
+}
+
+/* There the open plan goes down the right side. camera.stet knows how much it covers. */
+@media (max-height: 480px) and (min-width: 481px) {
+  .planning .desk { inset-inline: 6px; grid-template-columns: minmax(0, 1fr) 250px; gap: 4px; }
+  .planning .tools { grid-area: 2 / 1; justify-self: stretch; display: flex; justify-content: center; }
+  .planning .toolbar { flex: 0 1 446px; box-sizing: border-box; min-width: 0; }
+  .planning .toolbar > * { flex: 1; font-size: min(0.74rem, 2vw); }
+  .forecast, .plan { grid-column: 2; width: 100%; padding: 5px 8px; font-size: 0.75rem; }
+  .forecast table { font-size: 0.72rem; line-height: 1.15; }
+  .planning .toasts { --toasts-inset: 4rem auto auto 0.75rem; max-width: calc(100vw - 280px); }
+  .planning :is(.caravan, .unsaved, #map-keys) { grid-column: 1 / -1; justify-self: start; max-width: calc(100vw - 280px); }
 }

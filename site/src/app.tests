@@ -1,8 +1,11 @@
 import shading { Vec2, vec2 }
 import test_tabs { BoundingBox, BrowserTab, TestColor, css, open_blank_tab, open_tab, wait }
+import ./camera { Camera }
 import ./playing
+import ./rules/blueprint { Blueprint }
 import ./rules/hexes
 import ./rules/opening
+import ./rules/saves
 import ./scene/art/figure { Figure }
 import ./scene/herd { Herd }
 import ./scene/layout
@@ -402,6 +405,10 @@ test "in any window, the panels fit the screen and keep clear of each other" {
 
   // The newest caravan is resting, and so has the longest card.
   for _ in opening.new_world().ledger.caravans { tab.press("n") }
+  expect faults_of_layout(tab) == []
+}
+
+fn faults_of_layout(tab: BrowserTab) -> List<Text> {
   var faults = List<Text>()
   for (width, height) in windows {
     tab.resize(width, height)
@@ -418,7 +425,82 @@ test "in any window, the panels fit the screen and keep clear of each other" {
     }
   }
 
-  expect faults == []
+  faults
+}
+
+// The plan has ponds enough for figures of six digits, and an unused ice house.
+fn open_large_plan() -> BrowserTab {
+  world = opening.new_world()
+  var plan = Blueprint {}
+  for cell in 0..hexes.at(0, 8) { _ = plan.add([:build(:pond, cell)], world) }
+  expect plan.add([:build(:ice_house, hexes.at(22, 0))], world) is none
+  tab = open_blank_tab()
+  tab.add_touch_screen()
+  tab.store(:local, playing.game_key, saves.write(world, plan))
+  tab.visit("/")
+  tab.tap("Plan")
+  wait(15s)
+  expect tab.has_text(css(".verdict"), "1 thing is unused.")
+  tab
+}
+
+test "in any window, the open plan fits too, with all of its figures and buttons" {
+  set_time_limit(5m)
+  tab = open_large_plan()
+  for (width, height) in windows {
+    tab.resize(width, height)
+    expect not tab.overflows_horizontally(css(".forecast, .forecast div, .plan, .toolbar"))
+  }
+
+  tab.set_storage_full(true)
+  tab.tap("Undo")
+  for _ in opening.new_world().ledger.caravans { tab.press("n") }
+  wait(1s)
+  expect tab.is_visible("This game isn't being saved.") and faults_of_layout(tab) == []
+}
+
+test "in any window, the open plan leaves room on the map, and any cell can be brought there" {
+  set_time_limit(5m)
+  tab = open_large_plan()
+  for (width, height) in windows {
+    tab.resize(width, height)
+    panels = tab.bounding_boxes(css(".panel, .advice"))
+    expect panels.sum(it => it.width * it.height) < F64(width * height) * 0.6
+
+    var lens = Camera(F64(width), F64(height))
+    lens.set_planning(true)
+    for cell in 0..hexes.count {
+      lens.follow(lens.motion_to_show(layout.center(cell)))
+      (x, y) = lens.to_screen(layout.center(cell))
+      spot = BoundingBox { x, y, width: 1.0, height: 1.0 }
+      is_in_reach = fits(spot, width, height) and not panels.any(it => it.overlaps(spot))
+
+      // A desktop's panels cover the dunes along the bottom, whether or not the plan is open.
+      expect is_in_reach or (width > 1000 and height > 480 and hexes.row_of(cell) >= 12)
+    }
+  }
+}
+
+test "on the smallest phone, a finger brings the south up from under the plan, and builds there" {
+  set_time_limit(12m)
+  tab = open_game()
+  tab.resize(320, 568)
+  for button in ["Pause", "Plan", "Look"] { tab.tap(button) }
+  wait(500ms)
+  before = tab.bounding_box(css(".sign.anar"))
+  tab.finger_down(css("canvas"), 280.0, 280.0)
+  tab.finger_move(css("canvas"), 100.0, 100.0)
+  tab.finger_up()
+
+  after = tab.bounding_box(css(".sign.anar"))
+  (x, y) = Camera(320.0, 568.0).to_screen(middle_of(12, 11))
+  tab.tap("Ice house")
+  tab.finger_down(css("canvas"), x + after.x - before.x, y + after.y - before.y)
+  tab.finger_up()
+  wait(500ms)
+  expect tab.is_visible("It pays for itself in about 21 days.")
+  tab.tap("Build it")
+  expect playing.saved_world(tab).land.has(:ice_house, hexes.at(12, 11))
 }
 
 test "in any window, each tool's name stays inside its own button" {

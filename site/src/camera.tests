@@ -41,3 +41,14 @@ test "any cell can be brought into view, at any zoom" {
     expect 0.0 < x < camera.width and 0.0 < y < camera.height
   }
 }
+
+test "a map that was moved out from under the plan goes back when the plan closes" {
+  closed = each(Camera(320.0, 568.0), Camera(568.0, 320.0))
+  var camera = copy closed
+  camera.set_planning(true)
+  expect camera.place == closed.place
+  camera.follow(Motion { x: 100.0, y: 100.0, dy: -60.0 })
+  expect camera.place.y < closed.place.y - 59.0
+  camera.set_planning(false)
+  expect is_near(camera.shown().top_left, closed.shown().top_left)
+}

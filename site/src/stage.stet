@@ -3,6 +3,7 @@ import browser
 import extra/gestures { Motion }
 import ./camera { Camera }
 import ./cursor
+import ./planning
 import ./tools
 
 pub var canvas: HTMLCanvasElement? = none
@@ -12,6 +13,7 @@ var is_main_button = false
 
 pub fn fit(width: F64, height: F64) {
   if (width, height) != (@camera.width, @camera.height) { @camera.resize(width, height) }
+  if planning.is_open != @camera.is_planning { @camera.set_planning(planning.is_open) }
 }
 
 pub fn reset_view() { @camera = Camera(@camera.width, @camera.height) }

@@ -9,7 +9,7 @@ import ../words
 data Line { label: Text, as_it_is: Text, with_plan: Text, difference: Text }
 Line is fields.Fields
 
-const labels = ["Made, kg", "Sold, kg", "Melted, kg", "To the city, kg", "Silver from sales"]
+const labels = ["Made, kg", "Sold, kg", "Melted, kg", "To the city, kg", "Sales, silver"]
 
 fn lines(before: Figures?, after: Figures?) -> List<Line> {
   List.filled_by(labels.size, k => {
