@@ -1,5 +1,5 @@
 // The open plan's forecasts. They're worked out off the page's thread, since a large trade takes
-// seconds.
+// most of a second.
 import worker
 import ./game
 import ./planning

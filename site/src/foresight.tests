@@ -23,8 +23,7 @@ test "an empty plan shows the trade as it is, and a step adds what it would brin
   set_time_limit(5m)
   tab = open_planning()
   expect verdict(tab) == ["Your plan is empty", "The tools add steps, and build nothing."]
-  expect column(tab, 1)
-    == "Next 28 days Made, kg Sold, kg Melted, kg To the city, kg Sales, silver"
+  expect column(tab, 1) == "Next 28 days Made, kg Sold, kg Melted, kg To the city, kg Sales, silver"
   expect column(tab, 2) == at_the_opening and column(tab, 3) == ""
 
   build_ice_house(tab)

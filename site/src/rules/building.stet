@@ -141,3 +141,9 @@ pub fn carry_out(order: Order, edit land: Land) {
     :clear(cell) => land.roads.retain(road => not road.touches(cell))
   }
 }
+
+// This is for claims, where it's none if the call would panic.
+pub fn carried_out(order: Order, take land: Land) -> Land? {
+  carry_out(order, edit land)
+  land
+}

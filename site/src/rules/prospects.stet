@@ -19,9 +19,33 @@ fn takings(event: Event) -> Int {
   if event is :sold(_, _, silver) { silver } else { 0 }
 }
 
+// This is for claims, where it's none if the call would panic.
+fn next_hour(take world: World) -> (World, List<Event>)? {
+  events = world.pass_hour()
+  (world, events)
+}
+
+// The world once the game has run for some hours with no orders, and what its sales have paid.
+spec fn played(start: World, hours: Int) -> (World, Int)? {
+  if hours <= 0 { return (start, 0) }
+  (before, paid) = try played(start, hours - 1)
+  (after, events) = try next_hour(before)
+  (after, paid + events.sum(event => if event is :sold(_, _, silver) { Int(silver) } else { 0 }))
+}
+
 pub fn of(start: World) -> Prospect {
+  // If nothing is built, the 672 hours come out just as it says.
+  claim played(start, 672) is some((end, paid))
+    and result.figures.silver == paid
+    and result.figures.made == (end.ledger.made - start.ledger.made) / 1000
+    and result.figures.sold == (end.ledger.sold - start.ledger.sold) / 1000
+    and result.figures.melted == (end.ledger.melted - start.ledger.melted) / 1000
+    and result.figures.bought == (end.demand(:city).bought - start.demand(:city).bought) / 1000
+
   var world = start, silver = 0, trodden = Set<Stretch>()
-  for _ in 0..days * 24 {
+  for hours in 0..days * 24 {
+    invariant played(start, hours) is some((now, paid)) and identical(now, world) and paid == silver
+
     for caravan in world.ledger.caravans { trodden.add(caravan.journey.stretch()) }
     silver += world.pass_hour().sum(takings)
   }
@@ -39,6 +63,10 @@ pub fn of(start: World) -> Prospect {
 
 // The copy is lent any silver that it lacks, which no caravan takes any notice of.
 pub fn with_plan(world: World, plan: Blueprint) -> Prospect {
+  // If the plan can be built, this is the forecast of the very world that building it gives.
+  claim if plan.built_in(world) is some(built) { result == of(built) }
+  claim if plan.is_empty() { result == of(world) }
+
   funded = world.with_silver(max(world.silver, plan.estimate(world).needed))
   of(plan.built_in(funded) else panic("the plan doesn't fit the land"))
 }
@@ -53,6 +81,12 @@ pub fn Prospect.unused(self, take built: Land) -> Land {
 pub type Payback = nothing_more | at_once | after(days: Int)
 
 pub fn payback(cost: Int, gain: Int) -> Payback {
+  claim (result == :nothing_more) == (gain <= 0)
+  claim (result == :at_once) == (gain > 0 and cost <= 0)
+
+  // It's the first day by which the gain, spread evenly, has covered the cost.
+  claim if result is :after(day) { gain * (day - 1) < cost * 28 <= gain * day }
+
   if gain <= 0 { return :nothing_more }
   if cost <= 0 { :at_once } else { :after((cost * days).ceil_div(gain)) }
 }

@@ -136,6 +136,11 @@ pub fn World.obey(edit self, order: Order) -> Refusal? {
   claim ledger.has_same_ice(@ledger, old @ledger)
   claim (result is none) == old (building.is_allowed(order, @land) and @cost(order) <= @silver)
   claim if result is none { building.is_carried_out(order, old @land, @land) }
+  claim if result is none {
+    identical(building.carried_out(order, old @land), some(@land))
+  }
+
+  claim identical(@verges, old @verges) and @hour == old @hour
 
   claim if result is none {
     every caravan in @ledger.caravans { is_really_covered(caravan.journey, @land) }
