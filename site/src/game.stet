@@ -61,6 +61,10 @@ pub fn obey(orders: [Order]) -> Refusal? {
 
 // Returns false, and changes nothing, if another tab has the game.
 pub fn set_plan(next: Blueprint) -> ignorable Bool {
+  claim identical(@world, old @world)
+  claim @plan == if result { next } else { old @plan }
+  claim if result { shelf.still_holds returned true }
+
   if not shelf.still_holds() { return false }
   if next != @plan {
     @plan = next
@@ -72,6 +76,10 @@ pub fn set_plan(next: Blueprint) -> ignorable Bool {
 
 // One save has both the built world and the emptied plan, so it can't be built twice.
 pub fn build_plan() {
+  // It's built whole, or not at all.
+  claim (identical(@world, old @world) and @plan == old @plan)
+    or (identical(some(@world), (old @plan).built_in(old @world)) and @plan.is_empty())
+
   if not shelf.still_holds() { return }
   @world = @plan.built_in(@world) else return
   @plan = Blueprint {}

@@ -47,6 +47,8 @@ fn set_open(wanted: Bool) {
 }
 
 pub fn add(orders: [Order]) -> Refusal? {
+  claim identical(game.world, old game.world)
+
   var plan = copy game.plan
   refusal = plan.add(orders, game.world)
   game.set_plan(plan)
@@ -54,6 +56,8 @@ pub fn add(orders: [Order]) -> Refusal? {
 }
 
 pub fn undo() {
+  claim identical(game.world, old game.world)
+
   if not @is_open { return }
   var plan = copy game.plan
   plan.undo()

@@ -59,6 +59,8 @@ pub fn tap(point: Vec2) {
 }
 
 fn give(orders: [Order]) {
+  claim if old planning.is_open { game.obey never called }
+
   refused = if planning.is_open { planning.add(orders) } else { game.obey(orders) }
   if refused is some(why) { toasts.show(why.reason, kind: :warning, duration: 3s) }
 }
