@@ -22,13 +22,14 @@ const at_the_opening = "As it is 30,160 14,304 16,103 6,771 1,845"
 test "an empty plan shows the trade as it is, and a step adds what it would bring" {
   set_time_limit(5m)
   tab = open_planning()
-  expect verdict(tab) == ["Your plan is empty", "The tools add steps, and build nothing."]
+  expect verdict(tab)
+    == ["Your plan is empty", "The clock waits. The tools add steps, and build nothing."]
   expect column(tab, 1) == "Next 28 days Made, kg Sold, kg Melted, kg To the city, kg Sales, silver"
   expect column(tab, 2) == at_the_opening and column(tab, 3) == ""
 
   build_ice_house(tab)
   expect verdict(tab)
-    == ["1 step, 160 silver", "It pays for itself in about 21 days.", "Nothing is unused."]
+    == ["1 step costs 160 silver", "It pays for itself in about 21 days.", "Nothing is unused."]
   expect column(tab, 2) == at_the_opening
   expect column(tab, 3) == "With the plan 30,160 14,626 15,566 8,637 2,063"
   expect column(tab, 4) == "Difference 0 +322 −537 +1,866 +218"
@@ -63,7 +64,7 @@ test "after each change, the last plan's figures are gone until the new ones are
   draw_road(tab, 0, 20, 22)
   use_tool(tab, "Palms", 22, 3)
   expect verdict(tab)
-    == ["3 steps, 124 silver", "It pays for itself in about 8 days.", "3 things are unused."]
+    == ["3 steps cost 124 silver", "It pays for itself in about 8 days.", "3 things are unused."]
   expect column(tab, 3) == with_the_road
 
   for _ in 0..2 {
@@ -73,7 +74,7 @@ test "after each change, the last plan's figures are gone until the new ones are
   }
 
   expect verdict(tab)
-    == ["1 step, 72 silver", "It pays for itself in about 5 days.", "Nothing is unused."]
+    == ["1 step costs 72 silver", "It pays for itself in about 5 days.", "Nothing is unused."]
   expect column(tab, 3) == with_the_road
 }
 
@@ -82,7 +83,7 @@ test "a plan is forecast without the silver for it, and afresh once time has pas
   tab = open_planning()
   use_tool(tab, "Pond", 3, 3)
   use_tool(tab, "Pond", 2, 8)
-  expect verdict(tab)[..2] == ["2 steps, 500 silver", "It pays for itself in about 20 days."]
+  expect verdict(tab)[..2] == ["2 steps cost 500 silver", "It pays for itself in about 20 days."]
   figures = column(tab, 3)
   expect figures == "With the plan 45,240 21,156 23,120 10,315 2,548"
 

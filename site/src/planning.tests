@@ -25,7 +25,8 @@ test "the clock waits for the plan, which changes nothing until it's built" {
   build_ice_house(tab)
   tab.click("Hurry")
   wait(2s)
-  expect heading(tab) == "1 step, 160 silver" and clock_and_silver(tab) == ["Day 1, 16:00", "344"]
+  expect heading(tab) == "1 step costs 160 silver"
+    and clock_and_silver(tab) == ["Day 1, 16:00", "344"]
   expect saves.write(saved_world(tab)) == saves.write(opening.new_world())
 
   tab.click("Build it")
@@ -41,7 +42,7 @@ test "steps are priced and refused by the plan's land, and too little silver bui
   set_time_limit(5m)
   tab = open_planning()
   use_tool(tab, "Pond", 3, 3)
-  expect heading(tab) == "1 step, 200 silver" and prices(tab) == ["6", "40", "160", "300"]
+  expect heading(tab) == "1 step costs 200 silver" and prices(tab) == ["6", "40", "160", "300"]
   use_tool(tab, "Pond", 2, 8)
   expect prices(tab)[3] == "400" and tab.count(css(".too-dear")) == 0
   for (tool, reason) in [
@@ -53,7 +54,7 @@ test "steps are priced and refused by the plan's land, and too little silver bui
   }
 
   tab.click("Build it")
-  expect tab.is_visible("You need 156 more silver.") and heading(tab) == "2 steps, 500 silver"
+  expect tab.is_visible("You need 156 more silver.") and heading(tab) == "2 steps cost 500 silver"
   expect saves.write(saved_world(tab)) == saves.write(opening.new_world())
 
   tab.click("Put aside")
@@ -72,14 +73,14 @@ test "a refund that comes last is too late, and one that comes first pays for th
   plan_three_works(tab)
   use_tool(tab, "Clear", 6, 6)
   tab.click("Build it")
-  expect tab.is_visible("You need 16 more silver.") and heading(tab) == "4 steps, 280 silver"
+  expect tab.is_visible("You need 16 more silver.") and heading(tab) == "4 steps cost 280 silver"
   tab.click("Discard")
   expect heading(tab) == "" and not is_waiting(tab)
   expect tab.stored(:local, game_key) == saves.write(opening.new_world())
 
   tab.click("Plan")
   use_tool(tab, "Clear", 6, 6)
-  expect heading(tab) == "1 step, −80 silver"
+  expect heading(tab) == "1 step costs −80 silver"
   plan_three_works(tab)
   tab.click("Build it")
   expect heading(tab) == "" and clock_and_silver(tab)[1] == "64"
@@ -93,7 +94,7 @@ test "a plan that's put aside outlasts a reload, and drops what no longer fits" 
   draw_road(tab, 5, 17, 20)
   use_tool(tab, "Clear", 6, 6)
   for button in ["Put aside", "Plan"] { tab.click(button) }
-  expect heading(tab) == "3 steps, 98 silver" and not tab.is_visible(dropped)
+  expect heading(tab) == "3 steps cost 98 silver" and not tab.is_visible(dropped)
 
   tab.click("Put aside")
   use_tool(tab, "Palms", 12, 11)
@@ -103,7 +104,7 @@ test "a plan that's put aside outlasts a reload, and drops what no longer fits" 
   wait(500ms)
   expect heading(tab) == "" and is_waiting(tab) and clock_and_silver(tab)[1] == "398"
   tab.click("Plan")
-  expect tab.is_visible(dropped) and heading(tab) == "1 step, 12 silver"
+  expect tab.is_visible(dropped) and heading(tab) == "1 step costs 12 silver"
   expect saves.read(tab.stored(:local, game_key) else "")?.plan.orders() == helpers.road(5, 18, 20)
 
   tab.click("Build it")
@@ -124,7 +125,7 @@ test "an older game has an empty plan, which a second tab takes over and Start o
   second = open_tab("/")
   expect is_waiting(second)
   for button in ["Plan", "Start over", "Keep playing"] { second.click(button) }
-  expect heading(second) == "1 step, 40 silver"
+  expect heading(second) == "1 step costs 40 silver"
   for button in ["Start over", "Throw it away"] { second.click(button) }
   for _ in 0..2 {
     expect heading(second) == "" and not is_waiting(second)
@@ -154,7 +155,7 @@ test "a tab that has slept through another's opening can't change its plan, or b
     tab.click("Play here")
     expect is_waiting(tab) and clock_and_silver(tab)[1] == "344"
     tab.click("Plan")
-    expect heading(tab) == "1 step, 160 silver"
+    expect heading(tab) == "1 step costs 160 silver"
   }
 }
 
@@ -169,7 +170,7 @@ test "the keyboard alone can plan, undo and build, and a half-drawn road is neve
   for key in "b enter left left enter 4 enter 3 left enter".split(' ') { tab.press(key) }
   expect heading(tab).starts_with("3 steps")
   for key in "u b u b".split(' ') { tab.press(key) }
-  expect heading(tab) == "2 steps, 172 silver"
+  expect heading(tab) == "2 steps cost 172 silver"
 
   for _ in 0..20 {
     if not tab.is_focused("Build it") { tab.press("tab") }

@@ -31,7 +31,7 @@ pub view PlanCard(cost: Int) {
     if @steps == 0 {
       <h2>"Your plan is empty"</h2>
     } else {
-      <h2>"{@steps.with_noun("step")}, {words.figure(cost)} silver"</h2>
+      <h2>"{@steps.with_noun("step costs", "steps cost")} {words.figure(cost)} silver"</h2>
     }
     <div class="verdict" role="status"><Verdict cost={cost}/></div>
     <div class="choices" on.click={refocus()}>
@@ -52,7 +52,7 @@ view Verdict(cost: Int) {
     <p>{words.verdict(prospects.payback(cost, after.figures.silver - before.figures.silver))}</p>
     <p class.unused={@unused > 0}>{words.unused(@unused)}</p>
   } else if foresight.as_it_is is not none and game.plan.is_empty() {
-    <p>"The tools add steps, and build nothing."</p>
+    <p>"The clock waits. The tools add steps, and build nothing."</p>
   } else if foresight.has_no_worker {
     <p>"The forecast couldn't be loaded. Trying again…"</p>
   } else {
