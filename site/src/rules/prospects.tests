@@ -1,7 +1,11 @@
+import random
 import ./building { Order }
 import ./helpers { build, clear, plan_of, road }
 import ./hexes
+import ./land { Work }
+import ./milestones
 import ./opening
+import ./saves
 
 // The five figures for a plan at the opening, and what it would leave unused.
 fn tried(steps: List<List<Order>>) -> (List<Int>, Land) {
@@ -46,6 +50,52 @@ test "a plan that's built comes to just what was forecast, and the rewards are e
   expect (world.ledger.made, world.ledger.sold, world.ledger.melted)
     == (38_260_000, 17_040_876, 18_795_185)
   expect (world.demand(:city).bought, world.silver) == (9_518_858, 184 + 2063 + 180)
+}
+
+// Its steps fall where caravans are, since that's where building makes them think again.
+fn plan_among_the_caravans(world: World, edit rng: random.Rng) -> Blueprint {
+  var plan = Blueprint {}
+  for _ in 0..12 {
+    journey = world.ledger.caravans[rng.below(world.ledger.caravans.size)].journey
+    order: Order = match rng.below(3) {
+      0 => :pave(journey.stretch())
+      1 => :build(Work.all[rng.below(3)], journey.cell)
+      else => :clear(journey.cell)
+    }
+
+    _ = plan.add([order], world)
+  }
+
+  plan
+}
+
+// The four accounts in grams, and the silver that didn't come from the city's rewards.
+fn totals(world: World) -> List<Int> {
+  bought = world.demand(:city).bought
+  rewards = milestones.reached(bought).sum(it => Int(it.reward))
+  [world.ledger.made, world.ledger.sold, world.ledger.melted, bought, world.silver - rewards]
+}
+
+test "at any hour, a penniless player's forecast is what a rich one gets by building, with reloads" {
+  set_time_limit(2m)
+  var rng = random.new(each(0..4)), world = opening.new_world().with_silver(100_000)
+  for _ in 0..rng.below(200) { world.pass_hour() }
+  plan = plan_among_the_caravans(world, edit rng)
+  forecast = with_plan(world.with_silver(0), plan).figures.listed()
+  expect plan.steps.size >= 3
+
+  for order in plan.orders() { expect world.obey(order) is none }
+  before = totals(world)
+  for hour in 0..672 {
+    if hour % 200 == 0 {
+      world = saves.read(saves.write(world))?.world else panic("it's refused")
+    }
+
+    world.pass_hour()
+  }
+
+  after = totals(world)
+  expect forecast == List.filled_by(5, k => (after[k] - before[k]) / (if k < 4 { 1000 } else { 1 }))
 }
 
 test "a work is used by a load that rests in its cell or walks from it, and a road only by a walk" {
