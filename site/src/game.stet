@@ -79,6 +79,7 @@ pub fn build_plan() {
   // It's built whole, or not at all.
   claim (identical(@world, old @world) and @plan == old @plan)
     or (identical(some(@world), (old @plan).built_in(old @world)) and @plan.is_empty())
+  claim if @plan != old @plan { shelf.still_holds returned true }
 
   if not shelf.still_holds() { return }
   @world = @plan.built_in(@world) else return
