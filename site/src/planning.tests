@@ -45,13 +45,9 @@ test "steps are priced and refused by the plan's land, and too little silver bui
   expect heading(tab) == "1 step costs 200 silver" and prices(tab) == ["6", "40", "160", "300"]
   use_tool(tab, "Pond", 2, 8)
   expect prices(tab)[3] == "400" and tab.count(css(".too-dear")) == 0
-  for (tool, reason) in [
-    ("Palms", "Something stands there already."),
-    ("Clear", "The ice makers won't give up a pond."),
-  ] {
-    use_tool(tab, tool, 3, 3)
-    expect tab.texts(css(".advice")) == [reason] and tab.has_text(css(".toast"), reason)
-  }
+  use_tool(tab, "Palms", 3, 3)
+  reason = "Something stands there already."
+  expect tab.texts(css(".advice")) == [reason] and tab.has_text(css(".toast"), reason)
 
   tab.click("Build it")
   expect tab.is_visible("You need 156 more silver.") and heading(tab) == "2 steps cost 500 silver"

@@ -18,7 +18,7 @@ pub table Tool | label: Str  | work: Work? | advice: Str {
   palms        | "Palms"     | :palms      | "Palms keep off most of the sun, and cost half as much on a green verge."
   ice_house    | "Ice house" | :ice_house  | "Caravans wait here for the dark, or for company. A night's road is six cells."
   pond         | "Pond"      | :pond       | "Dig a pond in the frost hollow, for another load each night."
-  clear        | "Clear"     | none        | "Take away palms, an ice house or a road."
+  clear        | "Clear"     | none        | "Take away palms, an ice house, a pond or a road."
 }
 
 pub const first_tool = Tool.road

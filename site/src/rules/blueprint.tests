@@ -9,7 +9,6 @@ test "each step is priced and judged on the land that the earlier ones would lea
   expect plan.estimate(world).cost == 200
   expect plan.add(build(:pond, 2, 8), world) is none
   expect plan.add(build(:palms, 3, 3), world) == :occupied
-  expect plan.add(clear(3, 3), world) == :pond_in_use
   expect plan.steps.size == 2 and plan.estimate(world).cost == 500
   expect plan.estimate(world).needed == 344 + 156 and plan.built_in(world) is none
 }

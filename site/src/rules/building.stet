@@ -15,7 +15,8 @@ pub table Refusal | reason: Str {
   occupied        | "Something stands there already."
   shaded_already  | "The cliffs shade that ground already."
   nothing_there   | "There's nothing there to clear."
-  pond_in_use     | "The ice makers won't give up a pond."
+  last_pond       | "The ice makers won't give up their last pond."
+  ice_on_pond     | "That pond can't be filled in until its ice is loaded at sunrise."
 }
 
 pub const road_cost = 6
@@ -23,9 +24,7 @@ pub const palms_cost = 40
 pub const ice_house_cost = 160
 
 // Each pond needs a longer channel from the mountains than the last.
-pub fn pond_cost(land: Land) -> Size {
-  100 * max(land.works.count((_, work) => work == :pond) - 2, 1)
-}
+fn pond_cost(other_ponds: Int) -> Size { 100 * max(other_ponds - 2, 1) }
 
 // Palms are half the price where meltwater has greened the ground.
 pub fn cost(order: Order, land: Land, verges: Verges) -> Size {
@@ -33,17 +32,22 @@ pub fn cost(order: Order, land: Land, verges: Verges) -> Size {
     :pave(_) => road_cost
     :build(:palms, cell) => if verges.is_green(cell) { palms_cost / 2 } else { palms_cost }
     :build(:ice_house, _) => ice_house_cost
-    :build(:pond, _) => pond_cost(land)
+    :build(:pond, _) => pond_cost(land.pond_count())
     :clear(_) => 0
   }
 }
 
-// An ice house's bricks can be sold again.
+// An ice house's bricks can be sold again, and so can the longest of the ponds' channels.
 pub fn refund(order: Order, land: Land) -> Size {
-  if order is :clear(cell) and land.has(:ice_house, cell) { ice_house_cost / 2 } else { 0 }
+  match order {
+    :clear(cell) if land.has(:ice_house, cell) => ice_house_cost / 2
+    :clear(cell) if land.has(:pond, cell) => pond_cost(land.pond_count() - 1) / 2
+    else => 0
+  }
 }
 
-// Nobody gets rich by building a thing and clearing it away.
+// Nobody gets rich by building a thing and clearing it away. A pond's price goes by how many there
+// are, so its refund is held to the price of the latest.
 pub proof fn clearing_never_pays(
   work: Work,
   cell: Cell,
@@ -52,6 +56,7 @@ pub proof fn clearing_never_pays(
   verges: Verges,
 ) {
   require after.has(work, cell)
+  require work != :pond or after.pond_count() <= before.pond_count() + 1
   claim refund(:clear(cell), after) * 2 <= cost(:build(work, cell), before, verges)
 }
 
@@ -67,7 +72,7 @@ pub spec fn is_allowed(order: Order, land: Land) -> Bool {
     :build(:ice_house, cell) =>
       terrain.at(cell) is :sand | :hollow | :lee and not land.works.has(cell)
     :clear(cell) => if land.works.get(cell) is some(work) {
-      work != :pond
+      work != :pond or land.pond_count() > 1
     } else {
       land.is_paved(cell)
     }
@@ -102,7 +107,7 @@ fn obstacle_to_work(work: Work, cell: Cell, land: Land) -> Refusal? {
 }
 
 fn obstacle_to_clearing(cell: Cell, land: Land) -> Refusal? {
-  if land.has(:pond, cell) { return :pond_in_use }
+  if land.has(:pond, cell) and land.pond_count() == 1 { return :last_pond }
   if land.works.has(cell) or land.is_paved(cell) { none } else { :nothing_there }
 }
 

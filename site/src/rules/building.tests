@@ -1,7 +1,9 @@
 import random
+import ./helpers { build, clear }
 import ./ledger
 import ./melting
 import ./opening
+import ./saves
 import ./weather
 import ./world { World }
 
@@ -22,7 +24,7 @@ test "each thing is built where it's ordered, at its price" {
 test "a pond costs 100, and from the fifth on, 100 more than the last" {
   var land = Land {}, costs = List<Size>()
   for cell in 0..7 {
-    costs.push(pond_cost(land))
+    costs.push(cost(:build(:pond, cell), land, Verges {}))
     land.works[cell] = :pond
   }
 
@@ -40,7 +42,6 @@ test "an order that can't be carried out says why" {
   expect world.refusal(:pave(Stretch.between(sand, sand + 2))) == :no_way
   expect world.refusal(:pave(Stretch.between(hexes.at(3, 7), hexes.at(4, 7)))) == :already_paved
   expect world.refusal(:clear(sand)) == :nothing_there
-  expect world.refusal(:clear(hexes.at(2, 7))) == :pond_in_use
 }
 
 test "palms are refused under the cliffs, but an ice house or a road isn't" {
@@ -72,6 +73,80 @@ test "clearing takes the ice house first, for half its price, and then the roads
   expect world.silver == 80 and world.land.roads.size == roads
   expect world.obey(:clear(opening.old_ice_house)) is none
   expect world.silver == 80 and world.land.roads.size == roads - 2
+}
+
+// The silver that's left after each of these orders, none of which may be refused.
+fn silver_after(orders: [Order], edit world: World) -> List<Int> {
+  var left = List<Int>()
+  for order in orders {
+    expect world.obey(order) is none
+    left.push(world.silver)
+  }
+
+  left
+}
+
+fn next_pond_cost(world: World) -> Int { world.cost(:build(:pond, hexes.at(2, 9))) }
+
+test "clearing fills in a pond first, for half the price of a new one, and then takes its roads" {
+  var world = opening.new_world()
+  pond = hexes.at(2, 7)
+  expect silver_after(clear(2, 7), edit world) == [394] and next_pond_cost(world) == 100
+  expect not world.land.works.has(pond) and world.land.has_road(pond, pond + 1)
+  expect Work.all.all(work => world.refusal(:build(work, pond)) is none)
+  expect silver_after(clear(2, 7), edit world) == [394] and not world.land.is_paved(pond)
+  expect world.obey(:clear(pond)) == :nothing_there
+}
+
+test "a pond's refund goes by how many there are, and not by which one it is" {
+  var world = opening.new_world()
+  expect silver_after(
+    build(:pond, 3, 3) + clear(3, 3) + clear(2, 7) + build(:pond, 2, 7),
+    edit world,
+  ) == [144, 244, 294, 194]
+  expect next_pond_cost(world) == 200
+
+  var rich = world.with_silver(500)
+  orders = build(:pond, 3, 3) + build(:pond, 2, 8) + clear(4, 2) + clear(3, 4) + clear(2, 8)
+  expect silver_after(orders, edit rich) == [300, 0, 150, 250, 300]
+}
+
+test "the only pond that's left is refused, until another is dug" {
+  var world = opening.new_world()
+  expect silver_after(clear(2, 7) + clear(3, 4) + clear(3, 10), edit world) == [394, 444, 494]
+  before = copy world
+  expect world.obey(:clear(hexes.at(4, 2)))?.reason
+    == "The ice makers won't give up their last pond."
+  expect world == before
+  expect silver_after(build(:pond, 3, 3) + clear(4, 2), edit world) == [394, 444]
+
+  // Sunrise wouldn't help, so its ice isn't given as the reason.
+  while world.hour % 24 != 0 { world.pass_hour() }
+  expect world.refusal(:clear(hexes.at(3, 3))) == :last_pond
+}
+
+test "a pond is refused just while the night's ice is on it, and the game always reads back" {
+  set_time_limit(2m)
+  var world = opening.new_world(), refused = List<Int>()
+  for _ in 0..24 {
+    var tried = copy world
+    if tried.obey(:clear(hexes.at(2, 7))) is some(refusal) {
+      expect refusal == :ice_on_pond and tried == world
+      refused.push(world.hour % 24)
+    }
+
+    expect saves.read(saves.write(tried)) is not none
+    world.pass_hour()
+  }
+
+  expect refused == [19, 20, 21, 22, 23, 0, 1, 2, 3, 4, 5, 6]
+}
+
+test "a pond that's dug by mistake at night can be filled in before it freezes" {
+  var world = opening.new_world()
+  for _ in 0..6 { world.pass_hour() }
+  world = world.with_silver(200)
+  expect silver_after(build(:pond, 3, 3) + clear(3, 3), edit world) == [0, 100]
 }
 
 test "palms are half the price on a green verge" {

@@ -27,6 +27,8 @@ pub fn Land.is_paved(self, cell: Cell) -> Bool {
 
 pub fn Land.has(self, work: Work, cell: Cell) -> Bool { @works.get(cell) == work }
 
+pub fn Land.pond_count(self) -> Size { @works.count((_, work) => work == :pond) }
+
 // The cover over a load that's been set down here.
 pub fn Land.resting_cover(self, cell: Cell) -> Cover {
   @works.get(cell)?.cover else terrain.at(cell).cover

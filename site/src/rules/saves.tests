@@ -28,6 +28,16 @@ test "with two breaks, the game comes to just the figures that it would have wit
   expect world.demand(:city).bought == 1_461_680
 }
 
+test "a game with a pond filled in reads back, and goes on with the other three" {
+  var world = opening.new_world()
+  expect world.obey(:clear(hexes.at(2, 7))) is none
+  world = reopened(world)
+  expect (world.land.pond_count(), world.silver) == (3, 394)
+  for _ in 0..28 * 24 { world.pass_hour() }
+  expect (world.ledger.made, world.ledger.sold, world.ledger.melted, world.silver)
+    == (30_720_000, 13_340_713, 15_765_769, 1983)
+}
+
 // An order for wherever a caravan is, since that's where building changes the most.
 fn some_order(world: World, edit rng: random.Rng) -> Order {
   caravans = world.ledger.caravans
@@ -45,7 +55,7 @@ test "whatever is built, every save reads back, and the game goes on from it as 
   var rng = random.new(each(1, 2)), unbroken = World(opening.old_land(), 100_000)
   for _ in 0..24 { unbroken.pass_hour() }
   var broken = reopened(unbroken), milestones = 0
-  for hour in 0..12 * 24 {
+  for hour in 0..22 * 24 {
     events = unbroken.pass_hour()
     expect broken.pass_hour() == events and broken == unbroken
     milestones += events.count(it => it is :reached(_))

@@ -126,15 +126,24 @@ pub proof fn a_save_has_everything(world: World, plan: Blueprint) {
 
 pub fn World.cost(self, order: Order) -> Size { building.cost(order, @land, @verges) }
 
+// Building can't move or melt the night's ice, so its pond has to stay until it's loaded.
+pub fn World.would_strand_ice(self, order: Order) -> Bool {
+  order is :clear(cell) and @ledger.sheets[cell] > 0
+}
+
 pub fn World.refusal(self, order: Order) -> Refusal? {
   if building.obstacle(order, @land) is some(obstacle) { return obstacle }
+  if @would_strand_ice(order) { return :ice_on_pond }
   if @cost(order) > @silver { :too_poor } else { none }
 }
 
 // Carries out an order, or else says why not.
 pub fn World.obey(edit self, order: Order) -> Refusal? {
   claim ledger.has_same_ice(@ledger, old @ledger)
-  claim (result is none) == old (building.is_allowed(order, @land) and @cost(order) <= @silver)
+  claim (result is none)
+    == old (building.is_allowed(order, @land)
+      and not @would_strand_ice(order)
+      and @cost(order) <= @silver)
   claim if result is none { building.is_carried_out(order, old @land, @land) }
   claim if result is none {
     identical(building.carried_out(order, old @land), some(@land))
@@ -153,9 +162,9 @@ pub fn World.obey(edit self, order: Order) -> Refusal? {
     }
   }
 
-  // No order takes away a pond, which would strand the ice on it.
+  // No order takes away a pond from under its ice.
   claim every cell: Cell {
-    if (old @land).has(:pond, cell) { @land.has(:pond, cell) }
+    if (old @land).has(:pond, cell) and @ledger.sheets[cell] > 0 { @land.has(:pond, cell) }
   }
 
   claim if result is not none { identical(self, old self) }
