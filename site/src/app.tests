@@ -428,11 +428,13 @@ fn faults_of_layout(tab: BrowserTab) -> List<Text> {
   faults
 }
 
-// The plan has ponds enough for figures of six digits, and an unused ice house.
+// The plan has ponds enough for figures of six digits and an unused ice house, and has to wait for
+// sunrise.
 fn open_large_plan() -> BrowserTab {
-  world = opening.new_world()
+  world = playing.at_night()
   var plan = Blueprint {}
   for cell in 0..hexes.at(0, 8) { _ = plan.add([:build(:pond, cell)], world) }
+  expect plan.add([:clear(hexes.at(2, 7))], world) is none
   expect plan.add([:build(:ice_house, hexes.at(22, 0))], world) is none
   tab = open_blank_tab()
   tab.add_touch_screen()

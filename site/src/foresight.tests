@@ -96,6 +96,34 @@ test "a plan is forecast without the silver for it, and afresh once time has pas
   expect not tab.has_text(css(".forecast"), "…")
 }
 
+test "filling in a pond is forecast like any other step, and so is moving it" {
+  set_time_limit(5m)
+  tab = open_planning()
+  use_tool(tab, "Clear", 2, 7)
+  expect verdict(tab)
+    == ["1 step costs −50 silver", "This would earn nothing more.", "Nothing is unused."]
+  expect column(tab, 3) == "With the plan 22,620 10,926 12,537 5,130 1,409"
+
+  use_tool(tab, "Pond", 3, 5)
+  expect verdict(tab)[0] == "2 steps cost 50 silver"
+  expect column(tab, 3) == "With the plan 30,160 15,075 15,228 6,635 1,846"
+  tab.click("Build it")
+  expect tab.texts(css(".purse b")) == ["294"] and saved_world(tab).land.pond_count() == 4
+}
+
+test "a plan that fills in one of its own ponds keeps its steps, and needs the silver to dig it" {
+  set_time_limit(5m)
+  tab = open_planning()
+  use_tool(tab, "Pond", 3, 3)
+  use_tool(tab, "Pond", 2, 8)
+  use_tool(tab, "Clear", 2, 8)
+  for button in ["Put aside", "Plan"] { tab.click(button) }
+  expect verdict(tab)[0] == "3 steps cost 350 silver" and tab.count(css(".toast")) == 0
+  expect column(tab, 3) == "With the plan 37,700 17,439 20,000 8,196 2,139"
+  tab.click("Build it")
+  expect tab.is_visible("You need 156 more silver.")
+}
+
 const save_before_plans: Str = embed "golden/save_before_plans.json"
 
 test "a game that was saved before there were plans has its own forecast" {

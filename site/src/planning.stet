@@ -75,6 +75,10 @@ pub fn build() {
     return toasts.show("You need {lacking.with_commas()} more silver.", kind: :warning)
   }
 
+  if game.plan.waits_for_sunrise(game.world) {
+    return toasts.show(Refusal.ice_on_pond.reason, kind: :warning)
+  }
+
   game.build_plan()
   put_aside()
 }

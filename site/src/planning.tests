@@ -7,7 +7,7 @@ import ./rules/helpers
 import ./rules/hexes
 import ./rules/opening
 import ./rules/saves
-import ./viewing { middle_of, open_game, point_at }
+import ./viewing { middle_of, open_game, point_at, tap }
 
 with test_tabs
 
@@ -105,6 +105,46 @@ test "a plan that's put aside outlasts a reload, and drops what no longer fits" 
 
   tab.click("Build it")
   expect clock_and_silver(tab)[1] == "386" and saved_world(tab).land.is_paved(hexes.at(6, 6))
+}
+
+test "a plan can't take the last pond, and drops the step that has since come to" {
+  set_time_limit(5m)
+  tab = open_planning()
+  tab.click("Clear")
+  for (column, row) in [(2, 7), (3, 4), (3, 10), (4, 2)] { tap(tab, middle_of(column, row)) }
+  reason = "The ice makers won't give up their last pond."
+  expect tab.texts(css(".advice")) == [reason] and tab.has_text(css(".toast"), reason)
+  expect heading(tab) == "3 steps cost −150 silver"
+
+  tab.click("Put aside")
+  tap(tab, middle_of(4, 2))
+  tab.click("Plan")
+  expect tab.is_visible("Part of your plan no longer fits, and was dropped.")
+  expect heading(tab) == "2 steps cost −100 silver"
+  tab.click("Build it")
+  expect clock_and_silver(tab)[1] == "494" and saved_world(tab).land.has(:pond, hexes.at(3, 10))
+}
+
+test "at night, a plan to fill in a pond is kept and forecast, and is built after sunrise" {
+  set_time_limit(5m)
+  night = playing.at_night()
+  tab = open_with(saves.write(night, helpers.plan_of([helpers.clear(2, 7)], night)))
+  tab.click("Plan")
+  wait(500ms)
+  use_tool(tab, "Clear", 3, 4)
+  wait(50ms)
+  expect heading(tab) == "2 steps cost −100 silver"
+  expect tab.texts(css(".verdict p"))
+    == ["This would earn nothing more.", "Nothing is unused.", "It can't be built until sunrise."]
+  tab.click("Build it")
+  expect tab.is_visible("A pond can't be filled in until its ice is loaded at sunrise.")
+  expect heading(tab) == "2 steps cost −100 silver"
+  expect saves.write(saved_world(tab)) == saves.write(night)
+
+  tab.click("Put aside")
+  playing.hurry_to(tab, "Day 2, 07:00")
+  for button in ["Plan", "Build it"] { tab.click(button) }
+  expect heading(tab) == "" and saved_world(tab).land.pond_count() == 2
 }
 
 const save_before_plans: Str = embed "golden/save_before_plans.json"

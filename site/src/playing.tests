@@ -1,5 +1,6 @@
 // Helpers for tests of keeping the game.
 import test_tabs { BrowserTab, css, open_blank_tab, wait }
+import ./rules/opening
 import ./rules/saves
 import ./rules/world { World }
 import ./viewing { middle_of, open_game, point_at, tap }
@@ -56,6 +57,13 @@ pub fn hurry_to(tab: BrowserTab, time: Str) {
 pub fn saved_world(tab: BrowserTab) -> World {
   saves.read(tab.stored(:local, game_key) else panic("there's no save"))?.world
     else panic("it's damaged")
+}
+
+// It's 22:00 on day 1, so there's ice on every pond.
+pub fn at_night() -> World {
+  var world = opening.new_world()
+  for _ in 0..6 { world.pass_hour() }
+  world
 }
 
 // Opens the page in a browser that has this save.

@@ -51,6 +51,7 @@ view Verdict(cost: Int) {
   if (foresight.as_it_is, foresight.with_plan) is (some(before), some(after)) {
     <p>{words.verdict(prospects.payback(cost, after.figures.silver - before.figures.silver))}</p>
     <p class.unused={@unused > 0}>{words.unused(@unused)}</p>
+    if game.plan.waits_for_sunrise(game.world) { <p>"It can't be built until sunrise."</p> }
   } else if foresight.as_it_is is not none and game.plan.is_empty() {
     <p>"The clock waits. The tools add steps, and build nothing."</p>
   } else if foresight.has_no_worker {

@@ -71,9 +71,10 @@ fn work_cleared(order: Order, land: Land) -> Work? {
   if order is :clear(cell) { land.works.get(cell) } else { none }
 }
 
-// Adds these orders as one step, or else says why not. Silver doesn't come into it.
+// Adds these orders as one step, or else says why not. Neither silver nor the night's ice comes
+// into it, since both only put off the building.
 pub fn Blueprint.add(edit self, orders: [Order], world: World) -> Refusal? {
-  claim result != :too_poor
+  claim result != :too_poor and result != :ice_on_pond
   claim if result is not none or orders.is_empty() { self == old self }
   claim if result is none and not orders.is_empty() {
     @steps.size == (old @steps).size + 1
@@ -153,14 +154,20 @@ pub fn Blueprint.additions(self, world: World) -> Land {
 
 // ## Building
 
+// Whether it would fill in a pond that still has the night's ice on it.
+pub fn Blueprint.waits_for_sunrise(self, world: World) -> Bool {
+  @orders().any(order => world.would_strand_ice(order))
+}
+
 // The world with all of the plan built, or none if any order would be refused.
 pub fn Blueprint.built_in(self, take world: World) -> World? {
-  // It's built just when the land allows every order and the silver never runs out. Then all of it
-  // stands, for just its cost, and no ice has been made or lost.
+  // It's built just when the land allows every order, the silver never runs out and no ice is in
+  // the way. Then all of it stands, for just its cost, and no ice has been made or lost.
   spec start = old world
   spec total = tally(@orders(), start.land, start.verges)
   claim if total is some(sum) {
-    (result is not none) == (sum.fits and sum.needed <= start.silver)
+    (result is not none)
+      == (sum.fits and sum.needed <= start.silver and not @waits_for_sunrise(start))
   }
 
   claim if result is some(built) {

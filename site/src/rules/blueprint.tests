@@ -59,6 +59,46 @@ test "a clearing of roads is dropped once a work stands on them" {
   expect plan.refitted(world).is_empty()
 }
 
+test "filling in a pond is priced as a step, and one that the plan dug isn't dropped" {
+  world = opening.new_world()
+  var moved = plan_of([clear(2, 7)], world)
+  expect moved.estimate(world).cost == -50
+  expect moved.add(build(:pond, 3, 5), world) is none and moved.estimate(world).cost == 50
+  built = moved.built_in(world) else panic("it was refused")
+  expect (built.silver, built.land.pond_count()) == (294, 4)
+
+  plan = plan_of([build(:pond, 3, 3), build(:pond, 2, 8), clear(2, 8)], world)
+  expect (plan.estimate(world).cost, plan.estimate(world).needed) == (350, 344 + 156)
+  expect plan.refitted(world) == plan and plan.additions(world).works.keys() == [hexes.at(3, 3)]
+}
+
+test "a plan can't take the last pond, and drops a step that has since come to" {
+  var world = opening.new_world()
+  var plan = plan_of([clear(2, 7), clear(3, 4), clear(3, 10)], world)
+  expect plan.estimate(world).cost == -150 and plan.add(clear(4, 2), world) == :last_pond
+  expect world.obey(:clear(hexes.at(4, 2))) is none
+
+  kept = plan.refitted(world)
+  expect kept.orders() == clear(2, 7) + clear(3, 4)
+  built = kept.built_in(world) else panic("it was refused")
+  expect built.silver == 494 and built.land.pond_count() == 1
+  expect built.land.has(:pond, hexes.at(3, 10))
+}
+
+test "a plan to fill in a frozen pond can be made and kept, but is built only from sunrise" {
+  var world = opening.new_world()
+  for _ in 0..3 { world.pass_hour() }
+  plan = plan_of([build(:pond, 3, 5), clear(2, 7)], world)
+  expect not plan_of([build(:pond, 3, 5), clear(3, 5), clear(6, 6)], world).waits_for_sunrise(world)
+  for _ in 0..12 {
+    expect plan.refitted(world) == plan and plan.waits_for_sunrise(world)
+    expect plan.built_in(world) is none
+    world.pass_hour()
+  }
+
+  expect not plan.waits_for_sunrise(world) and plan.built_in(world)?.silver == world.silver - 100
+}
+
 test "a plan's additions are what it builds and doesn't clear again, each counted once" {
   world = opening.new_world()
   gone = [build(:palms, 18, 5), clear(18, 5), road(0, 20, 22), clear(22, 0)]

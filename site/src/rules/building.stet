@@ -16,7 +16,7 @@ pub table Refusal | reason: Str {
   shaded_already  | "The cliffs shade that ground already."
   nothing_there   | "There's nothing there to clear."
   last_pond       | "The ice makers won't give up their last pond."
-  ice_on_pond     | "That pond can't be filled in until its ice is loaded at sunrise."
+  ice_on_pond     | "A pond can't be filled in until its ice is loaded at sunrise."
 }
 
 pub const road_cost = 6

@@ -3,6 +3,7 @@
 import ./blueprint { Blueprint }
 import ./land { Land, Stretch }
 import ./melting { kilogram }
+import ./weather
 import ./world { Event, World }
 
 pub const days = 28
@@ -42,33 +43,60 @@ pub fn of(start: World) -> Prospect {
     and result.figures.melted == (end.ledger.melted - start.ledger.melted) / 1000
     and result.figures.bought == (end.demand(:city).bought - start.demand(:city).bought) / 1000
 
-  var world = start, silver = 0, trodden = Set<Stretch>()
-  for hours in 0..days * 24 {
-    invariant played(start, hours) is some((now, paid)) and identical(now, world) and paid == silver
+  var world = start
+  (silver, trodden) = play(edit world, days * 24)
+  Prospect { figures: figures_between(start, world, silver), trodden }
+}
+
+// Returns the silver from those hours' sales, and the ground that's trodden in them.
+fn play(edit world: World, hours: Size) -> (Int, Set<Stretch>) {
+  spec start = old world
+  claim played(start, hours) is some((end, paid)) and identical(end, world) and paid == result.0
+
+  var silver = 0, trodden = Set<Stretch>()
+  for done in 0..hours {
+    invariant played(start, done) is some((now, paid)) and identical(now, world) and paid == silver
 
     for caravan in world.ledger.caravans { trodden.add(caravan.journey.stretch()) }
     silver += world.pass_hour().sum(takings)
   }
 
-  figures = Figures {
-    made: (world.ledger.made - start.ledger.made) / kilogram,
-    sold: (world.ledger.sold - start.ledger.sold) / kilogram,
-    melted: (world.ledger.melted - start.ledger.melted) / kilogram,
-    bought: (world.demand(:city).bought - start.demand(:city).bought) / kilogram,
-    silver,
-  }
-
-  Prospect { figures, trodden }
+  (silver, trodden)
 }
 
-// The copy is lent any silver that it lacks, which no caravan takes any notice of.
+fn figures_between(start: World, end: World, silver: Int) -> Figures {
+  Figures {
+    made: (end.ledger.made - start.ledger.made) / kilogram,
+    sold: (end.ledger.sold - start.ledger.sold) / kilogram,
+    melted: (end.ledger.melted - start.ledger.melted) / kilogram,
+    bought: (end.demand(:city).bought - start.demand(:city).bought) / kilogram,
+    silver,
+  }
+}
+
 pub fn with_plan(world: World, plan: Blueprint) -> Prospect {
   // If the plan can be built, this is the forecast of the very world that building it gives.
   claim if plan.built_in(world) is some(built) { result == of(built) }
   claim if plan.is_empty() { result == of(world) }
 
+  if plan.waits_for_sunrise(world) { return with_plan_at_sunrise(world, plan) }
+  of(built_on_credit(world, plan))
+}
+
+// The 28 days still begin now, so that they can be compared with the trade as it is.
+fn with_plan_at_sunrise(start: World, plan: Blueprint) -> Prospect {
+  wait = 24 - (start.hour - weather.sunrise).floor_mod(24)
+  var at_sunrise = start
+  (silver_before, _) = play(edit at_sunrise, wait)
+  var world = built_on_credit(at_sunrise, plan)
+  (silver_after, trodden) = play(edit world, days * 24 - wait)
+  Prospect { figures: figures_between(start, world, silver_before + silver_after), trodden }
+}
+
+// The copy is lent any silver that it lacks, which no caravan takes any notice of.
+fn built_on_credit(world: World, plan: Blueprint) -> World {
   funded = world.with_silver(max(world.silver, plan.estimate(world).needed))
-  of(plan.built_in(funded) else panic("the plan doesn't fit the land"))
+  plan.built_in(funded) else panic("the plan doesn't fit the land")
 }
 
 // Those of these works and roads that no caravan would come to.

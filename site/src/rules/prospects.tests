@@ -42,6 +42,13 @@ test "a plan is forecast whether or not there's the silver for it" {
     == [30_160, 14_961, 15_231, 8265, 2044]
 }
 
+test "a pond that's filled in makes no more ice, and one that's moved to (3, 5) sells 771 kg more" {
+  expect tried([clear(2, 7)]).0 == [22_620, 10_926, 12_537, 5130, 1409]
+  expect tried([clear(2, 7), build(:pond, 3, 5)]) == ([30_160, 15_075, 15_228, 6635, 1846], Land {})
+  expect tried([build(:pond, 3, 3), build(:pond, 2, 8), clear(2, 8)])
+    == ([37_700, 17_439, 20_000, 8196, 2139], Land {})
+}
+
 test "a plan that's built comes to just what was forecast, and the rewards are extra" {
   start = opening.new_world()
   var world = plan_of([build(:ice_house, 12, 11)], start).built_in(start) else panic("it's refused")
@@ -96,6 +103,23 @@ test "at any hour, a penniless player's forecast is what a rich one gets by buil
 
   after = totals(world)
   expect forecast == List.filled_by(5, k => (after[k] - before[k]) / (if k < 4 { 1000 } else { 1 }))
+}
+
+test "a plan to fill in a frozen pond is forecast for the same 28 days, and built at sunrise" {
+  set_time_limit(2m)
+  var world = opening.new_world()
+  wait = each(12, 7, 1)
+  for _ in 0..15 - wait { world.pass_hour() }
+  plan = plan_of([clear(2, 7), build(:pond, 3, 5)], world)
+  forecast = with_plan(world.with_silver(0), plan).figures.listed()
+
+  before = totals(world)
+  for _ in 0..wait { world.pass_hour() }
+  for order in plan.orders() { expect world.obey(order) is none }
+  for _ in wait..672 { world.pass_hour() }
+  after = totals(world)
+  expect forecast[..4] == List.filled_by(4, k => (after[k] - before[k]) / 1000)
+  expect forecast[4] == after[4] - before[4] + 50
 }
 
 test "a work is used by a load that rests in its cell or walks from it, and a road only by a walk" {
