@@ -253,6 +253,31 @@ test "an ice house is built where it's put, and can be cleared away" {
   expect silver(tab) == before - 80 and is_sandy(color_at(tab, door))
 }
 
+test "a pond that's filled in leaves frost hollow and its road, and makes the next one cheaper" {
+  set_time_limit(12m)
+  (basin, on_road) = (middle_of(2, 7) - vec2(0, 0.44), middle_of(2, 7) + vec2(0.6, 0))
+  tab = playing.open_paused()
+  tab.click("Clear")
+  expect tab.texts(css(".advice")) == ["Take away palms, an ice house, a pond or a road."]
+  draw(tab)
+  expect is_blue(color_at(tab, basin))
+  paving = color_at(tab, on_road)
+
+  tap(tab, middle_of(2, 7))
+  expect silver(tab) == 394 and tab.texts(css(".toolbar button small"))[3] == "100"
+  tab.click("Look")
+  point_at(tab, middle_of(2, 7))
+  expect tab.texts(css(".advice")) == ["Frost hollow, green with meltwater."]
+  tab.click("Clear")
+  draw(tab)
+  expect not is_blue(color_at(tab, basin)) and color_at(tab, on_road) == paving
+
+  for _ in 0..2 { tap(tab, middle_of(2, 7)) }
+  draw(tab)
+  expect silver(tab) == 394 and color_at(tab, on_road) != paving
+  expect tab.texts(css(".advice")) == ["There's nothing there to clear."]
+}
+
 test "palms under the cliffs are shown as refused before the tap, and cost nothing" {
   set_time_limit(12m)
   tab = open_game()

@@ -1,7 +1,7 @@
 import test_tabs { becomes_true, css, wait }
 import ./playing {
   build_ice_house, clock_and_silver, game_key, hurry_to, is_paused, open_paused, open_with,
-  saved_world,
+  saved_world, use_tool,
 }
 import ./rules/hexes
 import ./viewing { middle_of, open_game, point_at, tap }
@@ -24,6 +24,35 @@ test "an ice house outlasts a reload, which asks nothing, and the game comes bac
   tab.click("Play on")
   wait(1500ms)
   expect clock_and_silver(tab) == ["Day 1, 17:00", "184"]
+}
+
+test "a pond that's filled in stays so after a reload, and the last one is refused" {
+  set_time_limit(5m)
+  tab = open_paused()
+  use_tool(tab, "Clear", 2, 7)
+  tab.reload()
+  wait(500ms)
+  expect tab.is_visible("Your game is as you left it.")
+  expect clock_and_silver(tab) == ["Day 1, 16:00", "394"]
+    and saved_world(tab).land.pond_count() == 3
+
+  tab.click("Clear")
+  for (column, row) in [(3, 4), (3, 10), (4, 2)] { tap(tab, middle_of(column, row)) }
+  expect tab.has_text(css(".toast"), "The ice makers won't give up their last pond.")
+  expect clock_and_silver(tab)[1] == "494" and saved_world(tab).land.has(:pond, hexes.at(4, 2))
+}
+
+test "a pond with the night's ice on it is shown as refused before the tap, and stays" {
+  set_time_limit(5m)
+  text = saves.write(playing.at_night())
+  tab = open_with(text)
+  wait(500ms)
+  tab.click("Clear")
+  point_at(tab, middle_of(2, 7))
+  reason = "A pond can't be filled in until its ice is loaded at sunrise."
+  expect tab.texts(css(".advice")) == [reason]
+  tap(tab, middle_of(2, 7))
+  expect tab.has_text(css(".toast"), reason) and tab.stored(:local, game_key) == text
 }
 
 test "with two reloads and a week away, the game comes to just what it would have" {

@@ -10,7 +10,7 @@ table mark_of(r: Int, g: Int, b: Int) -> Str {
 }
 
 // These are on the long road, the short one, the palms' outer ring, the ice house's ring, the old
-// ice house's cell and the old road.
+// ice house's cell, the old road and an old pond.
 fn marks(tab: BrowserTab) -> List<Str> {
   [
     middle_of(12, 4) + vec2(0.25, 0),
@@ -19,6 +19,7 @@ fn marks(tab: BrowserTab) -> List<Str> {
     middle_of(12, 11) + vec2(0, 0.28),
     middle_of(6, 6) + vec2(0, 0.1),
     middle_of(6, 10).mix(middle_of(6, 11), 0.75),
+    middle_of(3, 10) + vec2(0, 0.1),
   ].map(point => {
     color = color_at(tab, point)
     mark_of(color.r, color.g, color.b)
@@ -36,14 +37,15 @@ test "the plan's roads, works, clearings and unused things are drawn, until it's
   build_ice_house(tab)
   use_tool(tab, "Clear", 6, 6)
   use_tool(tab, "Clear", 6, 10)
+  use_tool(tab, "Clear", 3, 10)
   tab.click("Look")
   draw(tab)
-  expect marks(tab) == ["planned", "unused", "unused", "planned", "cleared", "cleared"]
+  expect marks(tab) == ["planned", "unused", "unused", "planned", "cleared", "cleared", "cleared"]
   ghost = brightness(color_at(tab, dome))
 
   tab.click("Put aside")
   draw(tab)
-  expect marks(tab) == ["", "", "", "", "", ""]
+  expect marks(tab) == ["", "", "", "", "", "", ""]
   salt = brightness(color_at(tab, dome))
 
   build_ice_house(tab)
