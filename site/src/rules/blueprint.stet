@@ -176,6 +176,7 @@ pub fn Blueprint.built_in(self, take world: World) -> World? {
       and built.silver == start.silver - sum.cost
   }
 
+  claim if result is some(built) and start.land.has_a_pond() { built.land.has_a_pond() }
   claim if @is_empty() { identical(result, some(start)) }
   claim if result is some(built) {
     (built.hour, built.ledger.made, built.ledger.sold, built.ledger.melted)

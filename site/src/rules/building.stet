@@ -60,6 +60,19 @@ pub proof fn clearing_never_pays(
   claim refund(:clear(cell), after) * 2 <= cost(:build(work, cell), before, verges)
 }
 
+// All that filling in this many ponds would pay back.
+pub spec fn ponds_worth(ponds: Int) -> Int {
+  if ponds <= 0 { 0 } else { ponds_worth(ponds - 1) + 50 * max(ponds - 3, 1) }
+}
+
+pub proof fn more_ponds_are_worth_more(fewer: Int, more: Int) {
+  require fewer <= more
+  decreases more - fewer
+  claim ponds_worth(fewer) <= ponds_worth(more)
+
+  if fewer < more { more_ponds_are_worth_more(fewer, more - 1) }
+}
+
 // What may be built where.
 pub spec fn is_allowed(order: Order, land: Land) -> Bool {
   match order {

@@ -29,6 +29,10 @@ pub fn Land.has(self, work: Work, cell: Cell) -> Bool { @works.get(cell) == work
 
 pub fn Land.pond_count(self) -> Size { @works.count((_, work) => work == :pond) }
 
+pub spec fn Land.has_a_pond(self) -> Bool {
+  any cell: Cell { @has(:pond, cell) }
+}
+
 // The cover over a load that's been set down here.
 pub fn Land.resting_cover(self, cell: Cell) -> Cover {
   @works.get(cell)?.cover else terrain.at(cell).cover

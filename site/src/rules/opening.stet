@@ -23,6 +23,8 @@ const old_roads: List<List<(Int, Int)>> = [
 fn cell_at(place: (Int, Int)) -> Cell { hexes.at(place.0, place.1) }
 
 pub fn old_land() -> Land {
+  claim result.has(:pond, cell_at(ponds[0]))
+
   var land = Land {}
   for place in ponds { land.works[cell_at(place)] = :pond }
   for place in palms { land.works[cell_at(place)] = :palms }
@@ -37,6 +39,8 @@ pub fn old_land() -> Land {
 }
 
 pub fn new_world() -> World {
+  claim result.land.has_a_pond()
+
   var world = World(old_land(), savings)
   while world.hour < first_hour { world.pass_hour() }
   world

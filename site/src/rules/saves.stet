@@ -33,6 +33,8 @@ pub fn read(text: Str) -> Game? {
       and every caravan in again.ledger.caravans { is_really_covered(caravan.journey, again.land) }
   }
 
+  claim if result?.world is some(again) { again.land.has_a_pond() }
+
   save = json.decode_saved<Save>(text) catch _ { return none }
   if not is_playable(save) { return none }
   plan = save.plan
@@ -49,6 +51,7 @@ pub proof fn reads_back(world: World, plan: Blueprint) {
 fn is_playable(save: Save) -> Bool {
   has_modest_numbers(save)
     and could_be_built(save.land)
+    and save.land.pond_count() > 0
     and save.verges.water.all((stretch, _) => hexes.distance(stretch.from, stretch.to) <= 1)
     and has_sheets_only_on_ponds(save.ledger, save.land)
     and save.ledger.caravans.all(caravan => can_go_on(caravan, save.land))

@@ -138,6 +138,13 @@ test "a save can't be read if it counts ice as stored where there's no pond or i
   expect text.contains(was) and read(text.replace(was, damaged)) is none
 }
 
+test "a save can be read with one pond, but not with none" {
+  var land = Land {}
+  expect read(write(World(land, 0))) is none
+  land.works[hexes.at(3, 3)] = :pond
+  expect read(write(World(land, 0))) is not none
+}
+
 fn is_in_old_ice_house(caravan: Caravan) -> Bool {
   caravan.journey.is_in_ice_house() and caravan.journey.cell == opening.old_ice_house
 }

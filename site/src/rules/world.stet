@@ -142,7 +142,7 @@ pub fn World.obey(edit self, order: Order) -> Refusal? {
   claim ledger.has_same_ice(@ledger, old @ledger)
   claim (result is none)
     == old (building.is_allowed(order, @land)
-      and not @would_strand_ice(order)
+      and (if order is :clear(cell) { @ledger.sheets[cell] == 0 })
       and @cost(order) <= @silver)
   claim if result is none { building.is_carried_out(order, old @land, @land) }
   claim if result is none {
@@ -162,7 +162,8 @@ pub fn World.obey(edit self, order: Order) -> Refusal? {
     }
   }
 
-  // No order takes away a pond from under its ice.
+  // No order takes away the last pond, or one from under its ice.
+  claim if (old @land).has_a_pond() { @land.has_a_pond() }
   claim every cell: Cell {
     if (old @land).has(:pond, cell) and @ledger.sheets[cell] > 0 { @land.has(:pond, cell) }
   }
@@ -187,6 +188,51 @@ pub fn World.obey(edit self, order: Order) -> Refusal? {
   }
 
   none
+}
+
+// This is for claims, where it's none if the call would panic.
+fn after_order(take world: World, order: Order) -> World? {
+  _ = world.obey(order)
+  world
+}
+
+// The world once these orders have been given, whether or not they were refused.
+spec fn after_orders(start: World, orders: [Order]) -> World? {
+  last = orders.last() else return start
+  after_order(try after_orders(start, orders[..orders.size - 1]), last)
+}
+
+// Whichever ponds are dug and filled in, and in whatever order, a player who ends with as many as
+// before has no more silver. Any order may come between, but for one that builds or clears an ice
+// house.
+pub proof fn ponds_never_pay(start: World, orders: [Order]) {
+  require every order in orders { leaves_ice_houses_alone(order, start.land) }
+  claim if after_orders(start, orders) is some(end)
+      and end.land.pond_count() >= start.land.pond_count() {
+    end.silver <= start.silver
+  }
+
+  wealth_never_grows(start, orders)
+  if after_orders(start, orders) is some(end) and end.land.pond_count() >= start.land.pond_count() {
+    building.more_ponds_are_worth_more(start.land.pond_count(), end.land.pond_count())
+  }
+}
+
+spec fn leaves_ice_houses_alone(order: Order, land: Land) -> Bool {
+  order is not :build(:ice_house, _) and not (order is :clear(cell) and land.has(:ice_house, cell))
+}
+
+spec fn World.wealth(self) -> Int { @silver + building.ponds_worth(@land.pond_count()) }
+
+proof fn wealth_never_grows(start: World, orders: [Order]) {
+  require every order in orders { leaves_ice_houses_alone(order, start.land) }
+  claim if after_orders(start, orders) is some(end) {
+    end.wealth() <= start.wealth() and every cell: Cell {
+      end.land.has(:ice_house, cell) == start.land.has(:ice_house, cell)
+    }
+  }
+
+  if orders.size > 0 { wealth_never_grows(start, orders[..orders.size - 1]) }
 }
 
 // Whether a caravan that's resting, or just setting off, planned for other cover than its cell has.
