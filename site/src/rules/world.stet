@@ -212,6 +212,7 @@ pub proof fn ponds_never_pay(start: World, orders: [Order]) {
     end.silver <= start.silver
   }
 
+  // Silver and the ponds' worth together never grow, and that worth hasn't fallen.
   wealth_never_grows(start, orders)
   if after_orders(start, orders) is some(end) and end.land.pond_count() >= start.land.pond_count() {
     building.more_ponds_are_worth_more(start.land.pond_count(), end.land.pond_count())
