@@ -1,5 +1,6 @@
 // Helpers for tests of keeping the game.
 import test_tabs { BrowserTab, css, open_blank_tab, wait }
+import ./rules/land { Stretch }
 import ./rules/opening
 import ./rules/saves
 import ./rules/world { World }
@@ -57,6 +58,10 @@ pub fn hurry_to(tab: BrowserTab, time: Str) {
 pub fn saved_world(tab: BrowserTab) -> World {
   saves.read(tab.stored(:local, game_key) else panic("there's no save"))?.world
     else panic("it's damaged")
+}
+
+pub fn new_roads(tab: BrowserTab) -> List<Stretch> {
+  saved_world(tab).land.roads.difference(opening.old_land().roads).into_list()
 }
 
 // It's 22:00 on day 1, so there's ice on every pond.

@@ -21,6 +21,8 @@ pub fn open_game(browser: Str = "tab") -> BrowserTab {
 
 pub fn on_screen(point: Vec2) -> (F64, F64) { (F64(point.x) * 40.0, F64(point.y) * 40.0 + 116.0) }
 
+pub fn pixel(x: Int, y: Int) -> Vec2 { vec2(F32(x), F32(y - 116)) / 40 }
+
 pub fn middle_of(column: Int, row: Int) -> Vec2 { layout.center(hexes.at(column, row)) }
 
 // A test's GPU is slow, so it draws only when there's something to look at.
@@ -78,4 +80,11 @@ pub fn tap(tab: BrowserTab, point: Vec2) {
   point_at(tab, point)
   tab.pointer_down()
   tab.pointer_up()
+}
+
+// Presses, and moves in a straight line without letting go. A quick hand gives few moves.
+pub fn drag(tab: BrowserTab, from: Vec2, to: Vec2, moves: Int = 1) {
+  point_at(tab, from)
+  tab.pointer_down()
+  for k in 1..=moves { point_at(tab, from.mix(to, F32(k) / F32(moves))) }
 }

@@ -1,0 +1,162 @@
+// Which cell the pointer means, and where a dragged road begins and ends.
+import shading { vec2 }
+import test_tabs { BrowserTab, css, wait }
+import ./playing {
+  build_ice_house, clock_and_silver, game_key, new_roads, open_paused, open_planning, saved_world,
+}
+import ./rules/building { Order }
+import ./rules/helpers
+import ./rules/hexes
+import ./rules/opening
+import ./rules/saves
+import ./rules/world { World }
+import ./viewing { brightness, color_at, drag, draw, middle_of, pixel, point_at, tap }
+
+with test_tabs
+
+const old_dome = pixel(259, 298)
+
+fn silver(tab: BrowserTab) -> Text { clock_and_silver(tab)[1] }
+
+fn advice(tab: BrowserTab) -> Text { tab.texts(css(".advice"))[0] }
+
+fn planned_orders(tab: BrowserTab) -> List<Order> {
+  saves.read(tab.stored(:local, game_key) else "")?.plan.orders() else panic("there's no save")
+}
+
+test "Clear on the old ice house's dome takes the ice house and no road, on a phone too" {
+  set_time_limit(5m)
+  (width, height, x, y) = each((1060, 652, 259.0, 298.0), (390, 800, 221.0, 371.0))
+  tab = open_paused()
+  tab.resize(width, height)
+  wait(500ms)
+  tab.click("Clear")
+  tab.finger_down(css("canvas"), x, y)
+  tab.finger_up()
+  land = saved_world(tab).land
+  expect silver(tab) == "424" and not land.works.has(opening.old_ice_house)
+  expect land.roads == opening.old_land().roads
+}
+
+test "Clear on the sand beside the dome takes the roads there" {
+  set_time_limit(5m)
+  tab = open_paused()
+  tab.click("Clear")
+  tap(tab, pixel(228, 290))
+  (land, old_land) = (saved_world(tab).land, opening.old_land())
+  expect silver(tab) == "344" and land.works == old_land.works
+  expect land.roads.size == old_land.roads.size - 3 and not land.is_paved(hexes.at(5, 5))
+}
+
+test "a pond's water and a grove's leaves can't be built on, and can be cleared" {
+  set_time_limit(5m)
+  tab = open_paused()
+  for (tool, point) in [("Pond", pixel(132, 337)), ("Palms", pixel(682, 450))] {
+    tab.click(tool)
+    tap(tab, point)
+    expect tab.has_text(css(".toast"), "Something stands there already.") and silver(tab) == "344"
+    wait(4s)
+  }
+
+  tab.click("Clear")
+  for point in [pixel(320, 200), pixel(240, 388), pixel(682, 450)] { tap(tab, point) }
+  expect not saved_world(tab).land.works.any((_, work) => work == :palms)
+  for point in [pixel(132, 337), pixel(165, 179), pixel(150, 243)] { tap(tab, point) }
+  expect silver(tab) == "494" and tab.count(css(".toast")) == 0
+
+  tap(tab, pixel(152, 435))
+  expect tab.has_text(css(".toast"), "The ice makers won't give up their last pond.")
+  land = saved_world(tab).land
+  expect land.works.keys().sorted() == [opening.old_ice_house, hexes.at(3, 10)]
+  expect land.roads == opening.old_land().roads
+}
+
+test "in a plan, a dome means its ice house, even one that's to be cleared or is only a ghost" {
+  set_time_limit(5m)
+  ghost_dome = middle_of(12, 11) - vec2(0, 0.9)
+  tab = open_planning()
+  tab.click("Clear")
+  tap(tab, old_dome)
+  expect tab.texts(css(".plan h2")) == ["1 step costs −80 silver"]
+  expect planned_orders(tab) == helpers.clear(6, 6)
+
+  tab.click("Palms")
+  tap(tab, old_dome)
+  expect planned_orders(tab)[1..] == helpers.build(:palms, 6, 6)
+
+  build_ice_house(tab)
+  point_at(tab, ghost_dome)
+  expect advice(tab) == "Something stands there already."
+
+  // A plan that's put aside isn't drawn, which leaves the salt.
+  tab.press("b")
+  expect advice(tab) == "Nothing will stand on that ground."
+}
+
+test "a road to or from a dome ends at its ice house" {
+  set_time_limit(5m)
+  (from, to) = each((middle_of(8, 6), old_dome), (old_dome, middle_of(8, 6)))
+  tab = open_paused()
+  drag(tab, from, to, moves: each(1, 12))
+  expect advice(tab) == "This road costs 12 silver."
+  tab.pointer_up()
+  expect silver(tab) == "332"
+  expect new_roads(tab).sorted_by(it => it.from).map(it => Order.pave(it)) == helpers.road(6, 6, 8)
+}
+
+test "a road that only passes over a grove's leaves isn't bent" {
+  set_time_limit(5m)
+  tab = open_paused()
+  drag(tab, middle_of(14, 10), middle_of(17, 10) + vec2(0.3, -0.3), moves: 20)
+  tab.pointer_up()
+  expect new_roads(tab).map(it => Order.pave(it)) == helpers.road(10, 14, 17)
+}
+
+test "under a still mouse, the ring and the advice keep up with what a tap would act on" {
+  set_time_limit(12m)
+  rings = [middle_of(6, 6) + vec2(0, 0.352), middle_of(5, 5) - vec2(0.44, 0)]
+  tab = open_paused()
+  tab.click("Clear")
+  point_at(tab, old_dome)
+  draw(tab)
+  expect rings.map(point => brightness(color_at(tab, point)) > 240) == [true, false]
+  tab.pointer_down()
+  tab.pointer_up()
+  draw(tab)
+  expect rings.map(point => brightness(color_at(tab, point)) > 240) == [false, true]
+
+  tab.click("Look")
+  point_at(tab, pixel(132, 337))
+  expect advice(tab).starts_with("Ice pond")
+  for _ in 0..12 { tab.press_in(css("canvas"), "+") }
+  expect advice(tab).starts_with("Salt flat")
+}
+
+test "the keyboard's cursor keeps to a cell that's behind a grove" {
+  set_time_limit(5m)
+  tab = open_paused()
+  tab.click("Look")
+  point_at(tab, middle_of(17, 10) - vec2(0.15, 0))
+  expect advice(tab).starts_with("Palms")
+  for key in ["up", "right"] { tab.press_in(css("canvas"), key) }
+  expect advice(tab).starts_with("Open sand")
+  for key in ["4", "enter"] { tab.press(key) }
+  expect saved_world(tab).land.has(:ice_house, hexes.at(17, 10))
+}
+
+fn has_the_ice_house_to_itself(world: World) -> Bool {
+  nearby =
+    world.ledger.caravans.filter(it => hexes.distance(it.journey.cell, opening.old_ice_house) <= 2)
+  nearby.size == 1 and nearby[0].journey.is_in_ice_house()
+}
+
+test "a tap on a dome picks out the caravan that rests there" {
+  set_time_limit(5m)
+  var world = opening.new_world()
+  while not has_the_ice_house_to_itself(world) { world.pass_hour() }
+  tab = playing.open_with(saves.write(world))
+  wait(500ms)
+  tap(tab, pixel(260, 279))
+  wait(500ms)
+  expect tab.has_text(css(".doing"), "in an ice house")
+}
