@@ -9,8 +9,8 @@ import ./rules/building { Order, Refusal }
 import ./rules/hexes { Cell }
 import ./rules/land { Land, Work }
 import ./rules/terrain
-import ./scene/layout
 import ./scene/overlay { Preview }
+import ./scene/picking
 
 pub table Tool | label: Str  | work: Work? | advice: Str {
   look         | "Look"      | none        | "Tap a caravan to see its plan. Drag to move, and scroll or pinch to zoom."
@@ -44,7 +44,7 @@ pub fn pick(chosen: Tool) {
 }
 
 pub fn hover(point: Vec2?) {
-  @hovered = if point is some(at) { layout.cell_under(at) } else { none }
+  @hovered = if point is some(at) { picking.cell_at(at, game.world, planning.ghosts.added) } else { none }
 }
 
 // What a tap on this cell would order.
