@@ -114,7 +114,7 @@ test "a road that only passes over a grove's leaves isn't bent" {
 
 test "under a still mouse, the ring and the advice keep up with what a tap would act on" {
   set_time_limit(12m)
-  rings = [middle_of(6, 6) + vec2(0, 0.352), middle_of(5, 5) - vec2(0.44, 0)]
+  rings = [middle_of(6, 6) + vec2(0.44, 0), middle_of(5, 5) - vec2(0.44, 0)]
   tab = open_paused()
   tab.click("Clear")
   point_at(tab, old_dome)

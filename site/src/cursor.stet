@@ -32,7 +32,7 @@ fn starting_cell() -> Cell {
 }
 
 fn put_on(cell: Cell) {
-  tools.hover(layout.center(cell))
+  tools.hover(:cursor(cell))
   tools.drag_on()
   stage.move_view(stage.camera.motion_to_show(layout.center(cell)))
 }

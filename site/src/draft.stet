@@ -4,12 +4,21 @@ import ./rules/hexes { Cell }
 import ./rules/land { Land, Stretch }
 import ./rules/terrain
 import ./scene/layout
+import ./scene/picking { Spot }
 
 pub data Draft { cells: List<Cell> } where cells.size > 0
 
 // Draws on toward a cell, as far as the ground allows. Going back over the draft rubs it out.
-pub fn Draft.reach(edit self, goal: Cell) {
-  while next_toward(@cells[@cells.size - 1], goal) is some(next) {
+pub fn Draft.reach(edit self, goal: Cell) { @draw_on(goal, cell => hexes.distance(cell, goal)) }
+
+// The same, but by the shortest way round whatever can't be crossed.
+fn Draft.go_round_to(edit self, goal: Cell) {
+  steps = steps_to(goal)
+  @draw_on(goal, cell => steps[cell])
+}
+
+fn Draft.draw_on(edit self, goal: Cell, steps_left: fn(Cell) -> Int) {
+  while next_toward(@cells[@cells.size - 1], goal, steps_left) is some(next) {
     // Joining the earliest cell that's within a step takes out loops and needless corners.
     joint = @cells.find_where(cell => hexes.distance(cell, next) <= 1) else panic("it's a neighbor")
     @cells.truncate(joint + 1)
@@ -17,11 +26,28 @@ pub fn Draft.reach(edit self, goal: Cell) {
   }
 }
 
-fn next_toward(from: Cell, goal: Cell) -> Cell? {
+fn next_toward(from: Cell, goal: Cell, steps_left: fn(Cell) -> Int) -> Cell? {
   hexes.neighbors(from)
     .filter(cell => terrain.is_passable(cell))
-    .filter(cell => hexes.distance(cell, goal) < hexes.distance(from, goal))
+    .filter(cell => steps_left(cell) < steps_left(from))
     .min_by(cell => (layout.center(cell) - layout.center(goal)).length())
+}
+
+// The fewest stretches of road from each cell to `goal`, or `hexes.count` if there's no way.
+fn steps_to(goal: Cell) -> List<Int> {
+  var steps: List<Int> = List.filled(hexes.count, hexes.count), waiting = Deque<Cell>()
+  steps[goal] = 0
+  waiting.push_back(goal)
+  while waiting.pop_front() is some(cell) {
+    for next in hexes.neighbors(cell) {
+      if terrain.is_passable(next) and steps[next] == hexes.count {
+        steps[next] = steps[cell] + 1
+        waiting.push_back(next)
+      }
+    }
+  }
+
+  steps
 }
 
 // What's already paved is left out, and so isn't paid for twice.
@@ -30,4 +56,33 @@ pub fn Draft.orders(self, land: Land) -> List<Order> {
     .filled_by(@cells.size - 1, k => Stretch.between(@cells[k], @cells[k + 1]))
     .filter(stretch => not land.roads.has(stretch))
     .map(stretch => Order.pave(stretch))
+}
+
+// A road that follows a pointer. `trail` keeps to the ground that the pointer has passed over, and
+// `road` is the same unless the pointer is now on a picture, so that only the two ends are drawn to
+// one. `from` is where the drag began, and `over` is the cell of that picture.
+pub type Drag { pub readonly road: Draft, trail: Draft, from: Spot, over: Cell? }
+
+pub fn Drag.begin(from: Spot) -> Drag? {
+  cell = try from.cell()
+  if not terrain.is_passable(cell) { return none }
+  Drag { road: Draft { cells: [cell] }, trail: Draft { cells: [cell] }, from, over: from.work }
+}
+
+pub fn Drag.move_to(edit self, spot: Spot) {
+  // The road leaves the trail where that came onto the picture, and not from the ground behind it.
+  if spot.work is some(end) and end != @over {
+    @road = @trail
+    @road.go_round_to(end)
+  }
+
+  @over = spot.work
+  if @over is not none and @over == @from.work {
+    // On the picture that it began from, the pointer has gone nowhere.
+    @trail = @road
+  } else if spot.ground is some(cell) {
+    @trail.reach(cell)
+  }
+
+  if @over is none { @road = @trail }
 }

@@ -8,11 +8,12 @@ import ./scene/herd { Herd }
 var id: Int? = none
 
 // Only the picture knows where the camels are, so a tap waits here for the next frame.
-var tapped: Vec2? = none
+var tapped: List<Vec2> = []
 
 pub live caravan: Caravan? = game.world.ledger.caravans.first_where(it => @id == it.id)
 
-pub fn pick_at(point: Vec2) { @tapped = point }
+// The first of these points that has a caravan near it wins.
+pub fn pick_at(points: [Vec2]) { @tapped = points }
 
 pub fn stop() { @id = none }
 
@@ -24,9 +25,9 @@ pub fn pick_next() {
 
 // When the caravan joins another, that one is followed in its place.
 pub fn keep_up(herd: Herd, events: [Event]) {
-  if @tapped is some(point) {
-    @id = herd.caravan_near(point)
-    @tapped = none
+  if not @tapped.is_empty() {
+    @id = @tapped.filter_map(point => herd.caravan_near(point)).first()
+    @tapped = []
   }
 
   for event in events {

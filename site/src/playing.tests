@@ -1,4 +1,5 @@
 // Helpers for tests of keeping the game.
+import shading { vec2 }
 import test_tabs { BrowserTab, css, open_blank_tab, wait }
 import ./rules/land { Stretch }
 import ./rules/opening
@@ -25,9 +26,10 @@ pub fn build_ice_house(tab: BrowserTab) {
   tap(tab, middle_of(12, 11))
 }
 
+// The tap is low in the cell and to its east, since an old pond's wall hides the middle of (3, 3).
 pub fn use_tool(tab: BrowserTab, tool: Str, column: Int, row: Int) {
   tab.click(tool)
-  tap(tab, middle_of(column, row))
+  tap(tab, middle_of(column, row) + vec2(0.25, 0.1))
 }
 
 pub fn draw_road(tab: BrowserTab, row: Int, from_column: Int, to_column: Int) {

@@ -23,7 +23,7 @@ pub fn move_view(motion: Motion) { @camera.follow(motion) }
 // The main button draws a road. Any other drag moves the view, as do two fingers.
 fn press(event: PointerEvent) {
   @pointers.press(event)
-  tools.hover(@camera.to_world(event.x, event.y))
+  tools.hover(:pointer(event.x, event.y))
   @is_main_button = event.button == 0
   if @pointers.count() == 1 and @is_main_button { tools.begin_drag() } else { tools.cancel_drag() }
 }
@@ -32,7 +32,7 @@ fn press(event: PointerEvent) {
 fn move(event: PointerEvent) {
   motion = @pointers.move(event)
   if motion is some(moved) and tools.draft is none { move_view(moved) }
-  tools.hover(@camera.to_world(event.x, event.y))
+  tools.hover(:pointer(event.x, event.y))
   if motion is not none { tools.drag_on() }
 }
 

@@ -1,7 +1,7 @@
 // The tool in the player's hand, and what it does.
 import shading { Vec2 }
 import widgets/toasts
-import ./draft { Draft }
+import ./draft { Draft, Drag }
 import ./following
 import ./game
 import ./planning
@@ -9,8 +9,10 @@ import ./rules/building { Order, Refusal }
 import ./rules/hexes { Cell }
 import ./rules/land { Land, Work }
 import ./rules/terrain
+import ./scene/layout
 import ./scene/overlay { Preview }
-import ./scene/picking
+import ./scene/picking { Spot }
+import ./stage
 
 pub table Tool | label: Str  | work: Work? | advice: Str {
   look         | "Look"      | none        | "Tap a caravan to see its plan. Drag to move, and scroll or pinch to zoom."
@@ -23,9 +25,22 @@ pub table Tool | label: Str  | work: Work? | advice: Str {
 
 pub const first_tool = Tool.road
 
+// The pointer is at a place on the screen, and the keyboard's cursor is on a cell.
+pub type Aim = pointer(x: F64, y: F64) | cursor(Cell)
+
 pub var tool = first_tool
-pub var hovered: Cell? = none
-pub var draft: Draft? = none
+var aim: Aim? = none
+var drag: Drag? = none
+
+// What's under a still mouse changes with the view and the land.
+live spot: Spot = match @aim {
+  some(:pointer(x, y)) => picking.spot_at(stage.camera.to_world(x, y), game.world, planning.ghosts.added)
+  some(:cursor(cell)) => Spot { ground: cell }
+  none => Spot {}
+}
+
+pub live hovered: Cell? = @spot.cell()
+pub live draft: Draft? = @drag?.road
 
 // While the plan is open, the tools work on the land as it would leave it, and silver is no object.
 live land_in_hand: Land = planning.estimate?.land else game.world.land
@@ -40,21 +55,19 @@ pub fn refusal(order: Order) -> Refusal? {
 
 pub fn pick(chosen: Tool) {
   @tool = chosen
-  @draft = none
+  @drag = none
 }
 
-pub fn hover(point: Vec2?) {
-  @hovered = if point is some(at) { picking.cell_at(at, game.world, planning.ghosts.added) } else { none }
-}
+pub fn hover(at: Aim?) { @aim = at }
 
 // What a tap on this cell would order.
 pub fn order_at(cell: Cell) -> Order? {
   if @tool == :clear { :clear(cell) } else { :build(try @tool.work, cell) }
 }
 
-// A tool that does nothing with a tap picks out a caravan.
+// A tool that does nothing with a tap picks out a caravan, either there or at the work that's tapped.
 pub fn tap(point: Vec2) {
-  if @tool is :look | :road { following.pick_at(point) }
+  if @tool is :look | :road { following.pick_at([point, @spot.work.map(layout.center) else point]) }
   give([order_at(@hovered else return) else return])
 }
 
@@ -65,23 +78,18 @@ fn give(orders: [Order]) {
   if refused is some(why) { toasts.show(why.reason, kind: :warning, duration: 3s) }
 }
 
-pub fn begin_drag() {
-  @draft = none
-  if @tool == :road and @hovered is some(cell) and terrain.is_passable(cell) {
-    @draft = Draft { cells: [cell] }
-  }
-}
+pub fn begin_drag() { @drag = if @tool == :road { Drag.begin(@spot) } else { none } }
 
 pub fn drag_on() {
-  if @hovered is some(cell) and edit @draft is some(draft) { draft.reach(cell) }
+  if edit @drag is some(drag) { drag.move_to(@spot) }
 }
 
-pub fn cancel_drag() { @draft = none }
+pub fn cancel_drag() { @drag = none }
 
 // The road is paved from its start, for as far as the silver goes.
 pub fn end_drag() {
-  drawn = @draft.take() else return
-  give(drawn.orders(@land_in_hand))
+  drawn = @drag.take() else return
+  give(drawn.road.orders(@land_in_hand))
 }
 
 pub live draft_cost: Int = (@draft?.orders(@land_in_hand).size else 0) * building.road_cost

@@ -3,10 +3,7 @@ import shading { black, vec2 }
 import ../rules/building
 import ../rules/hexes
 import ../rules/land { Work }
-import ./art/figure { Figure }
 import ./light { Light }
-import ./settlements
-import ./wilds
 
 // About a third of the ground is built on, in no order, and a third of that is only planned.
 fn crowded(seed: Int) -> (World, Land) {
@@ -68,7 +65,7 @@ test "on any land and in any wind, a point means the work that's drawn there, or
   for _ in 0..3000 {
     point =
       works[rng.below(works.size)].0.foot + vec2(F32(rng.float()) - 0.5, 0.3 - F32(rng.float())) * 2
-    (picked, ground) = (cell_at(point, world, planned), layout.cell_under(point))
+    (picked, ground) = (spot_at(point, world, planned).cell(), layout.cell_under(point))
     nearby = drawn.filter(it => (it.0.foot - point).length() < 4)
     if picked == (work_shown(point, nearby, light) else ground) { continue }
 

@@ -93,6 +93,15 @@ pub fn Figure.shadow_at(self, uv: Vec2, light: Light) -> F32 {
   if sketch.at.y < 0 { 0 } else { sketch.cover * @opacity }
 }
 
+// Whether the drawing comes within `margin` of a point. This is for the pointer, and runs on the
+// CPU, where any hour's light will do.
+pub fn Figure.is_near(self, point: Vec2, margin: F32) -> Bool {
+  quad = @quad()
+  from_center = (point - quad.center) / vec2(quad.across.x, quad.down.y)
+  if from_center.x.abs() > 1 or from_center.y.abs() > 1 { return false }
+  @sketch(from_center * 0.5 + 0.5, margin, Light(0.0, 0, margin)).cover > 0
+}
+
 // The light that a figure throws on what's around it after dark.
 pub fn Figure.lamp(self) -> Rgb {
   match @kind {
