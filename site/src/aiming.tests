@@ -112,6 +112,41 @@ test "a road that only passes over a grove's leaves isn't bent" {
   expect new_roads(tab).map(it => Order.pave(it)) == helpers.road(10, 14, 17)
 }
 
+// Whether the new roads are one line between these two cells, with no break and no branch.
+fn joins(tab: BrowserTab, from: (Int, Int), to: (Int, Int)) -> Bool {
+  var roads = new_roads(tab), at = hexes.at(from.0, from.1)
+  while roads.find_where(road => road.touches(at)) is some(k) {
+    road = roads.remove(k)
+    at = if road.from == at { road.to } else { road.from }
+  }
+
+  roads.is_empty() and at == hexes.at(to.0, to.1)
+}
+
+test "a road to Qaleh's keep ends at its bazaar, for the price that was shown" {
+  set_time_limit(5m)
+  tab = open_paused()
+  drag(tab, middle_of(12, 3), pixel(698, 145), moves: each(1, 8, 40))
+  expect advice(tab) == "This road costs 24 silver."
+  tab.pointer_up()
+  expect silver(tab) == "320" and joins(tab, (12, 3), (16, 2))
+}
+
+test "a road to or from the city's dome, or to Anar's houses, joins the bazaar" {
+  set_time_limit(5m)
+  (from, to, far_end, bazaar) = each(
+    (middle_of(19, 4), pixel(938, 300), (19, 4), (22, 8)),
+    (pixel(938, 300), middle_of(19, 4), (19, 4), (22, 8)),
+    (middle_of(12, 11), pixel(396, 473), (12, 11), (8, 12)),
+  )
+  tab = open_paused()
+  drag(tab, from, to, moves: 12)
+  shown = advice(tab)
+  tab.pointer_up()
+  expect joins(tab, far_end, bazaar)
+  expect shown == "This road costs {344 - saved_world(tab).silver} silver."
+}
+
 test "under a still mouse, the ring and the advice keep up with what a tap would act on" {
   set_time_limit(12m)
   rings = [middle_of(6, 6) + vec2(0.44, 0), middle_of(5, 5) - vec2(0.44, 0)]
