@@ -1,3 +1,13 @@
+import random
+import shading { Vec2, black, vec2 }
+import ./rules/markets { Market }
+import ./rules/milestones
+import ./rules/opening
+import ./rules/world { World }
+import ./scene/art/figure { Figure }
+import ./scene/light { Light }
+import ./scene/settlements
+
 fn drawn_through(places: [(Int, Int)]) -> Draft {
   var draft = Draft { cells: [hexes.at(places[0].0, places[0].1)] }
   for (column, row) in places { draft.reach(hexes.at(column, row)) }
@@ -33,5 +43,78 @@ test "any drag makes a chain of neighbors that never crosses itself" (
   expect Set.of(draft.cells).size == draft.cells.size
   for k in 1..draft.cells.size {
     expect hexes.distance(draft.cells[k - 1], draft.cells[k]) == 1
+  }
+}
+
+fn along(from: Vec2, to: Vec2, moves: Int) -> List<Vec2> {
+  List.filled_by(moves, k => from.mix(to, F32(k + 1) / F32(moves)))
+}
+
+// The road that a straight drag shows.
+fn dragged(from: Vec2, to: Vec2, moves: Int, world: World) -> List<Cell> {
+  var drag = Drag.begin(picking.spot_at(from, world, Land {})) else return []
+  for point in along(from, to, moves) { drag.move_to(picking.spot_at(point, world, Land {})) }
+  drag.road.cells
+}
+
+// The cells that a road can cross, and whose middles no picture hides.
+fn open_ground(world: World) -> List<Cell> {
+  List.filled_by(hexes.count, k => Cell.of(k)).filter_map(cell => cell).filter(cell => {
+    terrain.is_passable(cell)
+      and picking.spot_at(layout.center(cell), world, Land {}) == Spot { ground: cell }
+  })
+}
+
+fn joins(road: [Cell], from: Cell, to: Cell) -> Bool {
+  road.first() == from
+    and road.last() == to
+    and Set.of(road).size == road.size
+    and road.all(terrain.is_passable)
+    and every k in 1..road.size { hexes.distance(road[k - 1], road[k]) == 1 }
+}
+
+// Points that the painter gives to a figure.
+fn painted_points(figure: Figure) -> List<Vec2> {
+  (quad, light) = (figure.quad(), Light(12.0, 0, 0.002))
+  List
+    .filled_by(15 * 15, k => vec2(F32(k % 15), F32(k / 15)) / 14)
+    .filter(uv => figure.color_at(uv, light, black).a > 0.5)
+    .map(uv => quad.center + quad.across * (uv.x * 2 - 1) + quad.down * (uv.y * 2 - 1))
+}
+
+test "a drag between open ground and any part of any town's building joins that town's bazaar" {
+  set_time_limit(2m)
+  var world = opening.new_world(), rng = random.new(1)
+  while milestones.next(world.demand(:city).bought) is not none { world.pass_hour() }
+  cells = open_ground(world)
+  for figure in settlements.towns() + settlements.monuments(world, 0) {
+    if figure.kind is not :house | :keep | :palace | :minaret { continue }
+    town: Market = if figure.foot.x < 13 {
+      :anar
+    } else if figure.foot.x < 20 {
+      :qaleh
+    } else {
+      :city
+    }
+
+    for point in painted_points(figure) {
+      (cell, moves) = (cells[rng.below(cells.size)], 1 + rng.below(12))
+      expect joins(dragged(layout.center(cell), point, moves, world), cell, town.cell)
+      expect joins(dragged(point, layout.center(cell), moves, world), town.cell, cell)
+    }
+  }
+}
+
+test "a drag from open ground to open ground follows the ground, whatever it passes over" {
+  set_time_limit(2m)
+  world = opening.new_world()
+  cells = open_ground(world)
+  var rng = random.new(2)
+  for _ in 0..500 {
+    (first, moves) = (cells[rng.below(cells.size)], 1 + rng.below(60))
+    (from, to) = (layout.center(first), layout.center(cells[rng.below(cells.size)]))
+    var plain = Draft { cells: [first] }
+    for cell in along(from, to, moves).filter_map(layout.cell_under) { plain.reach(cell) }
+    expect dragged(from, to, moves, world) == plain.cells
   }
 }
