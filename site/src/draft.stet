@@ -4,7 +4,7 @@ import ./rules/hexes { Cell }
 import ./rules/land { Land, Stretch }
 import ./rules/terrain
 import ./scene/layout
-import ./scene/picking { Spot }
+import ./scene/picking { Spot, Thing }
 
 pub data Draft { cells: List<Cell> } where cells.size > 0
 
@@ -59,29 +59,35 @@ pub fn Draft.orders(self, land: Land) -> List<Order> {
 }
 
 // A road that follows a pointer. `trail` keeps to the ground that the pointer has passed over, and
-// `road` is the same unless the pointer is now on a picture, so that only the two ends are drawn to
-// one. `from` is where the drag began, and `over` is the cell of that picture.
-pub type Drag { pub readonly road: Draft, trail: Draft, from: Spot, over: Cell? }
+// `road` is the same unless the pointer is now on a work or a town, so that only the two ends are
+// drawn to one. `from` is what the pointer began on, and `over` is what it's on now.
+pub type Drag { pub readonly road: Draft, trail: Draft, from: Thing?, over: Thing? }
 
-pub fn Drag.begin(from: Spot) -> Drag? {
-  cell = try from.cell()
+pub fn Drag.begin(spot: Spot) -> Drag? {
+  cell = try spot.road_end()
   if not terrain.is_passable(cell) { return none }
-  Drag { road: Draft { cells: [cell] }, trail: Draft { cells: [cell] }, from, over: from.work }
+  start = Draft { cells: [cell] }
+  Drag { road: start, trail: start, from: spot.thing, over: spot.thing }
 }
 
 pub fn Drag.move_to(edit self, spot: Spot) {
-  // The road leaves the trail where that came onto the picture, and not from the ground behind it.
-  if spot.work is some(end) and end != @over {
+  // The road leaves the trail where that came to the thing, and not from the ground behind it.
+  if spot.thing is not none and spot.thing != @over and spot.road_end() is some(end) {
     @road = @trail
     @road.go_round_to(end)
   }
 
-  @over = spot.work
-  if @over is not none and @over == @from.work {
-    // On the picture that it began from, the pointer has gone nowhere.
+  @over = spot.thing
+  if @over is not none and @over == @from {
+    // On the thing that it began from, the pointer has gone nowhere.
     @trail = @road
   } else if spot.ground is some(cell) {
-    @trail.reach(cell)
+    // A bazaar's own houses may stand between it and the pointer.
+    if @from is some(:town(_)) and terrain.is_passable(cell) {
+      @trail.go_round_to(cell)
+    } else {
+      @trail.reach(cell)
+    }
   }
 
   if @over is none { @road = @trail }

@@ -39,7 +39,7 @@ live spot: Spot = match @aim {
   none => Spot {}
 }
 
-pub live hovered: Cell? = @spot.cell()
+pub live hovered: Cell? = if @tool == :road { @spot.road_end() } else { @spot.cell() }
 pub live draft: Draft? = @drag?.road
 
 // While the plan is open, the tools work on the land as it would leave it, and silver is no object.
@@ -67,7 +67,10 @@ pub fn order_at(cell: Cell) -> Order? {
 
 // A tool that does nothing with a tap picks out a caravan, either there or at the work that's tapped.
 pub fn tap(point: Vec2) {
-  if @tool is :look | :road { following.pick_at([point, @spot.work.map(layout.center) else point]) }
+  if @tool is :look | :road {
+    following.pick_at(if @spot.thing is some(:work(cell)) { [point, layout.center(cell)] } else { [point] })
+  }
+
   give([order_at(@hovered else return) else return])
 }
 

@@ -2,6 +2,8 @@
 import shading { Vec2 }
 import ../rules/hexes { Cell }
 import ../rules/land { Land }
+import ../rules/markets { Market }
+import ../rules/terrain
 import ../rules/world { World }
 import ./art/figure { Figure }
 import ./layout
@@ -16,30 +18,53 @@ const grove_margin: F32 = 0.07
 const scenery: List<Figure> =
   wilds.figures().filter(figure => figure.kind is :peak | :mesa) + settlements.towns()
 
-// `ground` is the cell under a point, and `work` is the cell of any work that's seen there.
-pub data Spot { ground: Cell? = none, work: Cell? = none }
+// What's seen at a point, other than open ground.
+pub type Thing = work(Cell) | town(Market)
 
-pub fn Spot.cell(self) -> Cell? { @work else @ground }
+// `ground` is the cell under the point, whatever hides it.
+pub data Spot { ground: Cell? = none, thing: Thing? = none }
+
+pub fn Spot.cell(self) -> Cell? {
+  if @thing is some(:work(cell)) { cell } else { @ground }
+}
+
+// Only a road has any business with a town.
+pub fn Spot.road_end(self) -> Cell? {
+  if @thing is some(:town(market)) { market.cell } else { @cell() }
+}
 
 // `planned` has the open plan's ghosts.
 pub fn spot_at(point: Vec2, world: World, planned: Land) -> Spot {
-  ground = layout.cell_under(point)
-
   // These are gathered and sorted as the scene's figures are, so the same one wins a tie.
-  var found = List<(Figure, Spot)>()
+  var found = List<(Figure, Thing?)>()
   for figure in scenery + settlements.monuments(world, 0) {
-    if figure.is_near(point, margin) { found.push((figure, Spot { ground })) }
+    if figure.is_near(point, margin) { found.push((figure, town_of(figure))) }
   }
 
   for land in [world.land, planned] {
     for cell, work in land.works {
       for figure in settlements.of_work(work, cell, 0) {
         if figure.is_near(point, if work == :palms { grove_margin } else { margin }) {
-          found.push((figure, Spot { ground, work: cell }))
+          found.push((figure, :work(cell)))
         }
       }
     }
   }
 
-  found.sorted_by(it => it.0.foot.y).last()?.1 else Spot { ground }
+  ground = layout.cell_under(point)
+  Spot { ground, thing: found.sorted_by(it => it.0.foot.y).last()?.1 else town_on(ground) }
+}
+
+fn town_of(figure: Figure) -> Thing? {
+  if figure.kind is :house | :keep | :palace | :minaret { nearest_town(figure.foot) } else { none }
+}
+
+// A town's bazaar and the lanes between its houses are part of it.
+fn town_on(ground: Cell?) -> Thing? {
+  cell = try ground
+  if terrain.at(cell) is :houses | :bazaar { nearest_town(layout.center(cell)) } else { none }
+}
+
+fn nearest_town(point: Vec2) -> Thing? {
+  :town(try Market.all.min_by(market => (layout.center(market.cell) - point).length()))
 }
