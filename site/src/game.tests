@@ -1,8 +1,9 @@
 import test_tabs { becomes_true, css, wait }
 import ./playing {
-  build_ice_house, clock_and_silver, game_key, hurry_to, is_paused, open_paused, open_with,
-  saved_world, use_tool,
+  build_ice_house, clock_and_silver, draw_road, game_key, hurry_to, is_paused, new_roads,
+  open_paused, open_with, saved_world, use_tool,
 }
+import ./rules/helpers
 import ./rules/hexes
 import ./viewing { middle_of, open_game, point_at, tap }
 
@@ -83,23 +84,34 @@ test "with two reloads and a week away, the game comes to just what it would hav
   expect again.stored(:local, game_key) == saves.write(unbroken)
 }
 
-test "as much of a road as is paid for is saved, and an order that's refused saves nothing" {
+test "an order that's refused saves nothing, and a road that's too dear is refused whole" {
   set_time_limit(5m)
+  too_poor = "There isn't enough silver for that yet."
   tab = open_paused()
   tab.click("Pond")
   tap(tab, middle_of(12, 11))
   expect tab.stored(:local, game_key) is none
 
   build_ice_house(tab)
-  tap(tab, middle_of(13, 11))
-  tab.click("Road")
-  point_at(tab, middle_of(10, 4))
-  tab.pointer_down()
-  point_at(tab, middle_of(18, 4))
-  tab.pointer_up()
-  expect tab.is_visible("There isn't enough silver for that yet.")
-  saved = saved_world(tab)
-  expect saved.silver == 0 and saved.land.roads.size == opening.old_land().roads.size + 4
+  tap(tab, middle_of(7, 4))
+  before = tab.stored(:local, game_key)
+  draw_road(tab, 4, 8, 18)
+  expect tab.is_visible(too_poor) and clock_and_silver(tab)[1] == "24"
+  expect tab.stored(:local, game_key) == before
+  tab.reload()
+  wait(500ms)
+  expect clock_and_silver(tab)[1] == "24" and new_roads(tab) == []
+
+  // Just enough will do, and then the same road is free.
+  for _ in 0..2 {
+    draw_road(tab, 4, 8, 12)
+    expect clock_and_silver(tab)[1] == "0" and not tab.is_visible(too_poor)
+    expect new_roads(tab).map(it => Order.pave(it)) == helpers.road(4, 8, 12)
+  }
+
+  tab.click("Plan")
+  draw_road(tab, 4, 8, 18)
+  expect tab.texts(css(".plan h2")) == ["1 step costs 36 silver"]
 }
 
 test "a milestone that has been paid is neither announced nor paid again" {
