@@ -12,6 +12,7 @@ import ./rules/terrain
 import ./scene/layout
 import ./scene/overlay { Preview }
 import ./scene/picking { Spot }
+import ./shelf
 import ./stage
 
 pub table Tool | label: Str  | work: Work? | advice: Str {
@@ -34,7 +35,8 @@ var drag: Drag? = none
 
 // What's under a still mouse changes with the view and the land.
 live spot: Spot = match @aim {
-  some(:pointer(x, y)) => picking.spot_at(stage.camera.to_world(x, y), game.world, planning.ghosts.added)
+  some(:pointer(x, y)) =>
+    picking.spot_at(stage.camera.to_world(x, y), game.world, planning.ghosts.added)
   some(:cursor(cell)) => Spot { ground: cell }
   none => Spot {}
 }
@@ -65,10 +67,13 @@ pub fn order_at(cell: Cell) -> Order? {
   if @tool == :clear { :clear(cell) } else { :build(try @tool.work, cell) }
 }
 
-// A tool that does nothing with a tap picks out a caravan, either there or at the work that's tapped.
+// A tool that does nothing with a tap picks out a caravan, either there or at the work that's
+// tapped.
 pub fn tap(point: Vec2) {
   if @tool is :look | :road {
-    following.pick_at(if @spot.thing is some(:work(cell)) { [point, layout.center(cell)] } else { [point] })
+    following.pick_at(
+      if @spot.thing is some(:work(cell)) { [point, layout.center(cell)] } else { [point] }
+    )
   }
 
   give([order_at(@hovered else return) else return])
@@ -77,11 +82,18 @@ pub fn tap(point: Vec2) {
 fn give(orders: [Order]) {
   claim if old planning.is_open { game.obey never called }
 
+  // Whatever the player is told was refused has cost nothing and changed nothing.
+  claim if toasts.show called {
+    identical(game.world, old game.world) and game.plan == old game.plan and shelf.put never called
+  }
+
   refused = if planning.is_open { planning.add(orders) } else { game.obey(orders) }
   if refused is some(why) { toasts.show(why.reason, kind: :warning, duration: 3s) }
 }
 
-pub fn begin_drag() { @drag = if @tool == :road { Drag.begin(@spot) } else { none } }
+pub fn begin_drag() {
+  @drag = if @tool == :road { Drag.begin(@spot) } else { none }
+}
 
 pub fn drag_on() {
   if edit @drag is some(drag) { drag.move_to(@spot) }
