@@ -45,17 +45,11 @@ pub fn save() { shelf.put(saves.write(@world, @plan)) }
 
 pub fn set_speed(chosen: Speed) { @speed = chosen }
 
-// Carries out orders until one is refused. A road is many, and is saved once.
+// A road is many orders, which are carried out together or not at all, and saved once.
 pub fn obey(orders: [Order]) -> Refusal? {
-  if not shelf.still_holds() { return none }
-  var refusal: Refusal? = none, has_built = false
-  for order in orders {
-    refusal = @world.obey(order)
-    if refusal is not none { break }
-    has_built = true
-  }
-
-  if has_built { save() }
+  if not shelf.still_holds() or orders.is_empty() { return none }
+  refusal = @world.obey_all(orders)
+  if refusal is none { save() }
   refusal
 }
 

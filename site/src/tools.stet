@@ -83,7 +83,7 @@ fn give(orders: [Order]) {
   claim if old planning.is_open { game.obey never called }
 
   // Whatever the player is told was refused has cost nothing and changed nothing.
-  claim if toasts.show called {
+  claim before toasts.show(_, _, _) {
     identical(game.world, old game.world) and game.plan == old game.plan and shelf.put never called
   }
 
@@ -101,7 +101,6 @@ pub fn drag_on() {
 
 pub fn cancel_drag() { @drag = none }
 
-// The road is paved from its start, for as far as the silver goes.
 pub fn end_drag() {
   drawn = @drag.take() else return
   give(drawn.road.orders(@land_in_hand))

@@ -1,5 +1,5 @@
 import random
-import ./helpers { build, clear }
+import ./helpers { build, clear, road }
 import ./ledger
 import ./melting
 import ./opening
@@ -19,6 +19,14 @@ test "each thing is built where it's ordered, at its price" {
   expect world.cost(:build(:pond, hexes.at(2, 9))) == 300
   expect world.land.has_road(sand, next_door) and world.land.has(:palms, sand)
   expect world.land.has(:ice_house, next_door) and world.land.has(:pond, hexes.at(2, 8))
+}
+
+test "a road is paved whole with just enough silver, and not at all with one less" {
+  var poor = World(Land {}, 59), exact = World(Land {}, 60)
+  expect poor.obey_all(road(4, 8, 18)) == :too_poor and poor == World(Land {}, 59)
+  expect exact.obey_all(road(4, 8, 18)) is none
+    and exact.silver == 0
+    and exact.land.roads.size == 10
 }
 
 test "a pond costs 100, and from the fifth on, 100 more than the last" {

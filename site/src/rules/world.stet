@@ -190,6 +190,31 @@ pub fn World.obey(edit self, order: Order) -> Refusal? {
   none
 }
 
+// Carries out all of these orders, or else none of them, and says why the first to fail did.
+pub fn World.obey_all(edit self, orders: [Order]) -> Refusal? {
+  claim if result is not none { identical(self, old self) }
+  claim if result is none { identical(after_orders(old self, orders), some(self)) }
+  claim (result is none) == are_all_obeyed(old self, orders)
+
+  var next = copy self
+  for k, order in orders {
+    invariant identical(after_orders(self, orders[..k]), some(next))
+    invariant are_all_obeyed(self, orders[..k])
+
+    if next.obey(order) is some(refusal) { return refusal }
+  }
+
+  self = next
+  none
+}
+
+// Whether none would be refused, if they were given one by one.
+spec fn are_all_obeyed(start: World, orders: [Order]) -> Bool {
+  every k, order in orders {
+    after_orders(start, orders[..k]) is some(before) and before.refusal(order) is none
+  }
+}
+
 // This is for claims, where it's none if the call would panic.
 fn after_order(take world: World, order: Order) -> World? {
   _ = world.obey(order)
