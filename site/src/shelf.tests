@@ -100,6 +100,52 @@ test "if nothing could be saved, Play here goes on with what the tab had" {
   expect first.is_visible("This game isn't being saved.")
 }
 
+const as_you_left_it = "Your game is as you left it."
+const other_tabs_game = "This is the other tab's game. What wasn't saved here is gone."
+const not_saved = "This game isn't being saved."
+
+// The save is of 17:00, and doesn't have the ice house.
+fn open_with_unsaved_ice_house() -> BrowserTab {
+  tab = open_game()
+  wait(1500ms)
+  tab.click("Pause")
+  tab.set_storage_full(true)
+  build_ice_house(tab)
+  expect saved_world(tab).silver == 344
+  tab
+}
+
+test "if no tab has saved since this one's save was refused, Play here goes on with what it had" {
+  set_time_limit(5m)
+  first = open_with_unsaved_ice_house()
+  _ = open_game()
+  wait(500ms)
+  first.click("Play here")
+  wait(2s)
+  expect clock_and_silver(first) == ["Day 1, 17:00", "184"] and is_paused(first)
+  expect first.is_visible(not_saved)
+  point_at(first, middle_of(12, 11))
+  expect first.texts(css(".advice")) == ["Something stands there already."]
+}
+
+test "if another tab has saved since, Play here takes up that save, and says what's gone" {
+  set_time_limit(5m)
+  first = open_with_unsaved_ice_house()
+  second = open_game()
+  wait(500ms)
+  second.set_storage_full(false)
+  pave_one_stretch(second)
+  first.click("Play here")
+  expect clock_and_silver(first) == ["Day 1, 17:00", "338"] and is_paused(first)
+  expect first.is_visible(other_tabs_game)
+  expect not first.is_visible(as_you_left_it) and not first.is_visible(not_saved)
+
+  // That stretch is free, and there's room for the ice house again.
+  pave_one_stretch(first)
+  build_ice_house(first)
+  expect saved_world(first).silver == 178
+}
+
 test "if the browser's data is cleared during play, the game goes on and is saved again" {
   set_time_limit(5m)
   tab = open_paused()
