@@ -1,3 +1,4 @@
+import random
 import test_tabs { BrowserTab, css, open_tab, wait }
 import ./playing {
   build_ice_house, clock_and_silver, hurry_to, is_paused, open_paused, saved_world,
@@ -146,6 +147,21 @@ test "if another tab has saved since, Play here takes up that save, and says wha
   expect saved_world(first).silver == 178
 }
 
+test "another tab's save is the newer one even if it's the same game, as after Start over" {
+  set_time_limit(5m)
+  first = open_tab("/")
+  for button in ["Start over", "Throw it away"] { first.click(button) }
+  first.set_storage_full(true)
+  press_all(first, "right ".repeat(8) + "enter right enter")
+  expect clock_and_silver(first)[1] == "338"
+
+  first.set_storage_full(false)
+  second = open_tab("/")
+  for button in ["Start over", "Throw it away"] { second.click(button) }
+  first.click("Play here")
+  expect clock_and_silver(first)[1] == "344" and first.is_visible(other_tabs_game)
+}
+
 test "if the browser's data is cleared during play, the game goes on and is saved again" {
   set_time_limit(5m)
   tab = open_paused()
@@ -153,4 +169,71 @@ test "if the browser's data is cleared during play, the game goes on and is save
   for key in tab.stored_keys(:local) { tab.store(:local, key, none) }
   hurry_to(tab, "Day 1, 17:00")
   expect not is_stopped(tab) and saved_world(tab).silver == 184
+}
+
+// ## Two tabs against a model
+
+type Move = pave | plan | plan_and_undo | fill_storage | free_storage | change_tabs
+
+data Play { silver: Int = 344, has_plan: Bool = false }
+
+// `refused_at` is how many saves had succeeded, in any tab, when this one's last was refused.
+data Sitter { tab: BrowserTab, play: Play = Play {}, refused_at: Int? = none }
+
+fn press_all(tab: BrowserTab, keys: Str) {
+  tab.focus(css("canvas"))
+  for key in keys.words() { tab.press(key) }
+}
+
+// With no GPU the clock stands still, and the cursor begins at (0, 0). Each tab has a row to pave.
+fn sit_down(row: Int) -> Sitter {
+  tab = open_tab("/")
+  press_all(tab, "right ".repeat(8) + "down ".repeat(row))
+  Sitter { tab }
+}
+
+test "however two tabs play and fail to save, play is lost only to a newer save, and is said to be" {
+  set_time_limit(5m)
+  var rng = random.new(each(1, 2)), sitters = [sit_down(0), sit_down(4)]
+  var turn = 1, saves = 0, saved = Play {}, is_full = false
+  for _ in 0..60 {
+    move = [Move.all[rng.below(6)], :change_tabs][rng.below(4) / 3]
+    if move == :change_tabs { turn = 1 - turn }
+    edit sitter = sitters[turn]
+    tab = sitter.tab
+    match move {
+      :fill_storage | :free_storage => {
+        is_full = move == :fill_storage
+        tab.set_storage_full(is_full)
+      }
+      :change_tabs => {
+        wait(500ms)
+        tab.press_in("Play here", "enter")
+        is_overtaken = sitter.refused_at is some(count) and count < saves
+        if sitter.refused_at != saves { (sitter.play, sitter.refused_at) = (saved, none) }
+        expect tab.is_visible(other_tabs_game) == is_overtaken
+        expect tab.is_visible(as_you_left_it)
+          == (saves > 0 and sitter.refused_at is none and not is_overtaken)
+      }
+      :pave => {
+        press_all(tab, "enter right enter")
+        sitter.play.silver -= 6
+      }
+      :plan => {
+        press_all(tab, "b enter right enter b")
+        sitter.play.has_plan = true
+      }
+      :plan_and_undo => press_all(tab, "b enter right enter u left b")
+    }
+
+    if move is :pave | :plan | :plan_and_undo {
+      if not is_full { (saved, saves) = (sitter.play, saves + 1) }
+      sitter.refused_at = if is_full { saves } else { none }
+    }
+
+    expect tab.texts(css(".purse b")) == ["{sitter.play.silver}"]
+    expect tab.is_visible("waiting") == sitter.play.has_plan
+    expect tab.is_visible(not_saved) == (sitter.refused_at is not none)
+    expect saves == 0 or saved_world(tab).silver == saved.silver
+  }
 }
