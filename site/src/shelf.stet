@@ -9,10 +9,18 @@ import storage
 const game_key = "ice-for-the-distant-city/game"
 const mark_key = "ice-for-the-distant-city/tab"
 
+// This has the mark of the tab that saved last, since two tabs may save the very same game.
+const saver_key = "ice-for-the-distant-city/saver"
+
+data Contents { game: Text?, saver: Text? }
+
 pub var is_held = true
 
-// Whether the browser refused the latest save.
-pub var has_failed = false
+// What the shelf had on it when the browser refused this tab's latest save.
+var refused_over: Contents? = none
+
+// Whether that save was refused, and this tab has seen no newer one.
+pub live has_failed = @refused_over is not none
 
 var own_mark = ""
 
@@ -45,7 +53,13 @@ pub fn take_over() -> Text? {
   }
 
   @is_held = true
-  Storage.get(:local, game_key)
+  newest = contents()
+  if newest.game is not none and newest != @refused_over { @refused_over = none }
+  newest.game
+}
+
+fn contents() -> Contents {
+  Contents { game: Storage.get(:local, game_key), saver: Storage.get(:local, saver_key) }
 }
 
 fn leave_mark() -> Bool {
@@ -70,7 +84,11 @@ pub fn clear() {
 pub fn put(text: Str) {
   claim before Storage.set(_, _, _) { last still_holds returned true }
 
-  if still_holds() {
-    @has_failed = not (leave_mark() and Storage.set(:local, game_key, text))
+  if not still_holds() { return }
+  if leave_mark() and Storage.set(:local, game_key, text) {
+    _ = Storage.set(:local, saver_key, @own_mark)
+    @refused_over = none
+  } else {
+    @refused_over = contents()
   }
 }

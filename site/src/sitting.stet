@@ -11,26 +11,31 @@ import ./shelf
 import ./stage
 import ./tools
 
+const as_you_left_it = "Your game is as you left it."
+const other_tabs_game = "This is the other tab's game. What wasn't saved here is gone."
+
 // With nothing to take up, the game stays the new one that the page begins with.
 task open {
-  if shelf.take_over() is some(text) { take_up(text, if_new: :normal) }
+  if shelf.take_over() is some(text) { take_up(text, as_you_left_it, if_new: :normal) }
 }
 
-// If no tab has managed to save, this one's game is all that there is to go on with.
+// Play that couldn't be saved gives way only to a newer save.
 pub fn play_here() {
-  if shelf.take_over() is some(text) {
-    take_up(text, if_new: :paused)
-  } else if shelf.has_failed {
+  greeting = if shelf.has_failed { other_tabs_game } else { as_you_left_it }
+  newest = shelf.take_over()
+  if shelf.has_failed {
     begin(Game { world: game.world, plan: game.plan }, :paused)
+  } else if newest is some(text) {
+    take_up(text, greeting, if_new: :paused)
   } else {
     begin(new_game(), :paused)
   }
 }
 
-fn take_up(text: Str, if_new: Speed) {
+fn take_up(text: Str, greeting: Str, if_new: Speed) {
   if saves.read(text) is some(saved) {
     begin(saved, :paused)
-    welcome_back()
+    welcome_back(greeting)
   } else {
     begin(new_game(), if_new)
     toasts.show(
@@ -75,12 +80,10 @@ fn start_over() {
   welcome_back.stop()
 }
 
-action welcome_back() {
+action welcome_back(greeting: Text) {
   restart if running
 
-  if await toasts.show_with_button("Your game is as you left it.", "Play on") {
-    game.set_speed(:normal)
-  }
+  if await toasts.show_with_button(greeting, "Play on") { game.set_speed(:normal) }
 }
 
 // These were about a game that's now another tab's.
