@@ -1,4 +1,5 @@
 import test_tabs { BrowserTab, css, wait }
+import ./playing
 import ./tools { Tool }
 import ./viewing { brightness, color_at, draw, middle_of, open_game, point_at }
 
@@ -114,4 +115,28 @@ test "a click that slides off a panel doesn't pay for the keyboard's road" {
   point_at(tab, middle_of(5, 5))
   tab.pointer_up()
   expect tab.is_visible("This road costs 6 silver.") and tab.texts(css(".purse b")) == ["344"]
+}
+
+fn touch(tab: BrowserTab, x: F64, y: F64) {
+  tab.finger_down(css("canvas"), x, y)
+  tab.finger_up()
+}
+
+test "a double tap on Keep playing builds nothing, and a later tap there does" {
+  set_time_limit(5m)
+  tab = playing.open_paused()
+  tab.resize(390, 800)
+  wait(500ms)
+  for button in ["Ice house", "Start over"] { tab.tap(button) }
+  wait(1s)
+  box = tab.bounding_box("Keep playing")
+  (x, y) = (box.x + box.width / 2.0, box.y + box.height / 2.0)
+  tab.tap("Keep playing")
+  wait(150ms)
+  touch(tab, x, y)
+  expect tab.count(css("dialog")) == 0 and tab.texts(css(".purse b")) == ["344"]
+
+  wait(1s)
+  touch(tab, x, y)
+  expect tab.texts(css(".purse b")) == ["184"]
 }
