@@ -1,5 +1,7 @@
 import test_tabs { BrowserTab, css, wait }
 import ./playing
+import ./rules/opening
+import ./rules/saves
 import ./tools { Tool }
 import ./viewing { brightness, color_at, draw, middle_of, open_game, point_at }
 
@@ -139,4 +141,75 @@ test "a double tap on Keep playing builds nothing, and a later tap there does" {
   wait(1s)
   touch(tab, x, y)
   expect tab.texts(css(".purse b")) == ["184"]
+}
+
+// These go when they're pressed, but for the last, which has the map just below it.
+fn bring_up(tab: BrowserTab, button: Str) {
+  match button {
+    "Keep playing" => tab.press_in("Start over", "enter")
+    "Close" => tab.press("n")
+    "Play here" | "Play on" => {
+      tab.store(:local, playing.mark_key, "another tab's mark")
+      if button == "Play on" { tab.press_in("Play here", "enter") }
+    }
+    else => {}
+  }
+
+  wait(500ms)
+}
+
+fn press_at(tab: BrowserTab, target: Str, x: F64, y: F64, by_finger: Bool) {
+  if by_finger {
+    tab.finger_down(target, x, y)
+    tab.finger_up()
+  } else {
+    tab.point_at(target, x, y)
+    tab.pointer_down()
+    tab.pointer_up()
+  }
+}
+
+test "after any button, the map ignores just the presses within half a second and 30 pixels" {
+  set_time_limit(12m)
+  tab = playing.open_with(saves.write(opening.new_world()))
+  wait(500ms)
+
+  // The window is filled with ground that's too warm, so a press that's heard is refused aloud.
+  for key in "5 + + + + + +".words() { tab.press_in(css("canvas"), key) }
+  for button in ["Play on", "Play here", "Keep playing", "Close", "Pause"] {
+    for k, (delay, right, down) in [
+      (0ms, 0.0, 10.0),
+      (450ms, 20.0, 20.0),
+      (550ms, 0.0, 10.0),
+      (0ms, 22.0, 22.0),
+    ] {
+      by_finger = (k + button.size) % 2 == 0
+      bring_up(tab, button)
+      box = tab.bounding_box(button)
+      (x, y) = (box.width / 2.0, box.height - 2.0)
+      press_at(tab, button, x, y, by_finger)
+      wait(delay)
+      press_at(tab, css("canvas"), box.x + x + right, box.y + y + down, by_finger)
+      expect tab.count(css(".toast", showing: "A pond freezes only")) == if k < 2 { 0 } else { 1 }
+
+      // A toast stays while the mouse is over it.
+      point_at(tab, middle_of(12, 7))
+      wait(3500ms)
+    }
+  }
+}
+
+test "a drag that begins as a double tap's second press draws no road, even after a slow first" {
+  set_time_limit(5m)
+  tab = playing.open_paused()
+  bring_up(tab, "Keep playing")
+  box = tab.bounding_box("Keep playing")
+  tab.finger_down("Keep playing", box.width / 2.0, box.height / 2.0)
+  wait(600ms)
+  tab.finger_up()
+  tab.finger_down(css("canvas"), box.x + box.width / 2.0, box.y + box.height / 2.0)
+  wait(1s)
+  tab.finger_move(css("canvas"), 700.0, 260.0)
+  tab.finger_up()
+  expect tab.texts(css(".purse b")) == ["344"]
 }
