@@ -5,6 +5,7 @@ import graphics
 import widgets/dialog { ConfirmDialog }
 import widgets/toasts { ToastList }
 import widgets/tooltips { Tooltips }
+import ./double_taps
 import ./following
 import ./game
 import ./keys
@@ -77,7 +78,13 @@ task play {
 }
 
 view Page() {
-  <main class="dark" class.planning={planning.is_open} on.keydown={keys.press(event)}>
+  <main
+    class="dark"
+    class.planning={planning.is_open}
+    on.keydown={keys.press(event)}
+    on.pointerdown={double_taps.hear(event)}
+    on.pointerup={double_taps.hear(event)}
+  >
     <Stage/>
     if @has_gpu == true { <Signs/> }
     <div class="top">

@@ -3,6 +3,7 @@ import browser
 import extra/gestures { Motion }
 import ./camera { Camera }
 import ./cursor
+import ./double_taps
 import ./planning
 import ./tools
 
@@ -22,6 +23,7 @@ pub fn move_view(motion: Motion) { @camera.follow(motion) }
 
 // The main button draws a road. Any other drag moves the view, as do two fingers.
 fn press(event: PointerEvent) {
+  if double_taps.follows_a_button(event) { return }
   @pointers.press(event)
   tools.hover(:pointer(event.x, event.y))
   @is_main_button = event.button == 0
@@ -37,9 +39,12 @@ fn move(event: PointerEvent) {
 }
 
 fn lift(event: PointerEvent) {
-  // A press that began on a panel mustn't finish a road that the keyboard is drawing.
-  if @pointers.count() == 0 { return }
-  if @pointers.lift(event) and @is_main_button { tools.tap(@camera.to_world(event.x, event.y)) }
+  were_down = @pointers.count()
+  is_tap = @pointers.lift(event)
+
+  // A press that began on a panel, or was ignored, mustn't finish a road that's being drawn.
+  if @pointers.count() == were_down { return }
+  if is_tap and @is_main_button { tools.tap(@camera.to_world(event.x, event.y)) }
   tools.end_drag()
 }
 
