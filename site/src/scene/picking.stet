@@ -8,9 +8,10 @@ import ../rules/world { World }
 import ./art/figure { Figure }
 import ./layout
 import ./settlements
+import ./shapes
 import ./wilds
 
-// How near its outline a point has to be. A grove's margin takes in its gaps and its swaying.
+// How near its outline a point has to be. A grove's margin takes in its swaying.
 const margin: F32 = 0.02
 const grove_margin: F32 = 0.07
 
@@ -44,15 +45,20 @@ pub fn spot_at(point: Vec2, world: World, planned: Land) -> Spot {
   for land in [world.land, planned] {
     for cell, work in land.works {
       for figure in settlements.of_work(work, cell, 0) {
-        if figure.is_near(point, if work == :palms { grove_margin } else { margin }) {
-          found.push((figure, :work(cell)))
-        }
+        if is_on_work(figure, cell, point) { found.push((figure, :work(cell))) }
       }
     }
   }
 
   ground = layout.cell_under(point)
   Spot { ground, thing: found.sorted_by(it => it.0.foot.y).last()?.1 else town_on(ground) }
+}
+
+// The gaps among a grove's crowns count, so that a tap in the thick of it can't miss.
+fn is_on_work(figure: Figure, cell: Cell, point: Vec2) -> Bool {
+  if figure.kind != :palm { return figure.is_near(point, margin) }
+  shapes.oval(point - layout.center(cell), 0, -0.6, 0.35, 0.25) < 0
+    or figure.is_near(point, grove_margin)
 }
 
 fn town_of(figure: Figure) -> Thing? {

@@ -75,3 +75,12 @@ test "on any land and in any wind, a point means the work that's drawn there, or
       .any(at => picked == (work_shown(at, nearby, light) else ground))
   }
 }
+
+test "a tap in the thick of a grove never slips between its leaves" {
+  for cell in 0..hexes.count {
+    if terrain.at(cell) != :sand { continue }
+    for point in points_around(layout.center(cell) - vec2(0, 0.62), 0.15) {
+      expect settlements.of_work(:palms, cell, 0).any(figure => is_on_work(figure, cell, point))
+    }
+  }
+}
