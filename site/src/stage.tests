@@ -143,7 +143,7 @@ test "a double tap on Keep playing builds nothing, and a later tap there does" {
   expect tab.texts(css(".purse b")) == ["184"]
 }
 
-// These go when they're pressed, but for the last, which has the map just below it.
+// These go when they're pressed. "Plan" stays, and has the map just below it and no tooltip.
 fn bring_up(tab: BrowserTab, button: Str) {
   match button {
     "Keep playing" => tab.press_in("Start over", "enter")
@@ -176,7 +176,7 @@ test "after any button, the map ignores just the presses within half a second an
 
   // The window is filled with ground that's too warm, so a press that's heard is refused aloud.
   for key in "5 + + + + + +".words() { tab.press_in(css("canvas"), key) }
-  for button in ["Play on", "Play here", "Keep playing", "Close", "Pause"] {
+  for button in ["Play on", "Play here", "Keep playing", "Close", "Plan"] {
     for k, (delay, right, down) in [
       (0ms, 0.0, 10.0),
       (450ms, 20.0, 20.0),
