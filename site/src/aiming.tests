@@ -2,27 +2,21 @@
 import shading { vec2 }
 import test_tabs { BrowserTab, css, wait }
 import ./playing {
-  build_ice_house, clock_and_silver, game_key, new_roads, open_paused, open_planning, saved_world,
+  build_ice_house, drag, open_paused, open_planning, open_with, point_at, press_all, press_on_map,
+  tap, touch,
 }
+import ./reading { advice, new_roads, planned_orders, saved_world, silver }
 import ./rules/building { Order }
 import ./rules/helpers
 import ./rules/hexes
 import ./rules/opening
 import ./rules/saves
 import ./rules/world { World }
-import ./viewing { brightness, color_at, drag, draw, middle_of, pixel, point_at, tap }
+import ./viewing { brightness, color_at, draw, middle_of, pixel }
 
 with test_tabs
 
 const old_dome = pixel(259, 298)
-
-fn silver(tab: BrowserTab) -> Text { clock_and_silver(tab)[1] }
-
-fn advice(tab: BrowserTab) -> Text { tab.texts(css(".advice"))[0] }
-
-fn planned_orders(tab: BrowserTab) -> List<Order> {
-  saves.read(tab.stored(:local, game_key) else "")?.plan.orders() else panic("there's no save")
-}
 
 test "Clear on the old ice house's dome takes the ice house and no road, on a phone too" {
   set_time_limit(5m)
@@ -31,10 +25,9 @@ test "Clear on the old ice house's dome takes the ice house and no road, on a ph
   tab.resize(width, height)
   wait(500ms)
   tab.click("Clear")
-  tab.finger_down(css("canvas"), x, y)
-  tab.finger_up()
+  touch(tab, x, y)
   land = saved_world(tab).land
-  expect silver(tab) == "424" and not land.works.has(opening.old_ice_house)
+  expect silver(tab) == 424 and not land.works.has(opening.old_ice_house)
   expect land.roads == opening.old_land().roads
 }
 
@@ -44,7 +37,7 @@ test "Clear on the sand beside the dome takes the roads there" {
   tab.click("Clear")
   tap(tab, pixel(228, 290))
   (land, old_land) = (saved_world(tab).land, opening.old_land())
-  expect silver(tab) == "344" and land.works == old_land.works
+  expect silver(tab) == 344 and land.works == old_land.works
   expect land.roads.size == old_land.roads.size - 3 and not land.is_paved(hexes.at(5, 5))
 }
 
@@ -54,7 +47,7 @@ test "a pond's water and a grove's leaves can't be built on, and can be cleared"
   for (tool, point) in [("Pond", pixel(132, 337)), ("Palms", pixel(682, 450))] {
     tab.click(tool)
     tap(tab, point)
-    expect tab.has_text(css(".toast"), "Something stands there already.") and silver(tab) == "344"
+    expect tab.has_text(css(".toast"), "Something stands there already.") and silver(tab) == 344
     wait(4s)
   }
 
@@ -62,7 +55,7 @@ test "a pond's water and a grove's leaves can't be built on, and can be cleared"
   for point in [pixel(320, 200), pixel(240, 388), pixel(682, 450)] { tap(tab, point) }
   expect not saved_world(tab).land.works.any((_, work) => work == :palms)
   for point in [pixel(132, 337), pixel(165, 179), pixel(150, 243)] { tap(tab, point) }
-  expect silver(tab) == "494" and tab.count(css(".toast")) == 0
+  expect silver(tab) == 494 and tab.count(css(".toast")) == 0
 
   tap(tab, pixel(152, 435))
   expect tab.has_text(css(".toast"), "The ice makers won't give up their last pond.")
@@ -100,7 +93,7 @@ test "a road to or from a dome ends at its ice house" {
   drag(tab, from, to, moves: each(1, 12))
   expect advice(tab) == "This road costs 12 silver."
   tab.pointer_up()
-  expect silver(tab) == "332"
+  expect silver(tab) == 332
   expect new_roads(tab).sorted_by(it => it.from).map(it => Order.pave(it)) == helpers.road(6, 6, 8)
 }
 
@@ -129,7 +122,7 @@ test "a road to Qaleh's keep ends at its bazaar, for the price that was shown" {
   drag(tab, middle_of(12, 3), pixel(698, 145), moves: each(1, 8, 40))
   expect advice(tab) == "This road costs 24 silver."
   tab.pointer_up()
-  expect silver(tab) == "320" and joins(tab, (12, 3), (16, 2))
+  expect silver(tab) == 320 and joins(tab, (12, 3), (16, 2))
 }
 
 test "a road to or from the city's dome, or to Anar's houses, joins the bazaar" {
@@ -163,7 +156,7 @@ test "under a still mouse, the ring and the advice keep up with what a tap would
   tab.click("Look")
   point_at(tab, pixel(132, 337))
   expect advice(tab).starts_with("Ice pond")
-  for _ in 0..12 { tab.press_in(css("canvas"), "+") }
+  press_on_map(tab, "+ ".repeat(12))
   expect advice(tab).starts_with("Salt flat")
 }
 
@@ -173,9 +166,9 @@ test "the keyboard's cursor keeps to a cell that's behind a grove" {
   tab.click("Look")
   point_at(tab, middle_of(17, 10) - vec2(0.15, 0))
   expect advice(tab).starts_with("Palms")
-  for key in ["up", "right"] { tab.press_in(css("canvas"), key) }
+  press_on_map(tab, "up right")
   expect advice(tab).starts_with("Open sand")
-  for key in ["4", "enter"] { tab.press(key) }
+  press_all(tab, "4 enter")
   expect saved_world(tab).land.has(:ice_house, hexes.at(17, 10))
 }
 
@@ -189,7 +182,7 @@ test "a tap on a dome picks out the caravan that rests there" {
   set_time_limit(5m)
   var world = opening.new_world()
   while not has_the_ice_house_to_itself(world) { world.pass_hour() }
-  tab = playing.open_with(saves.write(world))
+  tab = open_with(saves.write(world))
   wait(500ms)
   tap(tab, pixel(260, 279))
   wait(500ms)

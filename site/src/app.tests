@@ -1,8 +1,12 @@
 import shading { Vec2, vec2 }
 import test_tabs { BoundingBox, BrowserTab, TestColor, css, open_blank_tab, open_tab, wait }
 import ./camera { Camera }
-import ./playing
+import ./playing {
+  agree_to_start_over, drag, open_game, open_paused, point_at, press_on_map, tap, touch,
+}
+import ./reading { advice, clock, game_key, is_paused, mark_key, prices, saved_world, silver }
 import ./rules/blueprint { Blueprint }
+import ./rules/helpers
 import ./rules/hexes
 import ./rules/opening
 import ./rules/saves
@@ -11,8 +15,8 @@ import ./scene/herd { Herd }
 import ./scene/layout
 import ./scene/tracks
 import ./viewing {
-  brightness, color_at, colors_around, draw, is_blue, is_green, is_ice, is_sandy, middle_of,
-  open_game, point_at, tap,
+  brightness, color_at, colors_around, draw, driver_of, is_blue, is_green, is_ice, is_sandy,
+  longest_on_the_move, middle_of, on_screen,
 }
 
 with test_tabs
@@ -96,9 +100,9 @@ test "the old ice house and the old palms stand on the road" {
 test "a caravan's blue blocks are where the rules have it, and travel with it" {
   set_time_limit(12m)
   var world = opening.new_world()
-  first = viewing.driver_of(viewing.longest_on_the_move(world), world) - vec2(0.7, 0.35)
+  first = driver_of(longest_on_the_move(world), world) - vec2(0.7, 0.35)
   for _ in 0..8 { world.pass_hour() }
-  later = viewing.driver_of(viewing.longest_on_the_move(world), world) - vec2(0.4, 0.35)
+  later = driver_of(longest_on_the_move(world), world) - vec2(0.4, 0.35)
 
   tab = open_game()
   draw(tab)
@@ -112,7 +116,7 @@ test "the keys zoom in on the salt, and the picture comes back after the GPU is 
   set_time_limit(12m)
   tab = open_game()
   wait(500ms)
-  for _ in 0..12 { tab.press_in(css("canvas"), "+") }
+  press_on_map(tab, "+ ".repeat(12))
   tab.lose_gpu(missing_for: 1s)
   wait(5s)
   draw(tab)
@@ -124,10 +128,10 @@ test "the page gives the day, the prices and the accounts, as the rules have the
   set_time_limit(5m)
   tab = open_game()
   wait(500ms)
-  expect tab.texts(css(".clock")) == ["Day 1, 16:00"]
+  expect clock(tab) == "Day 1, 16:00"
   expect tab.texts(css(".weather")) == ["Clear. Tomorrow: hard frost."]
   wait(10s)
-  expect tab.texts(css(".clock")) == ["Day 2, 00:00"]
+  expect clock(tab) == "Day 2, 00:00"
 
   // In a week and a day, each of four ponds has had thirteen hours of each day's frost.
   made = 4 * 13 * (20 + 32 + 20 + 9 + 20 + 12 + 32 + 20)
@@ -147,13 +151,12 @@ test "the page gives the day, the prices and the accounts, as the rules have the
 
 test "the game can be paused and hurried" {
   set_time_limit(5m)
-  tab = open_game()
-  tab.click("Pause")
+  tab = open_paused()
   wait(5s)
-  expect tab.texts(css(".clock")) == ["Day 1, 16:00"]
+  expect clock(tab) == "Day 1, 16:00"
   tab.click("Hurry")
   wait(3s)
-  expect tab.texts(css(".clock")) == ["Day 2, 01:00"]
+  expect clock(tab) == "Day 2, 01:00"
 }
 
 test "P goes on pausing while it's held down" {
@@ -161,22 +164,14 @@ test "P goes on pausing while it's held down" {
   tab = open_game()
   tab.key_down("p")
   tab.key_repeat("p")
-  expect tab.attribute("Pause", "aria-pressed") == "true"
-}
-
-fn silver(tab: BrowserTab) -> Int {
-  tab.texts(css(".purse b"))[0].to_int() else panic("no number")
+  expect is_paused(tab)
 }
 
 test "a road is shown while it's drawn, and is paid for and paved when the drag ends" {
   set_time_limit(12m)
-  tab = open_game()
-  tab.click("Pause")
-  wait(500ms)
+  tab = open_paused()
   (before, on_the_way) = (silver(tab), middle_of(19, 5).mix(middle_of(20, 5), 0.5))
-  point_at(tab, middle_of(18, 5))
-  tab.pointer_down()
-  point_at(tab, middle_of(21, 5))
+  drag(tab, middle_of(18, 5), middle_of(21, 5))
   draw(tab)
   expect tab.is_visible("This road costs 18 silver.") and silver(tab) == before
   expect brightness(color_at(tab, on_the_way)) == 255
@@ -189,28 +184,22 @@ test "a road is shown while it's drawn, and is paid for and paved when the drag 
 
 test "a tap that slips over the edge of a cell paves no road" {
   set_time_limit(5m)
-  tab = open_game()
-  tab.click("Pause")
-  wait(500ms)
+  tab = open_paused()
   (before, edge) = (silver(tab), middle_of(18, 5).mix(middle_of(19, 5), 0.5))
-  point_at(tab, edge - vec2(0.025, 0))
-  tab.pointer_down()
-  point_at(tab, edge + vec2(0.025, 0))
+  drag(tab, edge - vec2(0.025, 0), edge + vec2(0.025, 0))
   tab.pointer_up()
   expect silver(tab) == before
 }
 
 fn slide(tab: BrowserTab, from: Vec2, to: Vec2) {
-  (start, end) = (viewing.on_screen(from), viewing.on_screen(to))
+  (start, end) = (on_screen(from), on_screen(to))
   tab.finger_down(css("canvas"), start.0, start.1)
   tab.finger_move(css("canvas"), end.0, end.1)
 }
 
 test "of all that a finger does over each edge of a cell, only a finished drag paves it" {
   set_time_limit(12m)
-  tab = open_game()
-  tab.click("Pause")
-  wait(500ms)
+  tab = open_paused()
   here = middle_of(18, 5)
   for neighbor in hexes.neighbors(hexes.at(18, 5)) {
     (before, there) = (silver(tab), layout.center(neighbor))
@@ -236,9 +225,7 @@ test "of all that a finger does over each edge of a cell, only a finished drag p
 
 test "an ice house is built where it's put, and can be cleared away" {
   set_time_limit(12m)
-  tab = open_game()
-  tab.click("Pause")
-  wait(500ms)
+  tab = open_paused()
   (before, door) = (silver(tab), middle_of(19, 6) - vec2(0, 0.25))
   tab.click("Ice house")
   tap(tab, middle_of(12, 7))
@@ -256,18 +243,18 @@ test "an ice house is built where it's put, and can be cleared away" {
 test "a pond that's filled in leaves frost hollow and its road, and makes the next one cheaper" {
   set_time_limit(12m)
   (basin, on_road) = (middle_of(2, 7) - vec2(0, 0.44), middle_of(2, 7) + vec2(0.6, 0))
-  tab = playing.open_paused()
+  tab = open_paused()
   tab.click("Clear")
-  expect tab.texts(css(".advice")) == ["Take away palms, an ice house, a pond or a road."]
+  expect advice(tab) == "Take away palms, an ice house, a pond or a road."
   draw(tab)
   expect is_blue(color_at(tab, basin))
   paving = color_at(tab, on_road)
 
   tap(tab, middle_of(2, 7))
-  expect silver(tab) == 394 and tab.texts(css(".toolbar button small"))[3] == "100"
+  expect silver(tab) == 394 and prices(tab)[3] == "100"
   tab.click("Look")
   point_at(tab, middle_of(2, 7))
-  expect tab.texts(css(".advice")) == ["Frost hollow, green with meltwater."]
+  expect advice(tab) == "Frost hollow, green with meltwater."
   tab.click("Clear")
   draw(tab)
   expect not is_blue(color_at(tab, basin)) and color_at(tab, on_road) == paving
@@ -275,18 +262,16 @@ test "a pond that's filled in leaves frost hollow and its road, and makes the ne
   for _ in 0..2 { tap(tab, middle_of(2, 7)) }
   draw(tab)
   expect silver(tab) == 394 and color_at(tab, on_road) != paving
-  expect tab.texts(css(".advice")) == ["There's nothing there to clear."]
+  expect advice(tab) == "There's nothing there to clear."
 }
 
 test "palms under the cliffs are shown as refused before the tap, and cost nothing" {
   set_time_limit(12m)
-  tab = open_game()
-  tab.click("Pause")
+  tab = open_paused()
   tab.click("Palms")
-  wait(500ms)
   point_at(tab, middle_of(11, 3))
   draw(tab)
-  expect tab.texts(css(".advice")) == ["The cliffs shade that ground already."]
+  expect advice(tab) == "The cliffs shade that ground already."
   ring = color_at(tab, middle_of(11, 3) + vec2(0.44, 0))
   expect ring.r > 200 and ring.g < 100
 
@@ -298,21 +283,19 @@ test "the toolbar has the prices, and palms are cheaper over a verge" {
   set_time_limit(5m)
   tab = open_game()
   wait(500ms)
-  expect tab.texts(css(".toolbar button small")) == ["6", "40", "160", "200"]
+  expect prices(tab) == ["6", "40", "160", "200"]
   tab.click("Look")
   point_at(tab, middle_of(13, 11))
-  expect tab.texts(css(".toolbar button small")) == ["6", "20", "160", "200"]
+  expect prices(tab) == ["6", "20", "160", "200"]
   expect tab.is_visible("Open sand, green with meltwater.")
 }
 
 test "a tap on a caravan shows its load and its route, until the card is closed" {
   set_time_limit(12m)
   world = opening.new_world()
-  caravan = viewing.longest_on_the_move(world)
-  tab = open_game()
-  tab.click("Pause")
-  wait(500ms)
-  tap(tab, viewing.driver_of(caravan, world) - vec2(0.5, 0.2))
+  caravan = longest_on_the_move(world)
+  tab = open_paused()
+  tap(tab, driver_of(caravan, world) - vec2(0.5, 0.2))
   draw(tab)
   expect tab.texts(css(".caravan h2")) == ["{caravan.ice / 1000} kg for The Distant City"]
   expect tab.has_text(css(".outlook"), "deliver {caravan.journey.choice.arriving / 1000} kg at")
@@ -345,7 +328,7 @@ test "the card says what a resting caravan gains, and follows it when it joins a
   keeper = world.ledger.caravans.first_where(it => it.id == newest.id - 1) else panic("it's gone")
   tab.press("p")
   wait(21_250ms)
-  expect tab.texts(css(".clock")) == ["Day 2, 09:00"]
+  expect clock(tab) == "Day 2, 09:00"
   expect tab.texts(css(".caravan h2")) == ["{keeper.ice / 1000} kg for The Distant City"]
 }
 
@@ -424,8 +407,7 @@ test "in any window, the panels fit the screen and keep clear of each other" {
 
   // Starting over tries a save, and the warning that it failed has to fit too.
   tab.set_storage_full(true)
-  tab.click("Start over")
-  tab.click("Throw it away")
+  agree_to_start_over(tab)
   expect tab.is_visible("This game isn't being saved.")
 
   // The newest caravan is resting, and so has the longest card.
@@ -456,14 +438,14 @@ fn faults_of_layout(tab: BrowserTab) -> List<Text> {
 // The plan has ponds enough for figures of six digits and an unused ice house, and has to wait for
 // sunrise.
 fn open_large_plan() -> BrowserTab {
-  world = playing.at_night()
+  world = helpers.at_night()
   var plan = Blueprint {}
   for cell in 0..hexes.at(0, 8) { _ = plan.add([:build(:pond, cell)], world) }
   expect plan.add([:clear(hexes.at(2, 7))], world) is none
   expect plan.add([:build(:ice_house, hexes.at(22, 0))], world) is none
   tab = open_blank_tab()
   tab.add_touch_screen()
-  tab.store(:local, playing.game_key, saves.write(world, plan))
+  tab.store(:local, game_key, saves.write(world, plan))
   tab.visit("/")
   tab.tap("Plan")
   wait(15s)
@@ -522,12 +504,11 @@ test "on the smallest phone, a finger brings the south up from under the plan, a
   after = tab.bounding_box(css(".sign.anar"))
   (x, y) = Camera(320.0, 568.0).to_screen(middle_of(12, 11))
   tab.tap("Ice house")
-  tab.finger_down(css("canvas"), x + after.x - before.x, y + after.y - before.y)
-  tab.finger_up()
+  touch(tab, x + after.x - before.x, y + after.y - before.y)
   wait(500ms)
   expect tab.is_visible("It pays for itself in about 21 days.")
   tab.tap("Build it")
-  expect playing.saved_world(tab).land.has(:ice_house, hexes.at(12, 11))
+  expect saved_world(tab).land.has(:ice_house, hexes.at(12, 11))
 }
 
 test "in any window, each tool's name stays inside its own button" {
@@ -556,7 +537,7 @@ test "in any window, a finger can reach Start over, and its question and Play he
     tab.tap("Throw it away")
 
     // The save is taken up, so a toast is showing.
-    tab.store(:local, playing.mark_key, "another tab's mark")
+    tab.store(:local, mark_key, "another tab's mark")
     expect fits(tab.bounding_box(css("dialog")), width, height)
     tab.tap("Play here")
     wait(500ms)
@@ -593,8 +574,7 @@ test "a block that has come far is drawn smaller than a fresh one" {
     .filter(it => it.kind == :camel and it.pose.crouch == 0 and it.foot.x > 5)
     .sorted_by(it => it.amount)
 
-  tab = open_game()
-  tab.click("Pause")
+  tab = open_paused()
   draw(tab)
   (far, fresh) = (height_of_block(tab, camels[0]), height_of_block(tab, camels[camels.size - 1]))
   expect far >= 2 and fresh >= far + 3

@@ -1,7 +1,7 @@
 import test_tabs { BrowserTab, css, wait }
-import ./playing {
-  build_ice_house, draw_road, hurry_to, open_planning, open_with, saved_world, use_tool,
-}
+import ./playing { build_ice_house, draw_road, hurry_to, open_planning, open_with, use_tool }
+import ./reading { saved_world, silver }
+import ./rules/helpers
 import ./rules/opening
 import ./rules/saves
 
@@ -108,7 +108,7 @@ test "filling in a pond is forecast like any other step, and so is moving it" {
   expect verdict(tab)[0] == "2 steps cost 50 silver"
   expect column(tab, 3) == "With the plan 30,160 15,075 15,228 6,635 1,846"
   tab.click("Build it")
-  expect tab.texts(css(".purse b")) == ["294"] and saved_world(tab).land.pond_count() == 4
+  expect silver(tab) == 294 and saved_world(tab).land.pond_count() == 4
 }
 
 test "a plan that fills in one of its own ponds keeps its steps, and needs the silver to dig it" {
@@ -124,11 +124,9 @@ test "a plan that fills in one of its own ponds keeps its steps, and needs the s
   expect tab.is_visible("You need 156 more silver.")
 }
 
-const save_before_plans: Str = embed "golden/save_before_plans.json"
-
 test "a game that was saved before there were plans has its own forecast" {
   set_time_limit(5m)
-  tab = open_with(save_before_plans)
+  tab = open_with(helpers.save_before_plans)
   tab.click("Plan")
   wait(50ms)
   expect column(tab, 2) == "As it is 30,160 14,626 15,566 8,637 2,063"

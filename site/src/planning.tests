@@ -1,13 +1,16 @@
 import test_tabs { BrowserTab, css, open_tab, wait }
 import ./playing {
-  build_ice_house, clock_and_silver, draw_road, game_key, mark_key, open_planning, open_with,
-  saved_world, use_tool,
+  agree_to_start_over, build_ice_house, draw_road, hurry_to, open_game, open_paused, open_planning,
+  open_with, point_at, press_all, tap, use_tool,
+}
+import ./reading {
+  advice, clock, clock_and_silver, game_key, mark_key, planned_orders, prices, saved_world, silver,
 }
 import ./rules/helpers
 import ./rules/hexes
 import ./rules/opening
 import ./rules/saves
-import ./viewing { middle_of, open_game, point_at, tap }
+import ./viewing { middle_of }
 
 with test_tabs
 
@@ -15,8 +18,6 @@ with test_tabs
 fn heading(tab: BrowserTab) -> Text { tab.texts(css(".plan h2")).join("") }
 
 fn is_waiting(tab: BrowserTab) -> Bool { tab.is_visible("waiting") }
-
-fn prices(tab: BrowserTab) -> List<Text> { tab.texts(css(".toolbar button small")) }
 
 test "the clock waits for the plan, which changes nothing until it's built" {
   set_time_limit(5m)
@@ -26,16 +27,14 @@ test "the clock waits for the plan, which changes nothing until it's built" {
   tab.click("Hurry")
   wait(2s)
   expect heading(tab) == "1 step costs 160 silver"
-    and clock_and_silver(tab) == ["Day 1, 16:00", "344"]
+    and clock_and_silver(tab) == ("Day 1, 16:00", 344)
   expect saves.write(saved_world(tab)) == saves.write(opening.new_world())
 
   tab.click("Build it")
-  var by_hand = opening.new_world()
-  expect by_hand.obey(:build(:ice_house, hexes.at(12, 11))) is none
-  expect tab.stored(:local, game_key) == saves.write(by_hand)
-  expect heading(tab) == "" and not is_waiting(tab) and clock_and_silver(tab)[1] == "184"
+  expect tab.stored(:local, game_key) == saves.write(helpers.with_ice_house())
+  expect heading(tab) == "" and not is_waiting(tab) and silver(tab) == 184
   wait(500ms)
-  expect clock_and_silver(tab)[0] == "Day 1, 17:00"
+  expect clock(tab) == "Day 1, 17:00"
 }
 
 test "steps are priced and refused by the plan's land, and too little silver builds none of them" {
@@ -47,14 +46,14 @@ test "steps are priced and refused by the plan's land, and too little silver bui
   expect prices(tab)[3] == "400" and tab.count(css(".too-dear")) == 0
   use_tool(tab, "Palms", 3, 3)
   reason = "Something stands there already."
-  expect tab.texts(css(".advice")) == [reason] and tab.has_text(css(".toast"), reason)
+  expect advice(tab) == reason and tab.has_text(css(".toast"), reason)
 
   tab.click("Build it")
   expect tab.is_visible("You need 156 more silver.") and heading(tab) == "2 steps cost 500 silver"
   expect saves.write(saved_world(tab)) == saves.write(opening.new_world())
 
   tab.click("Put aside")
-  expect prices(tab)[3] == "200" and clock_and_silver(tab)[1] == "344"
+  expect prices(tab)[3] == "200" and silver(tab) == 344
 }
 
 fn plan_three_works(tab: BrowserTab) {
@@ -79,7 +78,7 @@ test "a refund that comes last is too late, and one that comes first pays for th
   expect heading(tab) == "1 step costs −80 silver"
   plan_three_works(tab)
   tab.click("Build it")
-  expect heading(tab) == "" and clock_and_silver(tab)[1] == "64"
+  expect heading(tab) == "" and silver(tab) == 64
 }
 
 test "a plan that's put aside outlasts a reload, and drops what no longer fits" {
@@ -98,13 +97,13 @@ test "a plan that's put aside outlasts a reload, and drops what no longer fits" 
   use_tool(tab, "Clear", 6, 6)
   tab.reload()
   wait(500ms)
-  expect heading(tab) == "" and is_waiting(tab) and clock_and_silver(tab)[1] == "398"
+  expect heading(tab) == "" and is_waiting(tab) and silver(tab) == 398
   tab.click("Plan")
   expect tab.is_visible(dropped) and heading(tab) == "1 step costs 12 silver"
-  expect saves.read(tab.stored(:local, game_key) else "")?.plan.orders() == helpers.road(5, 18, 20)
+  expect planned_orders(tab) == helpers.road(5, 18, 20)
 
   tab.click("Build it")
-  expect clock_and_silver(tab)[1] == "386" and saved_world(tab).land.is_paved(hexes.at(6, 6))
+  expect silver(tab) == 386 and saved_world(tab).land.is_paved(hexes.at(6, 6))
 }
 
 test "a plan can't take the last pond, and drops the step that has since come to" {
@@ -113,7 +112,7 @@ test "a plan can't take the last pond, and drops the step that has since come to
   tab.click("Clear")
   for (column, row) in [(2, 7), (3, 4), (3, 10), (4, 2)] { tap(tab, middle_of(column, row)) }
   reason = "The ice makers won't give up their last pond."
-  expect tab.texts(css(".advice")) == [reason] and tab.has_text(css(".toast"), reason)
+  expect advice(tab) == reason and tab.has_text(css(".toast"), reason)
   expect heading(tab) == "3 steps cost −150 silver"
 
   tab.click("Put aside")
@@ -122,12 +121,12 @@ test "a plan can't take the last pond, and drops the step that has since come to
   expect tab.is_visible("Part of your plan no longer fits, and was dropped.")
   expect heading(tab) == "2 steps cost −100 silver"
   tab.click("Build it")
-  expect clock_and_silver(tab)[1] == "494" and saved_world(tab).land.has(:pond, hexes.at(3, 10))
+  expect silver(tab) == 494 and saved_world(tab).land.has(:pond, hexes.at(3, 10))
 }
 
 test "at night, a plan to fill in a pond is kept and forecast, and is built after sunrise" {
   set_time_limit(5m)
-  night = playing.at_night()
+  night = helpers.at_night()
   tab = open_with(saves.write(night, helpers.plan_of([helpers.clear(2, 7)], night)))
   tab.click("Plan")
   wait(500ms)
@@ -142,27 +141,25 @@ test "at night, a plan to fill in a pond is kept and forecast, and is built afte
   expect saves.write(saved_world(tab)) == saves.write(night)
 
   tab.click("Put aside")
-  playing.hurry_to(tab, "Day 2, 07:00")
+  hurry_to(tab, "Day 2, 07:00")
   for button in ["Plan", "Build it"] { tab.click(button) }
   expect heading(tab) == "" and saved_world(tab).land.pond_count() == 2
 }
 
-const save_before_plans: Str = embed "golden/save_before_plans.json"
-
 test "an older game has an empty plan, which a second tab takes over and Start over discards" {
   set_time_limit(5m)
-  first = open_with(save_before_plans)
+  first = open_with(helpers.save_before_plans)
   wait(500ms)
   expect first.is_visible("Your game is as you left it.") and not is_waiting(first)
   first.click("Plan")
-  expect heading(first) == "Your plan is empty" and clock_and_silver(first)[1] == "184"
+  expect heading(first) == "Your plan is empty" and silver(first) == 184
   use_tool(first, "Palms", 18, 5)
 
   second = open_tab("/")
   expect is_waiting(second)
   for button in ["Plan", "Start over", "Keep playing"] { second.click(button) }
   expect heading(second) == "1 step costs 40 silver"
-  for button in ["Start over", "Throw it away"] { second.click(button) }
+  agree_to_start_over(second)
   for _ in 0..2 {
     expect heading(second) == "" and not is_waiting(second)
     second.click("Plan")
@@ -177,8 +174,7 @@ test "an older game has an empty plan, which a second tab takes over and Start o
 // The storage is full, so that Play here goes on with whatever the tab has kept.
 test "a tab that has slept through another's opening can't change its plan, or build it" {
   set_time_limit(5m)
-  tab = open_game()
-  tab.click("Pause")
+  tab = open_paused()
   tab.set_storage_full(true)
   tab.click("Plan")
   wait(500ms)
@@ -189,7 +185,7 @@ test "a tab that has slept through another's opening can't change its plan, or b
     tab.store(:local, mark_key, "mark {k}", is_heard: false)
     tab.pointer_up()
     tab.click("Play here")
-    expect is_waiting(tab) and clock_and_silver(tab)[1] == "344"
+    expect is_waiting(tab) and silver(tab) == 344
     tab.click("Plan")
     expect heading(tab) == "1 step costs 160 silver"
   }
@@ -200,12 +196,12 @@ test "the keyboard alone can plan, undo and build, and a half-drawn road is neve
   tab = open_game()
   tab.press("p")
   wait(500ms)
-  for key in "tab b up up up enter left left b enter escape".split(' ') { tab.press(key) }
-  expect heading(tab) == "" and not is_waiting(tab) and clock_and_silver(tab)[1] == "344"
+  press_all(tab, "tab b up up up enter left left b enter escape")
+  expect heading(tab) == "" and not is_waiting(tab) and silver(tab) == 344
 
-  for key in "b enter left left enter 4 enter 3 left enter".split(' ') { tab.press(key) }
+  press_all(tab, "b enter left left enter 4 enter 3 left enter")
   expect heading(tab).starts_with("3 steps")
-  for key in "u b u b".split(' ') { tab.press(key) }
+  press_all(tab, "u b u b")
   expect heading(tab) == "2 steps cost 172 silver"
 
   for _ in 0..20 {
@@ -213,5 +209,5 @@ test "the keyboard alone can plan, undo and build, and a half-drawn road is neve
   }
 
   tab.press("enter")
-  expect clock_and_silver(tab)[1] == "172" and tab.is_focused("Plan")
+  expect silver(tab) == 172 and tab.is_focused("Plan")
 }

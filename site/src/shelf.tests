@@ -1,21 +1,15 @@
 import random
 import test_tabs { BrowserTab, css, open_tab, wait }
 import ./playing {
-  build_ice_house, clock_and_silver, hurry_to, is_paused, open_paused, saved_world,
+  agree_to_start_over, build_ice_house, draw_road, hurry_to, open_game, open_paused, point_at,
+  press_all, press_on_map,
 }
-import ./viewing { middle_of, open_game, point_at }
+import ./reading { advice, clock, clock_and_silver, is_paused, saved_world, silver }
+import ./viewing { middle_of }
 
 with test_tabs
 
 fn is_stopped(tab: BrowserTab) -> Bool { tab.is_visible("This game is open in another tab.") }
-
-fn pave_one_stretch(tab: BrowserTab) {
-  tab.click("Road")
-  point_at(tab, middle_of(18, 5))
-  tab.pointer_down()
-  point_at(tab, middle_of(19, 5))
-  tab.pointer_up()
-}
 
 test "a second tab takes the game, and Play here takes it back with what was built there" {
   set_time_limit(12m)
@@ -26,19 +20,19 @@ test "a second tab takes the game, and Play here takes it back with what was bui
 
   second = open_game()
   wait(500ms)
-  pave_one_stretch(second)
-  for key in ["escape", "escape", "f"] { first.press(key) }
+  draw_road(second, 5, 18, 19)
+  press_all(first, "escape escape f")
   wait(3s)
-  expect is_stopped(first) and clock_and_silver(first) == ["Day 1, 16:00", "184"]
-  expect not is_stopped(second) and clock_and_silver(second) == ["Day 1, 16:00", "178"]
+  expect is_stopped(first) and clock_and_silver(first) == ("Day 1, 16:00", 184)
+  expect not is_stopped(second) and clock_and_silver(second) == ("Day 1, 16:00", 178)
   expect saved_world(first).silver == 178
 
   first.click("Play here")
   wait(2s)
   expect not is_stopped(first) and is_paused(first) and is_stopped(second)
-  expect clock_and_silver(first) == ["Day 1, 16:00", "178"]
-  pave_one_stretch(first)
-  expect clock_and_silver(first) == ["Day 1, 16:00", "178"]
+  expect clock_and_silver(first) == ("Day 1, 16:00", 178)
+  draw_road(first, 5, 18, 19)
+  expect clock_and_silver(first) == ("Day 1, 16:00", 178)
 }
 
 test "a tab that has slept through another's opening builds nothing, and saves nothing" {
@@ -52,7 +46,7 @@ test "a tab that has slept through another's opening builds nothing, and saves n
   tab.store(:local, mark_key, "another tab's mark", is_heard: false)
   tab.store(:local, game_key, "another tab's game", is_heard: false)
   if is_running { wait(2s) } else { tab.pointer_up() }
-  expect is_stopped(tab) and clock_and_silver(tab) == ["Day 1, 16:00", "344"]
+  expect is_stopped(tab) and clock_and_silver(tab) == ("Day 1, 16:00", 344)
   expect tab.stored(:local, game_key) == "another tab's game"
 }
 
@@ -62,9 +56,9 @@ test "three tabs that each hurry in turn play one game, whose clock never goes b
   var hour = 16
   for turn in [0, 2, 1, 0, 1] {
     tabs[turn].click("Play here")
-    expect tabs[turn].texts(css(".clock")) == ["Day 1, {hour}:00"]
+    expect clock(tabs[turn]) == "Day 1, {hour}:00"
     tabs[turn].click("Hurry")
-    while tabs[turn].texts(css(".clock")) == ["Day 1, {hour}:00"] { wait(250ms) }
+    while clock(tabs[turn]) == "Day 1, {hour}:00" { wait(250ms) }
     hour += 1
     expect saved_world(tabs[turn]).hour % 24 == hour
     expect tabs.map(is_stopped) == [0, 1, 2].map(k => k != turn)
@@ -97,7 +91,7 @@ test "if nothing could be saved, Play here goes on with what the tab had" {
   open_game().close()
   wait(500ms)
   first.click("Play here")
-  expect clock_and_silver(first) == ["Day 1, 16:00", "184"]
+  expect clock_and_silver(first) == ("Day 1, 16:00", 184)
   expect first.is_visible("This game isn't being saved.")
 }
 
@@ -123,10 +117,10 @@ test "if no tab has saved since this one's save was refused, Play here goes on w
   wait(500ms)
   first.click("Play here")
   wait(2s)
-  expect clock_and_silver(first) == ["Day 1, 17:00", "184"] and is_paused(first)
+  expect clock_and_silver(first) == ("Day 1, 17:00", 184) and is_paused(first)
   expect first.is_visible(not_saved)
   point_at(first, middle_of(12, 11))
-  expect first.texts(css(".advice")) == ["Something stands there already."]
+  expect advice(first) == "Something stands there already."
 }
 
 test "if another tab has saved since, Play here takes up that save, and says what's gone" {
@@ -135,14 +129,14 @@ test "if another tab has saved since, Play here takes up that save, and says wha
   second = open_game()
   wait(500ms)
   second.set_storage_full(false)
-  pave_one_stretch(second)
+  draw_road(second, 5, 18, 19)
   first.click("Play here")
-  expect clock_and_silver(first) == ["Day 1, 17:00", "338"] and is_paused(first)
+  expect clock_and_silver(first) == ("Day 1, 17:00", 338) and is_paused(first)
   expect first.is_visible(other_tabs_game)
   expect not first.is_visible(as_you_left_it) and not first.is_visible(not_saved)
 
   // That stretch is free, and there's room for the ice house again.
-  pave_one_stretch(first)
+  draw_road(first, 5, 18, 19)
   build_ice_house(first)
   expect saved_world(first).silver == 178
 }
@@ -150,16 +144,16 @@ test "if another tab has saved since, Play here takes up that save, and says wha
 test "another tab's save is the newer one even if it's the same game, as after Start over" {
   set_time_limit(5m)
   first = open_tab("/")
-  for button in ["Start over", "Throw it away"] { first.click(button) }
+  agree_to_start_over(first)
   first.set_storage_full(true)
-  press_all(first, "right ".repeat(8) + "enter right enter")
-  expect clock_and_silver(first)[1] == "338"
+  press_on_map(first, "right ".repeat(8) + "enter right enter")
+  expect silver(first) == 338
 
   first.set_storage_full(false)
   second = open_tab("/")
-  for button in ["Start over", "Throw it away"] { second.click(button) }
+  agree_to_start_over(second)
   first.click("Play here")
-  expect clock_and_silver(first)[1] == "344" and first.is_visible(other_tabs_game)
+  expect silver(first) == 344 and first.is_visible(other_tabs_game)
 }
 
 test "if the browser's data is cleared during play, the game goes on and is saved again" {
@@ -180,15 +174,10 @@ data Play { silver: Int = 344, has_plan: Bool = false }
 // `refused_at` is how many saves had succeeded, in any tab, when this one's last was refused.
 data Sitter { tab: BrowserTab, play: Play = Play {}, refused_at: Int? = none }
 
-fn press_all(tab: BrowserTab, keys: Str) {
-  tab.focus(css("canvas"))
-  for key in keys.words() { tab.press(key) }
-}
-
 // With no GPU the clock stands still, and the cursor begins at (0, 0). Each tab has a row to pave.
 fn sit_down(row: Int) -> Sitter {
   tab = open_tab("/")
-  press_all(tab, "right ".repeat(8) + "down ".repeat(row))
+  press_on_map(tab, "right ".repeat(8) + "down ".repeat(row))
   Sitter { tab }
 }
 
@@ -216,14 +205,14 @@ test "however two tabs play and fail to save, play is lost only to a newer save,
           == (saves > 0 and sitter.refused_at is none and not is_overtaken)
       }
       :pave => {
-        press_all(tab, "enter right enter")
+        press_on_map(tab, "enter right enter")
         sitter.play.silver -= 6
       }
       :plan => {
-        press_all(tab, "b enter right enter b")
+        press_on_map(tab, "b enter right enter b")
         sitter.play.has_plan = true
       }
-      :plan_and_undo => press_all(tab, "b enter right enter u left b")
+      :plan_and_undo => press_on_map(tab, "b enter right enter u left b")
     }
 
     if move is :pave | :plan | :plan_and_undo {
@@ -231,7 +220,7 @@ test "however two tabs play and fail to save, play is lost only to a newer save,
       sitter.refused_at = if is_full { saves } else { none }
     }
 
-    expect tab.texts(css(".purse b")) == ["{sitter.play.silver}"]
+    expect silver(tab) == sitter.play.silver
     expect tab.is_visible("waiting") == sitter.play.has_plan
     expect tab.is_visible(not_saved) == (sitter.refused_at is not none)
     expect saves == 0 or saved_world(tab).silver == saved.silver

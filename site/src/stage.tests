@@ -1,9 +1,12 @@
 import test_tabs { BrowserTab, css, wait }
-import ./playing
+import ./playing {
+  drag, open_game, open_paused, open_with, point_at, press_all, press_on_map, touch,
+}
+import ./reading { mark_key, silver }
 import ./rules/opening
 import ./rules/saves
 import ./tools { Tool }
-import ./viewing { brightness, color_at, draw, middle_of, open_game, point_at }
+import ./viewing { brightness, color_at, draw, middle_of }
 
 with test_tabs
 
@@ -16,16 +19,12 @@ fn open_by_keyboard(browser: Str = "tab") -> BrowserTab {
   tab
 }
 
-fn press_all(tab: BrowserTab, keys: Str) {
-  for key in keys.split(' ') { tab.press(key) }
-}
-
 test "an ice house can be built with the keyboard alone" {
   set_time_limit(5m)
   tab = open_by_keyboard()
-  expect tab.texts(css(".purse b")) == ["344"]
+  expect silver(tab) == 344
   press_all(tab, "4 up up up enter")
-  expect tab.texts(css(".purse b")) == ["184"]
+  expect silver(tab) == 184
 }
 
 // The first arrow puts the cursor at (13, 6), in the middle of the view. Each tool is used two rows
@@ -48,26 +47,24 @@ table column_for(tool: Tool) -> Int {
   :clear     => 10
 }
 
-fn outcome(tab: BrowserTab) -> List<Text> {
+fn outcome(tab: BrowserTab) -> (Int, List<Text>) {
   wait(500ms)
-  tab.texts(css(".purse b, .advice, .caravan h2, .toolbar button small"))
+  (silver(tab), tab.texts(css(".advice, .caravan h2, .toolbar button small")))
 }
 
 test "every tool does the same from the keyboard as from the pointer" {
   set_time_limit(12m)
   by_pointer = open_by_keyboard()
-  var outcomes = List<List<Text>>()
+  var outcomes = List<(Int, List<Text>)>()
   for tool in Tool.all {
     by_pointer.click(tool.label)
-    point_at(by_pointer, middle_of(if tool == :road { 13 } else { column_for(tool) }, 4))
-    by_pointer.pointer_down()
-    point_at(by_pointer, middle_of(column_for(tool), 4))
+    from_column = if tool == :road { 13 } else { column_for(tool) }
+    drag(by_pointer, middle_of(from_column, 4), middle_of(column_for(tool), 4))
     by_pointer.pointer_up()
     outcomes.push(outcome(by_pointer))
   }
 
-  expect outcomes.map(it => it.filter(text => text.to_int() is not none)[0])
-    == ["344", "338", "298", "138", "138", "218"]
+  expect outcomes.map(it => it.0) == [344, 338, 298, 138, 138, 218]
   by_pointer.close()
 
   by_keys = open_by_keyboard(browser: "another")
@@ -87,7 +84,7 @@ test "the keys are explained and the cursor is drawn, and Escape drops a road un
   expect brightness(color_at(tab, middle_of(12, 4).mix(middle_of(13, 4), 0.5))) == 255
   press_all(tab, "escape left")
   expect not tab.has_text(css(".advice"), "This road costs")
-  expect tab.texts(css(".purse b")) == ["344"]
+  expect silver(tab) == 344
 }
 
 test "Enter builds or clears only once while it's held, and Shift with an arrow moves the view" {
@@ -99,7 +96,7 @@ test "Enter builds or clears only once while it's held, and Shift with an arrow 
   tab.key_down("enter")
   tab.key_repeat("enter")
   tab.key_up("enter")
-  expect tab.texts(css(".purse b")) == ["424"]
+  expect silver(tab) == 424
   expect tab.is_visible(Tool.clear.advice)
 
   press_all(tab, "+ + +")
@@ -116,17 +113,12 @@ test "a click that slides off a panel doesn't pay for the keyboard's road" {
   tab.pointer_down()
   point_at(tab, middle_of(5, 5))
   tab.pointer_up()
-  expect tab.is_visible("This road costs 6 silver.") and tab.texts(css(".purse b")) == ["344"]
-}
-
-fn touch(tab: BrowserTab, x: F64, y: F64) {
-  tab.finger_down(css("canvas"), x, y)
-  tab.finger_up()
+  expect tab.is_visible("This road costs 6 silver.") and silver(tab) == 344
 }
 
 test "a double tap on Keep playing builds nothing, and a later tap there does" {
   set_time_limit(5m)
-  tab = playing.open_paused()
+  tab = open_paused()
   tab.resize(390, 800)
   wait(500ms)
   for button in ["Ice house", "Start over"] { tab.tap(button) }
@@ -136,11 +128,11 @@ test "a double tap on Keep playing builds nothing, and a later tap there does" {
   tab.tap("Keep playing")
   wait(150ms)
   touch(tab, x, y)
-  expect tab.count(css("dialog")) == 0 and tab.texts(css(".purse b")) == ["344"]
+  expect tab.count(css("dialog")) == 0 and silver(tab) == 344
 
   wait(1s)
   touch(tab, x, y)
-  expect tab.texts(css(".purse b")) == ["184"]
+  expect silver(tab) == 184
 }
 
 // These go when they're pressed. "Plan" stays, and has the map just below it and no tooltip.
@@ -149,7 +141,7 @@ fn bring_up(tab: BrowserTab, button: Str) {
     "Keep playing" => tab.press_in("Start over", "enter")
     "Close" => tab.press("n")
     "Play here" | "Play on" => {
-      tab.store(:local, playing.mark_key, "another tab's mark")
+      tab.store(:local, mark_key, "another tab's mark")
       if button == "Play on" { tab.press_in("Play here", "enter") }
     }
     else => {}
@@ -171,11 +163,11 @@ fn press_at(tab: BrowserTab, target: Str, x: F64, y: F64, by_finger: Bool) {
 
 test "after any button, the map ignores just the presses within half a second and 30 pixels" {
   set_time_limit(12m)
-  tab = playing.open_with(saves.write(opening.new_world()))
+  tab = open_with(saves.write(opening.new_world()))
   wait(500ms)
 
   // The window is filled with ground that's too warm, so a press that's heard is refused aloud.
-  for key in "5 + + + + + +".words() { tab.press_in(css("canvas"), key) }
+  press_on_map(tab, "5 + + + + + +")
   for button in ["Play on", "Play here", "Keep playing", "Close", "Plan"] {
     for k, (delay, right, down) in [
       (0ms, 0.0, 10.0),
@@ -201,7 +193,7 @@ test "after any button, the map ignores just the presses within half a second an
 
 test "a drag that begins as a double tap's second press draws no road, even after a slow first" {
   set_time_limit(5m)
-  tab = playing.open_paused()
+  tab = open_paused()
   bring_up(tab, "Keep playing")
   box = tab.bounding_box("Keep playing")
   tab.finger_down("Keep playing", box.width / 2.0, box.height / 2.0)
@@ -211,5 +203,5 @@ test "a drag that begins as a double tap's second press draws no road, even afte
   wait(1s)
   tab.finger_move(css("canvas"), 700.0, 260.0)
   tab.finger_up()
-  expect tab.texts(css(".purse b")) == ["344"]
+  expect silver(tab) == 344
 }

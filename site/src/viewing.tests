@@ -1,6 +1,6 @@
-// Helpers for tests that look at the page.
+// What a page test sees: where things are in the picture, and the colors that are drawn there.
 import shading { Vec2, vec2 }
-import test_tabs { BrowserTab, TestColor, css, open_blank_tab, wait }
+import test_tabs { BrowserTab, TestColor, css, wait }
 import ./rules/hexes
 import ./rules/ledger { Caravan }
 import ./rules/world { World }
@@ -8,17 +8,7 @@ import ./scene/herd
 import ./scene/layout
 import ./scene/tracks
 
-// In this window, a cell is 40 pixels wide and the map's top edge is 116 pixels down.
-pub fn open_game(browser: Str = "tab") -> BrowserTab {
-  tab = open_blank_tab(browser: browser)
-  tab.add_gpu()
-  tab.resize(1060, 652)
-  tab.set_frame_rate(4)
-  tab.set_gpu_drawing(false)
-  tab.visit("/")
-  tab
-}
-
+// In a window of 1060 by 652, a cell is 40 pixels wide and the map's top edge is 116 pixels down.
 pub fn on_screen(point: Vec2) -> (F64, F64) { (F64(point.x) * 40.0, F64(point.y) * 40.0 + 116.0) }
 
 pub fn pixel(x: Int, y: Int) -> Vec2 { vec2(F32(x), F32(y - 116)) / 40 }
@@ -69,22 +59,4 @@ pub fn longest_on_the_move(world: World) -> Caravan {
 // Where the rules have a caravan's driver, as an hour begins.
 pub fn driver_of(caravan: Caravan, world: World) -> Vec2 {
   herd.place_of(caravan.journey, tracks.waypoints(world.land), 0)
-}
-
-pub fn point_at(tab: BrowserTab, point: Vec2) {
-  (x, y) = on_screen(point)
-  tab.point_at(css("canvas"), x, y)
-}
-
-pub fn tap(tab: BrowserTab, point: Vec2) {
-  point_at(tab, point)
-  tab.pointer_down()
-  tab.pointer_up()
-}
-
-// Presses, and moves in a straight line without letting go. A quick hand gives few moves.
-pub fn drag(tab: BrowserTab, from: Vec2, to: Vec2, moves: Int = 1) {
-  point_at(tab, from)
-  tab.pointer_down()
-  for k in 1..=moves { point_at(tab, from.mix(to, F32(k) / F32(moves))) }
 }

@@ -1,5 +1,5 @@
 import random
-import ./helpers { build, clear, road }
+import ./helpers { at_night, build, clear, road, some_order_under }
 import ./ledger
 import ./melting
 import ./opening
@@ -151,9 +151,7 @@ test "a pond is refused just while the night's ice is on it, and the game always
 }
 
 test "a pond that's dug by mistake at night can be filled in before it freezes" {
-  var world = opening.new_world()
-  for _ in 0..6 { world.pass_hour() }
-  world = world.with_silver(200)
+  var world = at_night().with_silver(200)
   expect silver_after(build(:pond, 3, 3) + clear(3, 3), edit world) == [0, 100]
 }
 
@@ -217,13 +215,7 @@ test "the trade goes on while someone builds and clears under the caravans' feet
 
     if hour % 4 != 0 { continue }
     for caravan in copy world.ledger.caravans {
-      cell = caravan.journey.cell
-      orders: List<Order> = [
-        :pave(caravan.journey.stretch()),
-        :build(Work.all[rng.below(3)], cell),
-        :clear(cell),
-      ]
-      _ = world.obey(orders[rng.below(3)])
+      _ = world.obey(some_order_under(caravan.journey, edit rng))
     }
   }
 

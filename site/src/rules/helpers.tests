@@ -1,7 +1,11 @@
+// Orders, plans and games that many tests begin from.
+import random
 import ./blueprint { Blueprint }
 import ./building { Order }
 import ./hexes { Cell }
+import ./journey { Journey }
 import ./land { Land, Stretch, Work }
+import ./opening
 import ./world { World }
 
 // A road along one row of the map.
@@ -30,3 +34,36 @@ pub fn plan_of(steps: List<List<Order>>, world: World) -> Blueprint {
   for orders in steps { expect plan.add(orders, world) is none }
   plan
 }
+
+// Any order for the ground that a caravan is on, since that's where building changes the most.
+pub fn some_order_under(journey: Journey, edit rng: random.Rng) -> Order {
+  match rng.below(3) {
+    0 => :pave(journey.stretch())
+    1 => :build(Work.all[rng.below(3)], journey.cell)
+    else => :clear(journey.cell)
+  }
+}
+
+// The same, under any of the world's caravans.
+pub fn some_order(world: World, edit rng: random.Rng) -> Order {
+  caravans = world.ledger.caravans
+  some_order_under(caravans[rng.below(caravans.size)].journey, edit rng)
+}
+
+// The game in which an ice house was built at (12, 11) at the opening, and nothing since.
+pub fn with_ice_house(hours_later: Int = 0) -> World {
+  var world = opening.new_world()
+  expect world.obey(:build(:ice_house, hexes.at(12, 11))) is none
+  for _ in 0..hours_later { world.pass_hour() }
+  world
+}
+
+// It's 22:00 on day 1, so there's ice on every pond.
+pub fn at_night() -> World {
+  var world = opening.new_world()
+  for _ in 0..6 { world.pass_hour() }
+  world
+}
+
+// This is `with_ice_house()`, as the game saved it before there were plans.
+pub const save_before_plans: Str = embed "../golden/save_before_plans.json"

@@ -1,8 +1,7 @@
 import random
 import ./building { Order }
-import ./helpers { build, clear, plan_of, road }
+import ./helpers { build, clear, plan_of, road, some_order }
 import ./hexes
-import ./land { Work }
 import ./milestones
 import ./opening
 import ./saves
@@ -59,20 +58,9 @@ test "a plan that's built comes to just what was forecast, and the rewards are e
   expect (world.demand(:city).bought, world.silver) == (9_518_858, 184 + 2063 + 180)
 }
 
-// Its steps fall where caravans are, since that's where building makes them think again.
 fn plan_among_the_caravans(world: World, edit rng: random.Rng) -> Blueprint {
   var plan = Blueprint {}
-  for _ in 0..12 {
-    journey = world.ledger.caravans[rng.below(world.ledger.caravans.size)].journey
-    order: Order = match rng.below(3) {
-      0 => :pave(journey.stretch())
-      1 => :build(Work.all[rng.below(3)], journey.cell)
-      else => :clear(journey.cell)
-    }
-
-    _ = plan.add([order], world)
-  }
-
+  for _ in 0..12 { _ = plan.add([some_order(world, edit rng)], world) }
   plan
 }
 

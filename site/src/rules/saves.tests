@@ -1,19 +1,11 @@
 import random
-import ./building { Order }
-import ./helpers { build, clear, plan_of, road }
+import ./helpers { build, clear, plan_of, road, save_before_plans, some_order, with_ice_house }
 import ./hexes
-import ./land { Work }
 import ./ledger { Accounts }
 import ./opening
 
 fn reopened(world: World) -> World {
   read(write(world))?.world else panic("a real save was refused")
-}
-
-fn with_ice_house() -> World {
-  var world = opening.new_world()
-  expect world.obey(:build(:ice_house, hexes.at(12, 11))) is none
-  world
 }
 
 test "with two breaks, the game comes to just the figures that it would have without them" {
@@ -36,17 +28,6 @@ test "a game with a pond filled in reads back, and goes on with the other three"
   for _ in 0..28 * 24 { world.pass_hour() }
   expect (world.ledger.made, world.ledger.sold, world.ledger.melted, world.silver)
     == (30_720_000, 13_340_713, 15_765_769, 1983)
-}
-
-// An order for wherever a caravan is, since that's where building changes the most.
-fn some_order(world: World, edit rng: random.Rng) -> Order {
-  caravans = world.ledger.caravans
-  journey = caravans[rng.below(caravans.size)].journey
-  match rng.below(3) {
-    0 => :pave(journey.stretch())
-    1 => :build(Work.all[rng.below(3)], journey.cell)
-    else => :clear(journey.cell)
-  }
 }
 
 // A survey is slow, so the game is really broken off only now and then.
@@ -77,8 +58,6 @@ test "a plan comes back with its game, step for step" {
   plan = plan_of([road(5, 17, 20), build(:palms, 18, 5), clear(6, 6), clear(6, 6)], world)
   expect read(write(world, plan)) == Game { world, plan }
 }
-
-const save_before_plans: Str = embed "../golden/save_before_plans.json"
 
 test "a game that was saved before there were plans opens with none" {
   expect read(save_before_plans) == Game { world: with_ice_house(), plan: Blueprint {} }
