@@ -2,8 +2,8 @@
 import shading { vec2 }
 import test_tabs { BrowserTab, css, wait }
 import ./playing {
-  build_ice_house, drag, open_paused, open_planning, open_with, point_at, press_all, press_on_map,
-  tap, touch,
+  build_ice_house, drag, draw_road, open_paused, open_planning, open_with, point_at, press_all,
+  press_on_map, tap, touch, use_tool,
 }
 import ./reading { advice, new_roads, planned_orders, saved_world, silver }
 import ./rules/building { Order }
@@ -138,6 +138,30 @@ test "a road to or from the city's dome, or to Anar's houses, joins the bazaar" 
   tab.pointer_up()
   expect joins(tab, far_end, bazaar)
   expect shown == "This road costs {344 - saved_world(tab).silver} silver."
+}
+
+test "a road from one town's buildings to another's joins the two bazaars" {
+  set_time_limit(5m)
+  tab = open_paused()
+  drag(tab, pixel(698, 145), pixel(938, 300))
+  expect advice(tab) == "This road costs 54 silver."
+  tab.pointer_up()
+  expect silver(tab) == 290 and new_roads(tab).size == 9 and joins(tab, (16, 2), (22, 8))
+}
+
+test "a road stops before a cliff, but goes round it to a dome" {
+  set_time_limit(5m)
+  tab = open_paused()
+  draw_road(tab, 3, 18, 22)
+  expect silver(tab) == 338 and joins(tab, (18, 3), (19, 3))
+  use_tool(tab, "Ice house", 22, 3)
+  expect silver(tab) == 178
+
+  tab.click("Road")
+  drag(tab, middle_of(18, 3), pixel(920, 204))
+  expect advice(tab) == "This road costs 24 silver."
+  tab.pointer_up()
+  expect silver(tab) == 154 and joins(tab, (18, 3), (22, 3))
 }
 
 test "under a still mouse, the ring and the advice keep up with what a tap would act on" {

@@ -60,6 +60,17 @@ test "the game can be paused and hurried" {
   expect clock(tab) == "Day 2, 01:00"
 }
 
+test "F and P each turn their own speed on, or go back to Play" {
+  set_time_limit(5m)
+  tab = open_paused()
+  for (key, speed) in [
+    ("f", "Hurry"), ("f", "Play"), ("f", "Hurry"), ("p", "Pause"), ("p", "Play"),
+  ] {
+    tab.press(key)
+    expect tab.attribute(css(".speeds [aria-pressed=true]"), "aria-label") == speed
+  }
+}
+
 test "P goes on pausing while it's held down" {
   set_time_limit(5m)
   tab = open_game()

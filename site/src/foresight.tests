@@ -78,6 +78,17 @@ test "after each change, the last plan's figures are gone until the new ones are
   expect column(tab, 3) == with_the_road
 }
 
+test "a plan that gives back more than it costs, and earns more too, pays at once" {
+  set_time_limit(5m)
+  tab = open_planning()
+  use_tool(tab, "Clear", 6, 6)
+  draw_road(tab, 4, 7, 19)
+  expect verdict(tab) == ["2 steps cost −8 silver", "It pays at once.", "Nothing is unused."]
+  expect column(tab, 2) == at_the_opening and column(tab, 3).ends_with(" 2,134")
+  tab.click("Build it")
+  expect silver(tab) == 352
+}
+
 test "a plan is forecast without the silver for it, and afresh once time has passed" {
   set_time_limit(5m)
   tab = open_planning()

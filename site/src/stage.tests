@@ -1,8 +1,8 @@
-import test_tabs { BrowserTab, css, wait }
+import test_tabs { BoundingBox, BrowserTab, css, wait }
 import ./playing {
-  drag, open_game, open_paused, open_with, point_at, press_all, press_on_map, touch,
+  drag, open_game, open_paused, open_with, point_at, press_all, press_on_map, tap, touch,
 }
-import ./reading { mark_key, silver }
+import ./reading { game_key, mark_key, saved_world, silver }
 import ./rules/opening
 import ./rules/saves
 import ./tools { Tool }
@@ -204,4 +204,54 @@ test "a drag that begins as a double tap's second press draws no road, even afte
   tab.finger_move(css("canvas"), 700.0, 260.0)
   tab.finger_up()
   expect silver(tab) == 344
+}
+
+test "the right button builds nothing where the left one does" {
+  set_time_limit(5m)
+  tab = open_paused()
+  tab.click("Ice house")
+  point_at(tab, middle_of(12, 11))
+  tab.right_click(css("canvas"))
+  expect silver(tab) == 344 and tab.count(css(".toast")) == 0
+  tap(tab, middle_of(12, 11))
+  expect silver(tab) == 184
+}
+
+// ## Moving the view
+
+fn anars_sign(tab: BrowserTab) -> BoundingBox {
+  wait(500ms)
+  tab.bounding_box(css(".sign.anar"))
+}
+
+test "a pinch zooms and clears nothing, and a tap on the same dome then takes it" {
+  set_time_limit(5m)
+  tab = open_paused()
+  tab.click("Clear")
+  before = anars_sign(tab)
+  tab.finger_down(css("canvas"), 239.0, 298.0)
+  tab.finger_down(css("canvas"), 279.0, 298.0, finger: 2)
+  tab.finger_move(css("canvas"), 199.0, 298.0)
+  tab.finger_move(css("canvas"), 319.0, 298.0, finger: 2)
+  tab.finger_up()
+  tab.finger_up(finger: 2)
+  after = anars_sign(tab)
+  expect after.x > before.x and after.y > before.y
+  expect silver(tab) == 344 and tab.stored(:local, game_key) is none
+
+  touch(tab, 259.0, 298.0)
+  land = saved_world(tab).land
+  expect silver(tab) == 424 and not land.works.has(opening.old_ice_house)
+  expect land.roads == opening.old_land().roads
+}
+
+test "the wheel zooms in on the mouse, and out no further than the whole map" {
+  set_time_limit(5m)
+  tab = open_paused()
+  before = anars_sign(tab)
+  tab.scroll_by(css("canvas"), 0.0, -400.0)
+  zoomed = anars_sign(tab)
+  expect zoomed.x < before.x and zoomed.y > before.y
+  for _ in 0..2 { tab.scroll_by(css("canvas"), 0.0, 2000.0) }
+  expect anars_sign(tab) == before
 }

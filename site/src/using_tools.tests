@@ -1,7 +1,7 @@
 // What each tool does to the land and the silver, and what the toolbar says of it.
 import shading { Vec2, vec2 }
 import test_tabs { BrowserTab, css, wait }
-import ./playing { drag, open_game, open_paused, point_at, tap }
+import ./playing { build_ice_house, drag, open_game, open_paused, point_at, tap, use_tool }
 import ./reading { advice, prices, silver }
 import ./rules/hexes
 import ./scene/layout
@@ -136,4 +136,21 @@ test "the toolbar has the prices, and palms are cheaper over a verge" {
   point_at(tab, middle_of(13, 11))
   expect prices(tab) == ["6", "20", "160", "200"]
   expect tab.is_visible("Open sand, green with meltwater.")
+}
+
+fn dimmed(tab: BrowserTab) -> List<Text> { tab.texts(css(".too-dear span")) }
+
+test "a tool is dimmed while it's too dear where the mouse is, unless the plan is open" {
+  set_time_limit(5m)
+  tab = open_paused()
+  expect dimmed(tab) == []
+  build_ice_house(tab)
+  expect dimmed(tab) == ["Pond"]
+  use_tool(tab, "Ice house", 7, 4)
+  point_at(tab, middle_of(18, 5))
+  expect silver(tab) == 24 and dimmed(tab) == ["Palms", "Ice house", "Pond"]
+  point_at(tab, middle_of(13, 11))
+  expect prices(tab)[1] == "20" and dimmed(tab) == ["Ice house", "Pond"]
+  tab.click("Plan")
+  expect dimmed(tab) == []
 }

@@ -50,3 +50,17 @@ test "the card says what a resting caravan gains, and follows it when it joins a
   expect clock(tab) == "Day 2, 09:00"
   expect tab.texts(css(".caravan h2")) == ["{keeper.ice / 1000} kg for The Distant City"]
 }
+
+test "N shows each caravan in turn, and then the first again" {
+  set_time_limit(5m)
+  tab = open_paused()
+  var cards = List<List<Text>>()
+  for _ in 0..12 {
+    tab.press("n")
+    cards.push(tab.texts(css(".caravan h2, .doing")))
+  }
+
+  expect cards[0] == ["56 kg for The Distant City", "Walking by day, in the open."]
+  expect cards[7] == ["292 kg for Anar", "Resting in the shade until 17:00."]
+  expect cards[11] == cards[0]
+}

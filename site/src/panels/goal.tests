@@ -1,7 +1,9 @@
 import shading { vec2 }
-import test_tabs { TestColor, css, wait }
-import ../playing { open_game }
+import test_tabs { TestColor, becomes_true, css, wait }
+import ../playing { open_game, open_with }
+import ../reading { clock, clock_and_silver, silver }
 import ../rules/opening
+import ../rules/saves
 import ../viewing { color_at, draw, middle_of }
 
 with test_tabs
@@ -33,4 +35,23 @@ test "the city announces its first milestone, and puts up its stalls" {
   tab.click("Pause")
   draw(tab)
   expect awning.any(point => is_striped(color_at(tab, point)))
+}
+
+test "after the last milestone, the goal only counts the city's ice" {
+  set_time_limit(5m)
+  var world = opening.new_world()
+  for _ in 0..165 * 24 - 8 { world.pass_hour() }
+  tab = open_with(saves.write(world))
+  expect clock_and_silver(tab) == ("Day 166, 08:00", 11_644)
+  expect tab.texts(css(".goal h2, .goal p"))
+    == ["The feast of ice", "The city has had 39,825 kg of 40,000 kg."]
+
+  tab.click("Play")
+  expect becomes_true(2s, () => clock(tab) == "Day 166, 09:00")
+  expect silver(tab) == 12_210
+  expect tab.is_visible(
+    "The city raises two towers in the ice makers' honor. It sends you 500 silver."
+  )
+  expect tab.texts(css(".goal h2, .goal p"))
+    == ["The city is never without ice", "It has had 40,164 kg."]
 }
