@@ -17,7 +17,7 @@ fn at_dawn() -> World {
   var world = World(opening.old_land(), 500)
   _ = world.obey(:build(:ice_house, hexes.at(7, 4)))
   while world.hour % 24 != 6
-      or not world.ledger.caravans.any(it => it.journey.choice.plan.company is not none) {
+      or not world.ledger.caravans.any(it => it.journey.choice.itinerary.company is not none) {
     world.pass_hour()
   }
 

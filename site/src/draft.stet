@@ -13,41 +13,41 @@ pub fn Draft.reach(edit self, goal: Cell) { @draw_on(goal, cell => hexes.distanc
 
 // The same, but by the shortest way round whatever can't be crossed.
 fn Draft.go_round_to(edit self, goal: Cell) {
-  steps = steps_to(goal)
-  @draw_on(goal, cell => steps[cell])
+  distances = distances_to(goal)
+  @draw_on(goal, cell => distances[cell])
 }
 
-fn Draft.draw_on(edit self, goal: Cell, steps_left: fn(Cell) -> Int) {
-  while next_toward(@cells[@cells.size - 1], goal, steps_left) is some(next) {
-    // Joining the earliest cell that's within a step takes out loops and needless corners.
+fn Draft.draw_on(edit self, goal: Cell, distance_left: fn(Cell) -> Int) {
+  while next_toward(@cells[@cells.size - 1], goal, distance_left) is some(next) {
+    // Joining the earliest cell that's next to it takes out loops and needless corners.
     joint = @cells.find_where(cell => hexes.distance(cell, next) <= 1) else panic("it's a neighbor")
     @cells.truncate(joint + 1)
     if @cells[joint] != next { @cells.push(next) }
   }
 }
 
-fn next_toward(from: Cell, goal: Cell, steps_left: fn(Cell) -> Int) -> Cell? {
+fn next_toward(from: Cell, goal: Cell, distance_left: fn(Cell) -> Int) -> Cell? {
   hexes.neighbors(from)
     .filter(cell => terrain.is_passable(cell))
-    .filter(cell => steps_left(cell) < steps_left(from))
+    .filter(cell => distance_left(cell) < distance_left(from))
     .min_by(cell => (layout.center(cell) - layout.center(goal)).length())
 }
 
 // The fewest stretches of road from each cell to `goal`, or `hexes.count` if there's no way.
-fn steps_to(goal: Cell) -> List<Int> {
-  var steps: List<Int> = List.filled(hexes.count, hexes.count), waiting = Deque<Cell>()
-  steps[goal] = 0
+fn distances_to(goal: Cell) -> List<Int> {
+  var distances: List<Int> = List.filled(hexes.count, hexes.count), waiting = Deque<Cell>()
+  distances[goal] = 0
   waiting.push_back(goal)
   while waiting.pop_front() is some(cell) {
     for next in hexes.neighbors(cell) {
-      if terrain.is_passable(next) and steps[next] == hexes.count {
-        steps[next] = steps[cell] + 1
+      if terrain.is_passable(next) and distances[next] == hexes.count {
+        distances[next] = distances[cell] + 1
         waiting.push_back(next)
       }
     }
   }
 
-  steps
+  distances
 }
 
 // What's already paved is left out, and so isn't paid for twice.

@@ -60,7 +60,7 @@ pub fn doing(journey: Journey, now: Hour) -> Text {
     }
   }
 
-  if journey.choice.plan.company is some(company) {
+  if journey.choice.itinerary.company is some(company) {
     return "Waiting {place} to combine with {weight(company.ice)}, due at {when(now + company.hours, now)}."
   }
 

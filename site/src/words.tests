@@ -1,4 +1,4 @@
-import ./rules/forecast { Company }
+import ./rules/itineraries { Company }
 import ./rules/hexes
 import ./rules/journey
 import ./rules/land { Land }

@@ -28,7 +28,7 @@ pub fn neighbors(cell: Cell) -> List<Cell> {
   ].filter_map(neighbor => neighbor)
 }
 
-// The fewest steps from one cell to another, if nothing were in the way.
+// The fewest stretches from one cell to another, if nothing were in the way.
 pub fn distance(from: Cell, to: Cell) -> Int {
   down = (row_of(to) - row_of(from)).abs()
   half_cells_across = (half_columns(to) - half_columns(from)).abs()

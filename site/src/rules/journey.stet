@@ -1,6 +1,6 @@
 // One caravan's way to market. Whenever it's standing in a cell, it decides afresh what to do.
 import json { Json }
-import ./forecast { Choice, Company, Plan }
+import ./itineraries { Choice, Company, Itinerary }
 import ./hexes { Cell }
 import ./land { Stretch }
 import ./markets { Market }
@@ -18,20 +18,20 @@ pub type Journey {
   pub readonly choice: Choice,
   pub readonly hours_done: Size = 0,
 }
-  claim routes.is_journey(@choice.plan.legs, @decided_at, @market)
+  claim routes.is_journey(@choice.itinerary.legs, @decided_at, @market)
 
   // This doesn't call `has_arrived`, since a save couldn't then be tested against it.
-  claim @hours_done < @choice.plan.legs.size
-    or (@hours_done == @choice.plan.legs.size and @cell == @market.cell)
+  claim @hours_done < @choice.itinerary.legs.size
+    or (@hours_done == @choice.itinerary.legs.size and @cell == @market.cell)
 
 pub Journey is Json
 
 // The hour that it has got to.
 pub spec fn Journey.now(self) -> Int { @decided_at + @hours_done }
 
-// It hasn't set off yet, or else its last hour was a rest or the end of a step.
+// It hasn't set off yet, or else its last hour was a rest or the end of a walk.
 pub spec fn Journey.is_standing(self) -> Bool {
-  @hours_done == 0 or @choice.plan.legs[@hours_done - 1].stage is :resting | :reaching
+  @hours_done == 0 or @choice.itinerary.legs[@hours_done - 1].stage is :resting | :reaching
 }
 
 // Whether this journey begins just where and when another has got to, and is for the same market.
@@ -44,39 +44,39 @@ pub spec fn Journey.takes_over_from(self, earlier: Journey) -> Bool {
 
 // `coming` has the caravans that this one could combine with, if it waited for them.
 pub fn decide(guide: Guide, start: Start, ice: Grams, coming: [Company]) -> Journey {
-  spec at_once = Plan { legs: guide.route(start, 0) }
+  spec at_once = Itinerary { legs: guide.route(start, 0) }
   claim result.cell == start.cell and result.market == start.market and result.hours_done == 0
   claim result.decided_at == start.hour and result.decided_for == ice
-  claim routes.begins_under(result.choice.plan.legs, guide.resting_cover(start.cell))
-  claim if result.choice.plan.begins_with_rest() {
-    result.choice.plan.forecast(ice) > at_once.forecast(ice)
+  claim routes.begins_under(result.choice.itinerary.legs, guide.resting_cover(start.cell))
+  claim if result.choice.itinerary.begins_with_rest() {
+    result.choice.itinerary.expected_ice(ice) > at_once.expected_ice(ice)
   }
 
-  claim result.choice.arriving == result.choice.plan.forecast(ice)
-  claim result.choice.if_leaving == at_once.forecast(ice)
+  claim result.choice.arriving == result.choice.itinerary.expected_ice(ice)
+  claim result.choice.if_leaving == at_once.expected_ice(ice)
 
   // It waits for company only in an ice house, only for company that it was told of, and for long
   // enough to meet it.
-  claim if result.choice.plan.company is some(company) {
+  claim if result.choice.itinerary.company is some(company) {
     guide.is_ice_house(start.cell)
       and coming.has(company)
       and (result.has_arrived()
-        or routes.stays_for(result.choice.plan.legs, company.hours, start.cell))
+        or routes.stays_for(result.choice.itinerary.legs, company.hours, start.cell))
   }
 
   // However a caravan waits, it never expects to deliver less for it.
-  claim result.choice.plan.forecast(ice) >= at_once.forecast(ice)
+  claim result.choice.itinerary.expected_ice(ice) >= at_once.expected_ice(ice)
 
   // Nor does it pass up a wait that would pay, whether for cooler hours or for company.
-  claim result.choice.arriving >= Plan { legs: guide.best_route(start) }.forecast(ice)
+  claim result.choice.arriving >= Itinerary { legs: guide.best_route(start) }.expected_ice(ice)
   claim if guide.is_ice_house(start.cell) {
     every company in coming {
-      result.choice.arriving >= meeting(guide, start, company).forecast(ice)
+      result.choice.arriving >= meeting(guide, start, company).expected_ice(ice)
     }
   }
 
   waits = ways_to_wait(guide, start, coming)
-  choice = forecast.choose(ice, Plan { legs: guide.route(start, 0) }, waits)
+  choice = itineraries.choose(ice, Itinerary { legs: guide.route(start, 0) }, waits)
   Journey {
     market: start.market,
     cell: start.cell,
@@ -87,47 +87,51 @@ pub fn decide(guide: Guide, start: Start, ice: Grams, coming: [Company]) -> Jour
 }
 
 // A caravan may wait for cooler hours anywhere, but for company only in an ice house.
-fn ways_to_wait(guide: Guide, start: Start, coming: [Company]) -> List<Plan> {
-  claim every plan in result { routes.is_journey(plan.legs, start.hour, start.market) }
-  claim every plan in result {
-    routes.begins_under(plan.legs, guide.resting_cover(start.cell))
+fn ways_to_wait(guide: Guide, start: Start, coming: [Company]) -> List<Itinerary> {
+  claim every itinerary in result { routes.is_journey(itinerary.legs, start.hour, start.market) }
+  claim every itinerary in result {
+    routes.begins_under(itinerary.legs, guide.resting_cover(start.cell))
   }
 
-  claim every plan in result { plan.legs.is_empty() == (start.cell == start.market.cell) }
-  claim every plan in result {
-    if plan.company is some(company) {
+  claim every itinerary in result {
+    itinerary.legs.is_empty() == (start.cell == start.market.cell)
+  }
+
+  claim every itinerary in result {
+    if itinerary.company is some(company) {
       guide.is_ice_house(start.cell)
         and coming.has(company)
-        and (plan.legs.is_empty() or routes.stays_for(plan.legs, company.hours, start.cell))
+        and (itinerary.legs.is_empty()
+          or routes.stays_for(itinerary.legs, company.hours, start.cell))
     }
   }
 
-  claim guide.best_rest(start) == 0 or result.has(Plan { legs: guide.best_route(start) })
+  claim guide.best_rest(start) == 0 or result.has(Itinerary { legs: guide.best_route(start) })
   claim if guide.is_ice_house(start.cell) {
     every company in coming { result.has(meeting(guide, start, company)) }
   }
 
-  var plans = List<Plan>()
-  if guide.best_rest(start) > 0 { plans.push(Plan { legs: guide.best_route(start) }) }
-  if not guide.is_ice_house(start.cell) { return plans }
+  var found = List<Itinerary>()
+  if guide.best_rest(start) > 0 { found.push(Itinerary { legs: guide.best_route(start) }) }
+  if not guide.is_ice_house(start.cell) { return found }
 
-  for company in coming { plans.push(meeting(guide, start, company)) }
-  plans
+  for company in coming { found.push(meeting(guide, start, company)) }
+  found
 }
 
-// The plan to wait until the company has come, and then for the best hour to leave with it.
-fn meeting(guide: Guide, start: Start, company: Company) -> Plan {
+// The itinerary to wait until the company has come, and then for the best hour to leave with it.
+fn meeting(guide: Guide, start: Start, company: Company) -> Itinerary {
   claim result.company == company
   claim start.cell == start.market.cell or routes.stays_for(result.legs, company.hours, start.cell)
 
   rest_together = guide.best_rest(Start { ..start, hour: start.hour + company.hours })
-  Plan { legs: guide.route(start, company.hours + rest_together), company }
+  Itinerary { legs: guide.route(start, company.hours + rest_together), company }
 }
 
-pub fn Journey.legs_ahead(self) -> [Leg] { @choice.plan.legs[@hours_done..] }
+pub fn Journey.legs_ahead(self) -> [Leg] { @choice.itinerary.legs[@hours_done..] }
 
 // The hour that it's in the middle of.
-pub fn Journey.leg(self) -> Leg { @choice.plan.legs[@hours_done] }
+pub fn Journey.leg(self) -> Leg { @choice.itinerary.legs[@hours_done] }
 
 // The ground that it's on in this hour.
 pub fn Journey.stretch(self) -> Stretch { Stretch.between(@cell, @leg().cell) }
@@ -137,7 +141,7 @@ pub fn Journey.is_resting(self) -> Bool { @legs_ahead().first()?.stage == :resti
 pub fn Journey.is_in_ice_house(self) -> Bool { @is_resting() and @leg().cover == :vault }
 
 pub fn Journey.is_between_cells(self) -> Bool {
-  @hours_done > 0 and @choice.plan.legs[@hours_done - 1].stage == :walking
+  @hours_done > 0 and @choice.itinerary.legs[@hours_done - 1].stage == :walking
 }
 
 pub fn Journey.has_arrived(self) -> Bool { @cell == @market.cell }
@@ -147,7 +151,7 @@ pub fn Journey.pass_hour(edit self) {
   @hours_done += 1
 }
 
-// Whether, after some more hours, it will just have rested in a cell or finished a step into it.
+// Whether, after some more hours, it will just have rested in a cell or finished a walk into it.
 pub spec fn Journey.will_stand_in(self, hours: Int, cell: Cell) -> Bool {
   1 <= hours <= @legs_ahead().size
     and @legs_ahead()[hours - 1].cell == cell
@@ -173,7 +177,7 @@ spec fn Journey.reaches_in(self, hours: Int, cell: Cell) -> Bool {
 pub spec fn Journey.will_bring(self, company: Company, cell: Cell, ice: Grams) -> Bool {
   @reaches_in(company.hours, cell)
     and (every hours in 1..company.hours { not @reaches_in(hours, cell) })
-    and company.ice == melting.after_hours(ice, forecast.heats(@legs_ahead()[..company.hours]))
+    and company.ice == melting.after_hours(ice, itineraries.heats(@legs_ahead()[..company.hours]))
 }
 
 // When this journey will bring a load of `ice` to a cell, if it ever does.
@@ -184,5 +188,5 @@ pub fn Journey.coming_to(self, cell: Cell, ice: Grams) -> Company? {
   }
 
   hours = 1 + try @legs_ahead().find_where(leg => leg.cell == cell and leg.stage == :reaching)
-  Company { hours, ice: melting.after_hours(ice, forecast.heats(@legs_ahead()[..hours])) }
+  Company { hours, ice: melting.after_hours(ice, itineraries.heats(@legs_ahead()[..hours])) }
 }

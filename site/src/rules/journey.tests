@@ -24,10 +24,10 @@ test "a small load gives up most of a night for a large one, but a large one won
 test "nobody waits for company that's weeks away, or anywhere but in an ice house" {
   (late, soon) = (Company { hours: 2000, ice: 900_000 }, Company { hours: 1, ice: 900_000 })
   expect not decide(road_with(:ice_house), at_dusk, 100 * kilogram, [late]).is_resting()
-  expect decide(road_with(:palms), at_dusk, 100 * kilogram, [soon]).choice.plan.company is none
+  expect decide(road_with(:palms), at_dusk, 100 * kilogram, [soon]).choice.itinerary.company is none
 }
 
-test "a step along a road takes two hours, as the caravan tells those who wait for it" {
+test "a walk along a road takes two hours, as the caravan tells those who wait for it" {
   var journey = decide(road_with(:ice_house), Start { ..at_dusk, hour: 23 }, 100 * kilogram, [])
   next = hexes.at(7, 8)
   left = melting.after_hours(100 * kilogram, [10, 8])
@@ -46,10 +46,10 @@ test "a caravan waits for company that's due at noon, and the two then wait for 
   country.works[hexes.at(18, 8)] = :ice_house
   (guide, at_dawn) = (Guide(country), Start { market: :city, cell: hexes.at(18, 8), hour: 6 })
   company = Company { hours: 6, ice: 100 * kilogram }
-  plan = decide(guide, at_dawn, 300 * kilogram, [company]).choice.plan
-  expect plan.company == company
+  itinerary = decide(guide, at_dawn, 300 * kilogram, [company]).choice.itinerary
+  expect itinerary.company == company
 
-  rest = plan.legs.find_where(leg => leg.stage != :resting) else panic("it never leaves")
+  rest = itinerary.legs.find_where(leg => leg.stage != :resting) else panic("it never leaves")
   expect weather.is_dark(6 + rest)
-  expect plan.legs[6..] == guide.best_route(Start { ..at_dawn, hour: 12 })
+  expect itinerary.legs[6..] == guide.best_route(Start { ..at_dawn, hour: 12 })
 }

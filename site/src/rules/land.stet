@@ -45,22 +45,22 @@ pub fn Land.walking_cover(self, cell: Cell) -> Cover {
 
 // A walk to a neighboring cell. Its first hours are spent getting out of one, and the rest in the
 // other.
-pub data Step { to: Cell, hours_out: Pace, hours_in: Pace, cover_out: Cover, cover_in: Cover }
+pub data Walk { to: Cell, hours_out: Pace, hours_in: Pace, cover_out: Cover, cover_in: Cover }
 
-pub fn Step.hours(self) -> Int { @hours_out + @hours_in }
+pub fn Walk.hours(self) -> Int { @hours_out + @hours_in }
 
-pub fn Step.cover_after(self, hours: Int) -> Cover {
+pub fn Walk.cover_after(self, hours: Int) -> Cover {
   if hours < @hours_out { @cover_out } else { @cover_in }
 }
 
-// Every step that a caravan could take from a cell. It can cross open country, but a road is
+// Every walk that a caravan could take from a cell. It can cross open country, but a road is
 // quicker.
-pub fn Land.steps_from(self, from: Cell) -> List<Step> {
-  hexes.neighbors(from).filter_map(to => @step(from, to))
+pub fn Land.walks_from(self, from: Cell) -> List<Walk> {
+  hexes.neighbors(from).filter_map(to => @walk(from, to))
 }
 
-fn Land.step(self, from: Cell, to: Cell) -> Step? {
+fn Land.walk(self, from: Cell, to: Cell) -> Walk? {
   (pace_out, pace_in) = (try terrain.at(from).pace, try terrain.at(to).pace)
   (hours_out, hours_in) = if @has_road(from, to) { (1, 1) } else { (pace_out, pace_in) }
-  Step { to, hours_out, hours_in, cover_out: @walking_cover(from), cover_in: @walking_cover(to) }
+  Walk { to, hours_out, hours_in, cover_out: @walking_cover(from), cover_in: @walking_cover(to) }
 }

@@ -1,26 +1,26 @@
 const shore = hexes.at(6, 7)
 const salt = hexes.at(7, 7)
 
-test "a road halves the hours of a step, in both directions" {
+test "a road halves the hours of a walk, in both directions" {
   var land = Land {}
-  expect land.step(shore, salt)?.hours() == 4
+  expect land.walk(shore, salt)?.hours() == 4
   land.roads.add(Stretch.between(salt, shore))
-  expect land.step(shore, salt)?.hours() == 2 and land.step(salt, shore)?.hours() == 2
+  expect land.walk(shore, salt)?.hours() == 2 and land.walk(salt, shore)?.hours() == 2
 }
 
-test "a step takes six hours over dunes, and two if they're paved" {
+test "a walk takes six hours over dunes, and two if they're paved" {
   var land = Land {}
   (from, to) = (hexes.at(3, 14), hexes.at(4, 14))
-  expect land.step(from, to)?.hours() == 6
+  expect land.walk(from, to)?.hours() == 6
   land.roads.add(Stretch.between(from, to))
-  expect land.step(from, to)?.hours() == 2
+  expect land.walk(from, to)?.hours() == 2
 }
 
-test "a step is under the cover of one cell, and then of the other" {
+test "a walk is under the cover of one cell, and then of the other" {
   var land = Land {}
   land.works[shore] = :palms
-  step = land.step(shore, salt) else panic("there's no step")
-  expect [0, 1, 2, 3].map(hour => step.cover_after(hour)) == [:shade, :shade, :glare, :glare]
+  walk = land.walk(shore, salt) else panic("there's no walk")
+  expect [0, 1, 2, 3].map(hour => walk.cover_after(hour)) == [:shade, :shade, :glare, :glare]
 }
 
 test "only a load that's set down gets the cold of an ice house" {
@@ -29,7 +29,7 @@ test "only a load that's set down gets the cold of an ice house" {
   expect land.resting_cover(shore) == :vault and land.walking_cover(shore) == :shade
 }
 
-test "no step leads into the mountains or out of them" {
-  expect Land {}.steps_from(hexes.at(0, 7)).is_empty()
-  expect Land {}.steps_from(hexes.at(1, 7)).all(step => terrain.at(step.to) == :hollow)
+test "no walk leads into the mountains or out of them" {
+  expect Land {}.walks_from(hexes.at(0, 7)).is_empty()
+  expect Land {}.walks_from(hexes.at(1, 7)).all(walk => terrain.at(walk.to) == :hollow)
 }

@@ -1,7 +1,7 @@
 // All the ice in the world. Other modules can change it only through these methods, so its rule
 // holds whatever they do.
 import json { Json }
-import ./forecast { Company }
+import ./itineraries { Company }
 import ./hexes { Cell }
 import ./journey { Journey }
 import ./melting { Grams, kilogram }
@@ -59,7 +59,7 @@ pub Ledger is Json
 
 fn ice_of(caravan: Caravan) -> Int { caravan.ice }
 
-// All the ice is where it was, and bound for the same markets. Only plans may differ.
+// All the ice is where it was, and bound for the same markets. Only itineraries may differ.
 pub spec fn has_same_ice(a: Ledger, b: Ledger) -> Bool {
   (a.made, a.sold, a.melted) == (b.made, b.sold, b.melted)
     and a.sheets == b.sheets
@@ -84,7 +84,7 @@ pub fn Ledger.freeze(edit self, pond: Cell, ice: Grams) {
 // Loads all of a pond's ice onto a new caravan.
 pub fn Ledger.load(edit self, take journey: Journey) {
   proved require journey.hours_done == 0 and journey.decided_for == @sheets[journey.cell]
-  proved require journey.choice.plan.company is none
+  proved require journey.choice.itinerary.company is none
   claim (@made, @sold, @melted) == old (@made, @sold, @melted)
   claim @caravans.last()?.ice == (old @sheets)[journey.cell] and @sheets[journey.cell] == 0
 
@@ -93,7 +93,7 @@ pub fn Ledger.load(edit self, take journey: Journey) {
   @next_id += 1
 }
 
-// Takes a caravan through one hour of its plan, and returns what melted.
+// Takes a caravan through one hour of its itinerary, and returns what melted.
 pub fn Ledger.pass_hour(edit self, index: Size) -> Grams {
   claim (@made, @sold) == old (@made, @sold) and @melted == old @melted + result
   claim @caravans[index].ice == old @caravans[index].ice - result
@@ -108,7 +108,7 @@ pub fn Ledger.pass_hour(edit self, index: Size) -> Grams {
   drips
 }
 
-// Whether a real caravan, which this one may combine with, plans to bring it just this company.
+// Whether a real caravan, which this one may combine with, is due to bring it just this company.
 pub spec fn Ledger.is_on_its_way(self, company: Company, host: Caravan) -> Bool {
   any other in @caravans {
     suit_each_other(host, other)
@@ -118,7 +118,7 @@ pub spec fn Ledger.is_on_its_way(self, company: Company, host: Caravan) -> Bool 
 }
 
 // A third load is in the way at some hour only if it will then be standing where one of the two is.
-// It doesn't count if either is partway through a step toward that cell.
+// It doesn't count if either is partway through a walk toward that cell.
 spec fn is_in_the_way(third: Caravan, host: Caravan, guest: Caravan, hour: Int) -> Bool {
   third.id != host.id and third.id != guest.id and any cell: Cell {
     third.journey.will_stand_in(hour, cell)
@@ -127,9 +127,9 @@ spec fn is_in_the_way(third: Caravan, host: Caravan, guest: Caravan, hour: Int) 
   }
 }
 
-// Whether a third caravan plans to stand with one of these two, and so join it, in the `hours` that
-// the host would wait for the guest. Then they'd meet with other loads than they have now, or have
-// no room for each other.
+// Whether a third caravan is due to stand with one of these two, and so join it, in the `hours`
+// that the host would wait for the guest. Then they'd meet with other loads than they have now, or
+// have no room for each other.
 pub fn is_forestalled(caravans: [Caravan], host: Caravan, guest: Caravan, hours: Size) -> Bool {
   claim result == any third in caravans {
     any hour in 1..=hours { is_in_the_way(third, host, guest, hour) }
@@ -147,13 +147,13 @@ pub fn is_forestalled(caravans: [Caravan], host: Caravan, guest: Caravan, hours:
   false
 }
 
-// Gives a standing caravan a new plan, which has to have been made for its own load, where it is
-// and when. So a caravan never jumps, changes its market, or rests on another's forecast.
+// Gives a standing caravan a new itinerary, which has to have been made for its own load, where it
+// is and when. So a caravan never jumps, changes its market, or rests on what another expects.
 pub fn Ledger.steer(edit self, index: Size, take journey: Journey) {
   require index < @caravans.size
   proved require journey.takes_over_from(@caravans[index].journey)
   proved require journey.decided_for == @caravans[index].ice
-  proved require if journey.choice.plan.company is some(company) {
+  proved require if journey.choice.itinerary.company is some(company) {
     @is_on_its_way(company, @caravans[index])
   }
 

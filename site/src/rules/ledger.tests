@@ -4,7 +4,7 @@ import ./routes { Guide, Start }
 
 const gate = hexes.at(21, 8)
 
-// Two loads stand at an ice house, one step from the city.
+// Two loads stand at an ice house, one walk from the city.
 fn two_loads(hour: Int) -> Ledger {
   var land = Land {}, ledger = Ledger()
   pave_row(edit land, 8, 21, 22)

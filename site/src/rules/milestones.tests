@@ -12,6 +12,6 @@ test "the city rewards each milestone once, and only for its own ice" {
   while world.demand(:city).bought < 6000 * kilogram { events.append(world.pass_hour()) }
 
   expect events.filter(it => it is :reached(_)) == [:reached(:sherbet), :reached(:gardens)]
-  takings = events.sum(event => if event is :sold(_, _, paid) { Int(paid) } else { 0 })
-  expect world.silver == silver + takings + 60 + 120
+  from_sales = events.sum(event => if event is :sold(_, _, paid) { Int(paid) } else { 0 })
+  expect world.silver == silver + from_sales + 60 + 120
 }

@@ -4,17 +4,17 @@
 // order of the hours. So the way with the least heat is best for every load, and one guide serves
 // all the caravans. It weighs resting against walking, as it does one road against another.
 import ./hexes { Cell }
-import ./land { Land, Step }
+import ./land { Land, Walk }
 import ./markets { Market }
 import ./melting { Heat }
 import ./weather { Cover, Hour, hours_in_week }
 
-// No step takes longer than this, which is the time from one dune to the next.
-const longest_step = 6
+// No walk takes longer than this, which is the time from one dune to the next.
+const longest_walk = 6
 const out_of_reach = 1_000_000
 
 // `least_heat` has a list for each market, which is indexed by `slot`.
-pub type Guide { steps: List<List<Step>>, covers: List<Cover>, least_heat: List<List<Int>> }
+pub type Guide { walks: List<List<Walk>>, covers: List<Cover>, least_heat: List<List<Int>> }
 
 fn slot(cell: Cell, hour: Hour) -> Int { hour % hours_in_week * hexes.count + cell }
 
@@ -23,7 +23,7 @@ pub fn Guide.new(land: Land) -> Guide {
   claim every cell: Cell { result.resting_cover(cell) == land.resting_cover(cell) }
 
   var guide = Guide {
-    steps: List.filled_by(hexes.count, cell => land.steps_from(cell)),
+    walks: List.filled_by(hexes.count, cell => land.walks_from(cell)),
     covers: List.filled_by(hexes.count, cell => land.resting_cover(cell)),
     least_heat: [],
   }
@@ -39,7 +39,7 @@ fn Guide.survey(self, goal: Cell) -> List<Int> {
   for hour in 0..hours_in_week { least[slot(goal, hour)] = 0 }
 
   var hour = 0, hours_surveyed = 0, quiet_hours = 0
-  while hours_surveyed < hours_in_week or quiet_hours < longest_step {
+  while hours_surveyed < hours_in_week or quiet_hours < longest_walk {
     hour = (hour - 1).floor_mod(hours_in_week)
     hours_surveyed += 1
     quiet_hours = if @improve(edit least, hour) { 0 } else { quiet_hours + 1 }
@@ -53,7 +53,7 @@ fn Guide.improve(self, edit least: List<Int>, hour: Hour) -> Bool {
   var has_improved = false
   for cell in 0..hexes.count {
     var best = @heat_by_resting(least, cell, hour)
-    for step in @steps[cell] { best = min(best, heat_by_walking(least, step, hour)) }
+    for walk in @walks[cell] { best = min(best, heat_by_walking(least, walk, hour)) }
     if best < least[slot(cell, hour)] {
       least[slot(cell, hour)] = best
       has_improved = true
@@ -67,11 +67,11 @@ fn Guide.heat_by_resting(self, least: [Int], cell: Cell, hour: Hour) -> Int {
   heat_between(@covers[cell], hour, hour + 1) + least[slot(cell, hour + 1)]
 }
 
-fn heat_by_walking(least: [Int], step: Step, hour: Hour) -> Int {
-  (halfway, end) = (hour + step.hours_out, hour + step.hours())
-  heat_between(step.cover_out, hour, halfway)
-    + heat_between(step.cover_in, halfway, end)
-    + least[slot(step.to, end)]
+fn heat_by_walking(least: [Int], walk: Walk, hour: Hour) -> Int {
+  (halfway, end) = (hour + walk.hours_out, hour + walk.hours())
+  heat_between(walk.cover_out, hour, halfway)
+    + heat_between(walk.cover_in, halfway, end)
+    + least[slot(walk.to, end)]
 }
 
 // The survey adds up millions of spans of heat, so it keeps running totals for each cover.
@@ -79,7 +79,7 @@ const heat_so_far: List<List<Int>> = Cover.all.map(running_totals)
 
 fn running_totals(cover: Cover) -> List<Int> {
   var totals: List<Int> = [0]
-  for hour in 0..hours_in_week + longest_step {
+  for hour in 0..hours_in_week + longest_walk {
     totals.push(totals[hour] + weather.heat(cover, hour))
   }
 
@@ -100,10 +100,10 @@ pub fn Guide.resting_cover(self, cell: Cell) -> Cover { @covers[cell] }
 
 pub fn Guide.is_ice_house(self, cell: Cell) -> Bool { @covers[cell] == :vault }
 
-// The best step for a caravan that sets off at once.
-pub fn Guide.best_step(self, start: Start) -> Step {
+// The best walk for a caravan that sets off at once.
+pub fn Guide.best_walk(self, start: Start) -> Walk {
   least = @least_heat[Int(start.market)]
-  @steps[start.cell].min_by(step => heat_by_walking(least, step, start.hour % hours_in_week))
+  @walks[start.cell].min_by(walk => heat_by_walking(least, walk, start.hour % hours_in_week))
     else panic("a caravan is walled in")
 }
 
@@ -117,7 +117,7 @@ pub fn Guide.best_rest(self, start: Start) -> Size {
 fn Guide.is_cooler_to_rest(self, start: Start) -> Bool {
   if start.cell == start.market.cell { return false }
   (least, hour) = (@least_heat[Int(start.market)], start.hour % hours_in_week)
-  @heat_by_resting(least, start.cell, hour) < heat_by_walking(least, @best_step(start), hour)
+  @heat_by_resting(least, start.cell, hour) < heat_by_walking(least, @best_walk(start), hour)
 }
 
 // One hour of a journey. `cell` is where it's resting or the one that it's walking to, and it's
@@ -133,7 +133,7 @@ spec fn follows_the_weather(legs: [Leg], hour: Hour) -> Bool {
 }
 
 // Nobody stops to rest halfway between two cells.
-spec fn finishes_each_step(legs: [Leg]) -> Bool {
+spec fn finishes_each_walk(legs: [Leg]) -> Bool {
   every k, leg in legs {
     if leg.stage == :walking { k + 1 < legs.size and legs[k + 1].stage != :resting }
   }
@@ -146,7 +146,7 @@ spec fn ends_at(legs: [Leg], cell: Cell) -> Bool {
 // Whether these legs could really be walked from `hour` on, and go all the way to market.
 pub spec fn is_journey(legs: [Leg], hour: Hour, market: Market) -> Bool {
   follows_the_weather(legs, hour)
-    and finishes_each_step(legs)
+    and finishes_each_walk(legs)
     and (legs.is_empty() or ends_at(legs, market.cell))
 }
 
@@ -183,14 +183,14 @@ pub fn Guide.route(self, start: Start, first_rest: Size) -> List<Leg> {
       start.cell != start.market.cell and ends_at(legs, now.cell)
     }
 
-    invariant follows_the_weather(legs, start.hour) and finishes_each_step(legs)
+    invariant follows_the_weather(legs, start.hour) and finishes_each_walk(legs)
     invariant begins_under(legs, @resting_cover(start.cell))
 
     legs.append(@rest_legs(now, rest))
     now.hour += rest
-    step = @best_step(now)
-    legs.append(walk_legs(step, now.hour))
-    now = Start { ..now, cell: step.to, hour: now.hour + step.hours() }
+    walk = @best_walk(now)
+    legs.append(walk_legs(walk, now.hour))
+    now = Start { ..now, cell: walk.to, hour: now.hour + walk.hours() }
     rest = @best_rest(now)
   }
 
@@ -206,11 +206,11 @@ fn Guide.rest_legs(self, start: Start, hours: Size) -> List<Leg> {
   })
 }
 
-fn walk_legs(step: Step, hour: Hour) -> List<Leg> {
-  List.filled_by(step.hours(), k => Leg {
-    cell: step.to,
-    stage: if k + 1 == step.hours() { :reaching } else { :walking },
-    cover: step.cover_after(k),
-    heat: weather.heat(step.cover_after(k), hour + k),
+fn walk_legs(walk: Walk, hour: Hour) -> List<Leg> {
+  List.filled_by(walk.hours(), k => Leg {
+    cell: walk.to,
+    stage: if k + 1 == walk.hours() { :reaching } else { :walking },
+    cover: walk.cover_after(k),
+    heat: weather.heat(walk.cover_after(k), hour + k),
   })
 }

@@ -20,10 +20,10 @@ fn least_heat_by_search(land: Land, start: Start) -> Int {
     settled.add((cell, hour))
     rested = heat + weather.heat(land.resting_cover(cell), hour)
     open.push((rested, cell, hour + 1), (a, b) => a < b)
-    for step in land.steps_from(cell) {
+    for walk in land.walks_from(cell) {
       var walked = heat
-      for k in 0..step.hours() { walked += weather.heat(step.cover_after(k), hour + k) }
-      open.push((walked, step.to, hour + step.hours()), (a, b) => a < b)
+      for k in 0..walk.hours() { walked += weather.heat(walk.cover_after(k), hour + k) }
+      open.push((walked, walk.to, hour + walk.hours()), (a, b) => a < b)
     }
   }
 }
@@ -54,7 +54,7 @@ test "no route meets less heat than the guide's, whatever has been built" {
 // The brief's own measure: the most grams that any route and rests could deliver. It carries the
 // largest load that can be in each cell forward, hour by hour, until none could do better.
 fn most_ice_by_search(land: Land, start: Start, ice: Int) -> Int {
-  steps = List.filled_by(hexes.count, cell => land.steps_from(cell))
+  walks = List.filled_by(hexes.count, cell => land.walks_from(cell))
   var largest = Map<(Int, Int), Int>(), most = 0, hour = start.hour
   largest[(start.cell, hour)] = ice
   while not largest.is_empty() {
@@ -64,9 +64,9 @@ fn most_ice_by_search(land: Land, start: Start, ice: Int) -> Int {
       if left <= most { continue }
       rested = melting.after_hour(left, weather.heat(land.resting_cover(cell), hour))
       largest[(cell, hour + 1)] = max(largest.get((cell, hour + 1)) else 0, rested)
-      for step in steps[cell] {
-        heats = List.filled_by(step.hours(), k => weather.heat(step.cover_after(k), hour + k))
-        end = (Int(step.to), hour + step.hours())
+      for walk in walks[cell] {
+        heats = List.filled_by(walk.hours(), k => weather.heat(walk.cover_after(k), hour + k))
+        end = (Int(walk.to), hour + walk.hours())
         largest[end] = max(largest.get(end) else 0, melting.after_hours(left, heats))
       }
     }
@@ -102,12 +102,12 @@ test "in every cell and hour, the survey has the heat of the best first move and
     least = guide.least_heat[Int(market)]
     for cell in 0..hexes.count {
       if not terrain.is_passable(cell) { continue }
-      steps = land.steps_from(cell)
+      walks = land.walks_from(cell)
       for hour in 0..hours_in_week {
         var best = weather.heat(land.resting_cover(cell), hour) + least[slot(cell, hour + 1)]
-        for step in steps {
-          var walked = least[slot(step.to, hour + step.hours())]
-          for k in 0..step.hours() { walked += weather.heat(step.cover_after(k), hour + k) }
+        for walk in walks {
+          var walked = least[slot(walk.to, hour + walk.hours())]
+          for k in 0..walk.hours() { walked += weather.heat(walk.cover_after(k), hour + k) }
           best = min(best, walked)
         }
 
@@ -117,7 +117,7 @@ test "in every cell and hour, the survey has the heat of the best first move and
   }
 }
 
-test "from any cell, the route takes the land's own steps and cover, and meets the least heat" {
+test "from any cell, the route takes the land's own walks and cover, and meets the least heat" {
   set_time_limit(120s)
   var rng = random.new(each(5, 6))
   land = random_land(edit rng)
@@ -137,8 +137,8 @@ test "from any cell, the route takes the land's own steps and cover, and meets t
 
       covers.push(leg.cover)
       if leg.stage != :reaching { continue }
-      step = land.steps_from(cell).first_where(it => it.to == leg.cell) else panic("it leaps")
-      expect covers == List.filled_by(step.hours(), k => step.cover_after(k))
+      walk = land.walks_from(cell).first_where(it => it.to == leg.cell) else panic("it leaps")
+      expect covers == List.filled_by(walk.hours(), k => walk.cover_after(k))
       cell = leg.cell
       covers.clear()
     }
@@ -168,8 +168,8 @@ test "a long road with ice houses beats the short one over the salt" {
   expect long.size > short.size and total_heat(long) < total_heat(short)
 }
 
-test "no step is longer than the survey allows for" {
+test "no walk is longer than the survey allows for" {
   for cell in 0..hexes.count {
-    expect Land {}.steps_from(cell).all(step => step.hours() <= longest_step)
+    expect Land {}.walks_from(cell).all(walk => walk.hours() <= longest_walk)
   }
 }

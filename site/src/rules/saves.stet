@@ -83,12 +83,12 @@ fn can_go_on(caravan: Caravan, land: Land) -> Bool {
   caravan.camels <= ledger.most_camels
     and terrain.is_passable(journey.cell)
     and not journey.has_arrived()
-    and goes_step_by_step(journey)
+    and goes_cell_by_cell(journey)
     and (not journey.is_resting() or journey.leg().cover == land.resting_cover(journey.cell))
 }
 
 // Each hour is spent resting where it is, or walking to a neighboring cell that can be crossed.
-fn goes_step_by_step(journey: Journey) -> Bool {
+fn goes_cell_by_cell(journey: Journey) -> Bool {
   var at = journey.cell
   for leg in journey.legs_ahead() {
     stride = if leg.stage == :resting { 0 } else { 1 }

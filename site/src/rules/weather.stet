@@ -1,4 +1,4 @@
-// The winter's days and nights. The weather repeats each week, so a caravan can forecast it.
+// The winter's days and nights. The weather repeats each week, so a caravan knows what's coming.
 import ./melting { Grams, Heat, kilogram }
 
 // Time is counted in hours from the midnight that begins the first day.

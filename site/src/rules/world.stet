@@ -3,7 +3,7 @@
 import json { Json }
 import ./blueprint { Blueprint }
 import ./building { Order, Refusal }
-import ./forecast { Company, Plan }
+import ./itineraries { Company, Itinerary }
 import ./hexes { Cell }
 import ./journey { Journey }
 import ./land { Land }

@@ -38,7 +38,7 @@ test "a pond freezes only in the dark, and is loaded at sunrise" {
   expect world.ledger.made == 140 * kilogram
 }
 
-test "a lone caravan delivers just what it forecast, and is paid for it" {
+test "a lone caravan delivers just what it expected, and is paid for it" {
   var world = World(with_ponds([hexes.at(3, each(4, 7, 10))]), 0)
   for _ in 0..7 { world.pass_hour() }
   world.land.works.clear()
@@ -50,7 +50,7 @@ test "a lone caravan delivers just what it forecast, and is paid for it" {
   expect world.silver == market.offer(arriving, 0) > 0
 }
 
-test "a caravan that stays where it is has forecast, that very hour, that waiting pays" {
+test "a caravan that stays where it is has found, that very hour, that waiting pays" {
   var world = World(improved_land(), 0), waits = 0
   guide = Guide(world.land)
   for _ in 0..14 * 24 {
@@ -78,7 +78,7 @@ test "most caravans that wait for company do get it, and none grows too long" {
 
     for caravan in world.ledger.caravans {
       expect caravan.camels <= ledger.most_camels
-      if caravan.journey.choice.plan.company is not none { waiting.add(caravan.id) }
+      if caravan.journey.choice.itinerary.company is not none { waiting.add(caravan.id) }
     }
   }
 
@@ -103,8 +103,8 @@ fn crowded_land(seed: Int) -> Land {
   land
 }
 
-// Everyone keeps to their plans until a caravan is joined. Returns the hours that took, and the ice
-// that it gained.
+// Everyone keeps to their itineraries until a caravan is joined. Returns the hours that took, and
+// the ice that it gained.
 fn World.first_meeting(take self, id: Int) -> Company? {
   for hours in 1..10_000 {
     @move_caravans()
@@ -121,15 +121,15 @@ fn World.first_meeting(take self, id: Int) -> Company? {
   none
 }
 
-test "if everyone keeps to their plans, a caravan that waits for company gets just that company" {
+test "if everyone keeps to their itineraries, a caravan that waits for company gets just that" {
   set_time_limit(120s)
   var world = World(crowded_land(each(1, 2, 3)), 0), waits = 0
   for _ in 0..21 * 24 {
     world.pass_hour()
     for host in world.ledger.caravans {
-      company = host.journey.choice.plan.company else continue
+      company = host.journey.choice.itinerary.company else continue
 
-      // Someone may have changed plans since it decided, which it will notice in an hour.
+      // Someone may have changed itineraries since it decided, which it will notice in an hour.
       if not world.company_for(host).has(company) { continue }
       expect (copy world).first_meeting(host.id) == company
       waits += 1
@@ -214,14 +214,14 @@ fn World.set_out(edit self, cell: Cell, ice: Grams, market: Market = :city) {
   guide = @guide else panic("the land hasn't been surveyed")
   @ledger.freeze(cell, ice)
   @ledger.load(journey.decide(guide, Start { market, cell, hour: @hour }, ice, []))
-  @plan_journeys(guide)
+  @choose_itineraries(guide)
 }
 
 fn World.company_of(self, index: Size) -> Company? {
-  @ledger.caravans[index].journey.choice.plan.company
+  @ledger.caravans[index].journey.choice.itinerary.company
 }
 
-test "company comes when it was forecast to, with the ice that was forecast, and the share arrives" {
+test "company comes when it was expected, with the ice that was expected, and the share arrives" {
   var world = one_road(each(0, 12, 19, 3 * 24 + 22))
   world.set_out(house, 100 * kilogram)
   world.set_out(up_the_road, 900 * kilogram)
@@ -284,14 +284,14 @@ test "a third load is no reason not to wait, if it can join neither or comes lat
   expect world.company_of(2)?.hours == 4
 }
 
-test "a third load that's only partway through a step toward one of the two stops no wait" {
+test "a third load that's only partway through a walk toward one of the two stops no wait" {
   var world = opening.new_world()
   new_house = hexes.at(7, 4)
   expect world.obey(:build(:ice_house, new_house)) is none
   for _ in 0..15 { world.pass_hour() }
   inside =
     world.ledger.caravans.filter(it => it.journey.cell == new_house and it.journey.is_resting())
-  expect inside.map(it => (it.ice, it.journey.choice.plan.company, it.journey.choice.arriving))
+  expect inside.map(it => (it.ice, it.journey.choice.itinerary.company, it.journey.choice.arriving))
     == [(540_659, Company { hours: 24, ice: 288_647 }, 275_063)]
 }
 
@@ -303,14 +303,14 @@ test "half of the ice that's bound for a market counts against its price, and no
   offered = copy world.ledger.caravans[0].journey
   expect offered.choice.arriving / kilogram == 993
 
-  expect one_road(19).takings(offered) == 198
-  expect world.takings(offered) == 170
+  expect one_road(19).expected_offer(offered) == 198
+  expect world.expected_offer(offered) == 170
   world.set_out(house, 1000 * kilogram, market: :anar)
-  expect world.takings(offered) == 170
+  expect world.expected_offer(offered) == 170
   world.set_out(house, 1000 * kilogram)
-  expect world.takings(offered) == 149
+  expect world.expected_offer(offered) == 149
   world.demands[Int(Market.city)].glut = 2000 * kilogram
-  expect world.takings(offered) == 99
+  expect world.expected_offer(offered) == 99
 }
 
 test "a new load turns to another market when plenty is already bound for its first choice" {
@@ -361,29 +361,29 @@ test "each night's ice leaves its pond at sunrise" {
   expect loads == [(7, 7 * 20), (31, 6 * 20 + 7 * 32), (55, 6 * 32 + 7 * 20), (79, 6 * 20 + 7 * 9)]
 }
 
-// Takes the only caravan to its end. The guide counts heat and a forecast counts grams, so the
-// caravan may find that a rest which it had planned doesn't pay. Nothing else moves its forecast.
-fn World.expect_forecast_to_hold(edit self) {
-  var planned = copy @ledger.caravans[0].journey
+// Takes the only caravan to its end. The guide counts heat and the caravan counts grams, so it
+// may find that a rest which it meant to take doesn't pay. Nothing else moves what it expects.
+fn World.deliver_as_expected(edit self) {
+  var earlier = copy @ledger.caravans[0].journey
   loop {
     @pass_hour()
     now = @ledger.caravans.first()?.journey else break
-    planned.pass_hour()
-    if planned.is_resting() and not now.is_resting() {
-      expect now.choice.arriving >= planned.choice.arriving
+    earlier.pass_hour()
+    if earlier.is_resting() and not now.is_resting() {
+      expect now.choice.arriving >= earlier.choice.arriving
     } else {
-      expect now.choice.arriving == planned.choice.arriving
+      expect now.choice.arriving == earlier.choice.arriving
     }
 
-    planned = copy now
+    earlier = copy now
   }
 
-  expect @ledger.sold == planned.choice.arriving
+  expect @ledger.sold == earlier.choice.arriving
 }
 
 type Load = Int where 1 <= it <= 9 * 140 * kilogram
 
-test "from anywhere, a lone caravan delivers at least what it first forecast" (
+test "from anywhere, a lone caravan delivers at least what it first expected" (
   cell: Cell,
   market: Market,
   hour: u16,
@@ -393,13 +393,13 @@ test "from anywhere, a lone caravan delivers at least what it first forecast" (
   if not terrain.is_passable(cell) or cell == market.cell { return }
   var world = one_road(hour)
   world.set_out(cell, ice, market: market)
-  world.expect_forecast_to_hold()
+  world.deliver_as_expected()
 }
 
-test "a load that's nearly gone can beat its forecast by a few grams, by skipping a rest" {
+test "a load that's nearly gone can beat what it expected by a few grams, by skipping a rest" {
   var world = one_road(46_230)
   world.set_out(131, 25_083, market: :qaleh)
   expect world.ledger.caravans[0].journey.choice.arriving == 1
-  world.expect_forecast_to_hold()
+  world.deliver_as_expected()
   expect world.ledger.sold == 21
 }

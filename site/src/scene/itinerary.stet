@@ -1,4 +1,4 @@
-// The followed caravan's plan, drawn on the ground in the colors of the heat that it will meet.
+// The followed caravan's itinerary, drawn in the colors of the heat that it will meet.
 import shading { Rgb, Vec2, srgb }
 import ../rules/journey { Journey }
 import ../rules/melting { Heat }
@@ -19,10 +19,10 @@ pub fn strokes(journey: Journey, points: [Vec2]) -> List<Stroke> {
   walking_dots(journey, points)[journey.hours_done..] + resting_rings(journey.legs_ahead(), points)
 }
 
-// There's a dot for the end of each hour of walking, from the cell where the plan was made.
+// There's a dot for the end of each hour of walking, from the cell where it was chosen.
 fn walking_dots(journey: Journey, points: [Vec2]) -> List<Stroke> {
   var dots = List<Stroke>(), from = points[journey.cell], heats = List<Heat>()
-  for leg in journey.choice.plan.legs {
+  for leg in journey.choice.itinerary.legs {
     if leg.stage != :resting { heats.push(leg.heat) }
     if leg.stage != :reaching { continue }
     for k, heat in heats {

@@ -33,7 +33,7 @@ pub fn World.pass_hour(edit self) -> ignorable List<Event> {
   // No two loads that could be one are left apart.
   claim are_all_combined(@ledger.caravans, 0)
 
-  // Nobody walks on by an old plan, past a wait or a new road that would pay.
+  // Nobody walks on by an old itinerary, past a wait or a new road that would pay.
   claim @guide is some(guide) and every caravan in @ledger.caravans {
     caravan.journey.is_between_cells() or has_just_chosen(caravan, guide.value, @hour)
   }
@@ -44,7 +44,7 @@ pub fn World.pass_hour(edit self) -> ignorable List<Event> {
   }
 
   claim every caravan in @ledger.caravans {
-    if caravan.journey.is_resting() and caravan.journey.choice.plan.company is not none {
+    if caravan.journey.is_resting() and caravan.journey.choice.itinerary.company is not none {
       @land.has(:ice_house, caravan.journey.cell)
     }
   }
@@ -60,7 +60,7 @@ pub fn World.pass_hour(edit self) -> ignorable List<Event> {
   var events = @end_journeys()
   if @hour % 24 == weather.sunrise { @load_ponds(guide) }
   events.append(@combine_loads())
-  @plan_journeys(guide)
+  @choose_itineraries(guide)
   events
 }
 

@@ -32,7 +32,7 @@ pub fn World.obey(edit self, order: Order) -> Refusal? {
     every caravan in @ledger.caravans { is_really_covered(caravan.journey, @land) }
   }
 
-  // If an order makes a caravan think again, the rule for waiting holds of its new plan.
+  // If an order makes a caravan think again, the rule for waiting holds of its new itinerary.
   claim every k, caravan in @ledger.caravans {
     if caravan.journey.is_resting() and caravan != (old @ledger.caravans)[k] {
       @guide is some(guide) and waits_for_more(caravan, guide.value, @hour)
@@ -61,13 +61,13 @@ pub fn World.obey(edit self, order: Order) -> Refusal? {
   if @ledger.caravans.any(it => has_other_cover(it.journey, @land)) {
     guide = Frozen.of(Guide(@land))
     @guide = guide
-    @plan_journeys(guide)
+    @choose_itineraries(guide)
   }
 
   none
 }
 
-// Whether a caravan that's resting, or just setting off, planned for other cover than its cell has.
+// Whether a caravan that's resting, or just setting off, expected other cover than its cell has.
 fn has_other_cover(journey: Journey, land: Land) -> Bool {
   if journey.is_resting() {
     return journey.leg().cover != land.resting_cover(journey.cell)

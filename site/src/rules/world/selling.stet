@@ -64,22 +64,24 @@ fn World.load_ponds(edit self, guide: Guide) {
   }
 }
 
-// Each load goes to the market that's forecast to pay the most for what's left of it.
+// Each load goes to the market that's expected to pay the most for what's left of it.
 fn World.first_journey(self, guide: Guide, cell: Cell, ice: Grams) -> Journey {
   claim result.cell == cell and result.decided_for == ice
-  claim result.decided_at == @hour and result.hours_done == 0 and result.choice.plan.company is none
+  claim result.decided_at == @hour
+    and result.hours_done == 0
+    and result.choice.itinerary.company is none
   claim every market in Market.all {
-    @takings(journey.decide(guide, Start { market, cell, hour: @hour }, ice, []))
-      <= @takings(result)
+    @expected_offer(journey.decide(guide, Start { market, cell, hour: @hour }, ice, []))
+      <= @expected_offer(result)
   }
 
   journeys =
     Market.all.map(market => journey.decide(guide, Start { market, cell, hour: @hour }, ice, []))
-  journeys.max_by(it => @takings(it)) else panic("there are no markets")
+  journeys.max_by(it => @expected_offer(it)) else panic("there are no markets")
 }
 
 // The ice that's already on its way will lower the price, though the town will have used some.
-fn World.takings(self, journey: Journey) -> Size {
+fn World.expected_offer(self, journey: Journey) -> Size {
   on_the_way = @ledger.caravans.sum(other => if other.journey.market == journey.market {
     Int(other.ice)
   } else {

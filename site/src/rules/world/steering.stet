@@ -8,30 +8,30 @@ spec fn are_all_combined(caravans: [Caravan], from: Size) -> Bool {
   }
 }
 
-// The brief's rule for waiting. The caravan made its choice in this very hour, and both forecasts
+// The brief's rule for waiting. The caravan made its choice in this very hour, and both amounts
 // are for the load and the cover that it has now.
 spec fn waits_for_more(caravan: Caravan, guide: Guide, hour: Hour) -> Bool {
   (journey, choice) = (caravan.journey, caravan.journey.choice)
-  at_once = Plan {
+  at_once = Itinerary {
     legs: guide.route(Start { market: journey.market, cell: journey.cell, hour }, 0),
   }
 
   journey.hours_done == 0
     and journey.leg().cover == guide.resting_cover(journey.cell)
     and choice.arriving > choice.if_leaving
-    and choice.arriving == choice.plan.forecast(caravan.ice)
-    and choice.if_leaving == at_once.forecast(caravan.ice)
-    and (choice.plan.company is none or guide.is_ice_house(journey.cell))
+    and choice.arriving == choice.itinerary.expected_ice(caravan.ice)
+    and choice.if_leaving == at_once.expected_ice(caravan.ice)
+    and (choice.itinerary.company is none or guide.is_ice_house(journey.cell))
 }
 
 // The caravan chose in this very hour, and expects no less than the coolest way would deliver.
 spec fn has_just_chosen(caravan: Caravan, guide: Guide, hour: Hour) -> Bool {
   journey = caravan.journey
-  coolest = Plan {
+  coolest = Itinerary {
     legs: guide.best_route(Start { market: journey.market, cell: journey.cell, hour }),
   }
 
-  journey.hours_done == 0 and journey.choice.arriving >= coolest.forecast(caravan.ice)
+  journey.hours_done == 0 and journey.choice.arriving >= coolest.expected_ice(caravan.ice)
 }
 
 fn stand_together(a: Journey, b: Journey) -> Bool {
@@ -59,7 +59,7 @@ fn World.combine_loads(edit self) -> List<Event> {
   events
 }
 
-fn World.plan_journeys(edit self, guide: Guide) {
+fn World.choose_itineraries(edit self, guide: Guide) {
   claim @hour == old @hour and identical(@land, old @land)
   claim ledger.has_same_ice(@ledger, old @ledger)
   claim if are_all_combined(old @ledger.caravans, 0) { are_all_combined(@ledger.caravans, 0) }
