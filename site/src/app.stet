@@ -12,7 +12,7 @@ import ./keys
 import ./panels/accounts { Accounts }
 import ./panels/almanac { Almanac }
 import ./panels/caravan_card { CaravanCard }
-import ./panels/forecast { Forecast }
+import ./panels/forecast { ForecastTable }
 import ./panels/goal { Goal }
 import ./panels/plan { PlanCard }
 import ./panels/saving { OtherTabNotice, UnsavedWarning }
@@ -96,7 +96,7 @@ view Page() {
       </p>
     </div>
     <footer class="desk">
-      if planning.is_open { <Forecast/> } else { <Accounts/> }
+      if planning.is_open { <ForecastTable/> } else { <Accounts/> }
       <Toolbar/>
       if planning.estimate is some(estimate) { <PlanCard cost={estimate.cost}/> } else { <Goal/> }
     </footer>

@@ -1,9 +1,9 @@
 // The game that's being played, and its clock.
 import router
 import ./planning
-import ./rules/blueprint { Blueprint }
 import ./rules/building { Order, Refusal }
 import ./rules/opening
+import ./rules/plans { Plan }
 import ./rules/saves { Game }
 import ./rules/world { Event }
 import ./scene/scene { Tick }
@@ -18,7 +18,7 @@ pub table Speed | label: Str | factor: F64 {
 }
 
 pub var world = opening.new_world()
-pub var plan = Blueprint {}
+pub var plan = Plan {}
 pub var speed = Speed.normal
 
 // How far the picture has got through the world's present hour, from 0.0 to 1.0.
@@ -54,7 +54,7 @@ pub fn obey(orders: [Order]) -> Refusal? {
 }
 
 // Returns false, and changes nothing, if another tab has the game.
-pub fn set_plan(next: Blueprint) -> ignorable Bool {
+pub fn set_plan(next: Plan) -> ignorable Bool {
   claim identical(@world, old @world)
   claim @plan == if result { next } else { old @plan }
   claim if result { shelf.still_holds returned true }
@@ -77,7 +77,7 @@ pub fn build_plan() {
 
   if not shelf.still_holds() { return }
   @world = @plan.built_in(@world) else return
-  @plan = Blueprint {}
+  @plan = Plan {}
   save()
 }
 

@@ -1,9 +1,9 @@
 // The plan while it's open: the clock waits, and the tools add steps in place of building.
 import widgets/toasts
-import ./foresight
+import ./forecasting
 import ./game
-import ./rules/blueprint { Blueprint, Estimate }
 import ./rules/building { Order, Refusal }
+import ./rules/plans { Estimate, Plan }
 import ./scene/ghosts { Ghosts }
 import ./tools
 
@@ -15,7 +15,7 @@ pub live estimate: Estimate? = if @is_open { game.plan.estimate(game.world) } el
 pub live ghosts: Ghosts = if @estimate is some(planned) {
   Ghosts {
     added: game.plan.additions(game.world),
-    unused: foresight.unused,
+    unused: forecasting.unused,
     cleared: game.plan.orders()
       .filter_map(order => if order is :clear(cell) { cell } else { none }),
     torn_up: game.world.land.roads.difference(planned.land.roads).into_list(),
@@ -65,7 +65,7 @@ pub fn undo() {
 }
 
 pub fn discard() {
-  game.set_plan(Blueprint {})
+  game.set_plan(Plan {})
   put_aside()
 }
 

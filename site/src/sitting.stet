@@ -4,8 +4,8 @@ import widgets/toasts
 import ./following
 import ./game { Speed }
 import ./planning
-import ./rules/blueprint { Blueprint }
 import ./rules/opening
+import ./rules/plans { Plan }
 import ./rules/saves { Game }
 import ./shelf
 import ./stage
@@ -46,7 +46,7 @@ fn take_up(text: Str, greeting: Str, if_new: Speed) {
   }
 }
 
-fn new_game() -> Game { Game { world: opening.new_world(), plan: Blueprint {} } }
+fn new_game() -> Game { Game { world: opening.new_world(), plan: Plan {} } }
 
 fn begin(take next: Game, speed: Speed) {
   planning.put_aside()

@@ -3,10 +3,10 @@ import test_tabs { BoundingBox, BrowserTab, css, open_blank_tab, open_tab, wait 
 import ./camera { Camera }
 import ./playing { agree_to_start_over, open_game, touch }
 import ./reading { game_key, mark_key, saved_world }
-import ./rules/blueprint { Blueprint }
 import ./rules/helpers
 import ./rules/hexes
 import ./rules/opening
+import ./rules/plans { Plan }
 import ./rules/saves
 import ./scene/layout
 import ./viewing { middle_of }
@@ -110,7 +110,7 @@ test "on a small phone, a caravan's card leaves the forecast readable" {
 // sunrise.
 fn open_large_plan() -> BrowserTab {
   world = helpers.at_night()
-  var plan = Blueprint {}
+  var plan = Plan {}
   for cell in 0..hexes.at(0, 8) { _ = plan.add([:build(:pond, cell)], world) }
   expect plan.add([:clear(hexes.at(2, 7))], world) is none
   expect plan.add([:build(:ice_house, hexes.at(22, 0))], world) is none

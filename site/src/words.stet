@@ -1,8 +1,8 @@
 // How the page puts the world's numbers into words.
+import ./rules/forecasts { Payback }
 import ./rules/journey { Journey }
 import ./rules/melting { Grams, kilogram }
 import ./rules/opening
-import ./rules/prospects { Payback }
 import ./rules/weather { Cover, Hour }
 
 pub fn weight(ice: Grams) -> Text { "{(ice / kilogram).with_commas()} kg" }

@@ -1,5 +1,5 @@
-import ./rules/itineraries { Company }
 import ./rules/hexes
+import ./rules/itineraries { Company }
 import ./rules/journey
 import ./rules/land { Land }
 import ./rules/routes { Guide, Start }

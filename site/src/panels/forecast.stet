@@ -1,9 +1,9 @@
 // The next 28 days in figures, as they are and with the plan.
 import fields
 import extra/data_table
-import ../foresight
+import ../forecasting
 import ../game
-import ../rules/prospects { Figures }
+import ../rules/forecasts { Figures }
 import ../words
 
 data Line { label: Text, as_it_is: Text, with_plan: Text, difference: Text }
@@ -25,15 +25,15 @@ fn lines(before: Figures?, after: Figures?) -> List<Line> {
 
 fn columns(has_plan: Bool) -> List<data_table.Column> {
   [
-    data_table.column("label", "Next {prospects.days} days", sortable: false),
+    data_table.column("label", "Next {forecasts.days} days", sortable: false),
     data_table.column("as_it_is", "As it is", sortable: false, numeric: true),
     data_table.column("with_plan", "With the plan", sortable: false, numeric: true),
     data_table.column("difference", "Difference", sortable: false, numeric: true),
   ][..if has_plan { 4 } else { 2 }]
 }
 
-pub view Forecast() {
-  live rows = lines(foresight.as_it_is?.figures, foresight.with_plan?.figures)
+pub view ForecastTable() {
+  live rows = lines(forecasting.as_it_is?.figures, forecasting.with_plan?.figures)
   live table = data_table.table(@rows, line => line.label, columns(not game.plan.is_empty()))
 
   <section class="forecast panel">

@@ -1,9 +1,9 @@
 // The button that opens the plan, and the open plan's cost, verdict and buttons.
 import icons { Icon }
-import ../foresight
+import ../forecasting
 import ../game
 import ../planning
-import ../rules/prospects
+import ../rules/forecasts
 import ../words
 
 pub view PlanButton() {
@@ -46,15 +46,15 @@ pub view PlanCard(cost: Int) {
 }
 
 view Verdict(cost: Int) {
-  live unused = foresight.unused.works.size + foresight.unused.roads.size
+  live unused = forecasting.unused.works.size + forecasting.unused.roads.size
 
-  if (foresight.as_it_is, foresight.with_plan) is (some(before), some(after)) {
-    <p>{words.verdict(prospects.payback(cost, after.figures.silver - before.figures.silver))}</p>
+  if (forecasting.as_it_is, forecasting.with_plan) is (some(before), some(after)) {
+    <p>{words.verdict(forecasts.payback(cost, after.figures.silver - before.figures.silver))}</p>
     <p class.unused={@unused > 0}>{words.unused(@unused)}</p>
     if game.plan.waits_for_sunrise(game.world) { <p>"It can't be built until sunrise."</p> }
-  } else if foresight.as_it_is is not none and game.plan.is_empty() {
+  } else if forecasting.as_it_is is not none and game.plan.is_empty() {
     <p>"The clock waits. The tools add steps, and build nothing."</p>
-  } else if foresight.has_no_worker {
+  } else if forecasting.has_no_worker {
     <p>"The forecast couldn't be loaded. Trying again…"</p>
   } else {
     <p>"Working it out…"</p>

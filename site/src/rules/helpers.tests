@@ -1,11 +1,11 @@
 // Orders, plans and games that many tests begin from.
 import random
-import ./blueprint { Blueprint }
 import ./building { Order }
 import ./hexes { Cell }
 import ./journey { Journey }
 import ./land { Land, Stretch, Work }
 import ./opening
+import ./plans { Plan }
 import ./world { World }
 
 // A road along one row of the map.
@@ -29,8 +29,8 @@ pub fn build(work: Work, column: Int, row: Int) -> List<Order> {
 pub fn clear(column: Int, row: Int) -> List<Order> { [:clear(hexes.at(column, row))] }
 
 // A plan of these steps, none of which may be refused.
-pub fn plan_of(steps: List<List<Order>>, world: World) -> Blueprint {
-  var plan = Blueprint {}
+pub fn plan_of(steps: List<List<Order>>, world: World) -> Plan {
+  var plan = Plan {}
   for orders in steps { expect plan.add(orders, world) is none }
   plan
 }

@@ -1,7 +1,7 @@
 // One caravan's way to market. Whenever it's standing in a cell, it decides afresh what to do.
 import json { Json }
-import ./itineraries { Choice, Company, Itinerary }
 import ./hexes { Cell }
+import ./itineraries { Choice, Company, Itinerary }
 import ./land { Stretch }
 import ./markets { Market }
 import ./melting { Grams }

@@ -1,8 +1,8 @@
 // All the ice in the world. Other modules can change it only through these methods, so its rule
 // holds whatever they do.
 import json { Json }
-import ./itineraries { Company }
 import ./hexes { Cell }
+import ./itineraries { Company }
 import ./journey { Journey }
 import ./melting { Grams, kilogram }
 

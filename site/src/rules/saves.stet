@@ -3,12 +3,12 @@
 // A save may hold anything by the time that it's read. Each type's claims are tested as it's read,
 // and this module tests the rest of what the trade and its picture take for granted.
 import json
-import ./blueprint { Blueprint }
 import ./hexes { Cell }
 import ./journey { Journey }
 import ./land { Land }
 import ./ledger { Caravan, Ledger }
 import ./melting { kilogram }
+import ./plans { Plan }
 import ./terrain
 import ./world { Save, World, is_really_covered }
 
@@ -17,9 +17,9 @@ import ./world { Save, World, is_really_covered }
 const largest_count = 1_000_000_000_000
 
 // The plan needs no tests of its own here, since it's judged afresh before it's shown.
-pub data Game { world: World, plan: Blueprint }
+pub data Game { world: World, plan: Plan }
 
-pub fn write(world: World, plan: Blueprint = Blueprint {}) -> Text { json.encode(world.save(plan)) }
+pub fn write(world: World, plan: Plan = Plan {}) -> Text { json.encode(world.save(plan)) }
 
 // Returns none if the text is damaged.
 pub fn read(text: Str) -> Game? {
@@ -42,7 +42,7 @@ pub fn read(text: Str) -> Game? {
 }
 
 // A game that's read back is exactly the one that was written, down to the order of its ponds.
-pub proof fn reads_back(world: World, plan: Blueprint) {
+pub proof fn reads_back(world: World, plan: Plan) {
   claim if read(write(world, plan)) is some(again) {
     json.is_copy(again.world.save(again.plan), world.save(plan))
   }

@@ -60,7 +60,7 @@ test "a plan comes back with its game, step for step" {
 }
 
 test "a game that was saved before there were plans opens with none" {
-  expect read(save_before_plans) == Game { world: with_ice_house(), plan: Blueprint {} }
+  expect read(save_before_plans) == Game { world: with_ice_house(), plan: Plan {} }
 }
 
 test "a save that's cut short can't be read" {

@@ -1,16 +1,16 @@
 // The whole ice trade. Two things change it: `World.pass_hour`, in world/hours.stet, and
 // `World.obey`, in world/orders.stet. This file has what holds of it at all times.
 import json { Json }
-import ./blueprint { Blueprint }
 import ./building { Order, Refusal }
-import ./itineraries { Company, Itinerary }
 import ./hexes { Cell }
+import ./itineraries { Company, Itinerary }
 import ./journey { Journey }
 import ./land { Land }
 import ./ledger { Caravan, Ledger, can_combine, is_forestalled }
 import ./markets { Demand, Market }
 import ./melting { Grams }
 import ./milestones { Milestone }
+import ./plans { Plan }
 import ./routes { Guide, Start }
 import ./verges { Verges }
 import ./weather { Hour }

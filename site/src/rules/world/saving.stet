@@ -10,12 +10,12 @@ pub data Save {
   land: Land,
   verges: Verges,
   ledger: Ledger,
-  plan: Blueprint = Blueprint {},
+  plan: Plan = Plan {},
 }
 
 pub Save is Json { is_saved = true }
 
-pub fn World.save(self, plan: Blueprint) -> Save {
+pub fn World.save(self, plan: Plan) -> Save {
   Save {
     hour: @hour,
     silver: @silver,
@@ -44,6 +44,6 @@ pub fn World.restore(take save: Save) -> World? {
 // Nothing is left out of a save but the survey, and any survey is the one that the land gives.
 pub spec fn World.without_survey(self) -> World { World { ..self, guide: none } }
 
-pub proof fn a_save_has_everything(world: World, plan: Blueprint) {
+pub proof fn a_save_has_everything(world: World, plan: Plan) {
   claim World.restore(world.save(plan)) is some(again) and identical(again, world.without_survey())
 }

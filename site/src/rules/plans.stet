@@ -1,5 +1,4 @@
-// The player's plan: orders that are judged and priced now, and built later or not at all. It's a
-// blueprint here, since a Plan is a caravan's.
+// The player's plan: orders that are judged and priced now, and built later or not at all.
 import ./building { Order, Refusal }
 import ./land { Land, Work }
 import ./verges { Verges }
@@ -9,11 +8,11 @@ import ./world { World }
 // clearing was meant to take away, and is none if it was meant for roads.
 pub data Step { orders: List<Order>, clears: Work? = none }
 
-pub data Blueprint { steps: List<Step> = [] }
+pub data Plan { steps: List<Step> = [] }
 
-pub fn Blueprint.is_empty(self) -> Bool { @steps.is_empty() }
+pub fn Plan.is_empty(self) -> Bool { @steps.is_empty() }
 
-pub fn Blueprint.orders(self) -> List<Order> { @steps.flat_map(step => step.orders) }
+pub fn Plan.orders(self) -> List<Order> { @steps.flat_map(step => step.orders) }
 
 spec fn orders_in(steps: [Step]) -> [Order] { steps.flat_map(step => step.orders) }
 
@@ -53,7 +52,7 @@ fn Estimate.add(edit self, order: Order, verges: Verges) {
   building.carry_out(order, edit @land)
 }
 
-pub fn Blueprint.estimate(self, world: World) -> Estimate {
+pub fn Plan.estimate(self, world: World) -> Estimate {
   claim result.is_for(@orders(), world)
 
   var estimate = Estimate { land: world.land }
@@ -73,7 +72,7 @@ fn work_cleared(order: Order, land: Land) -> Work? {
 
 // Adds these orders as one step, or else says why not. Neither silver nor the night's ice comes
 // into it, since both only put off the building.
-pub fn Blueprint.add(edit self, orders: [Order], world: World) -> Refusal? {
+pub fn Plan.add(edit self, orders: [Order], world: World) -> Refusal? {
   claim result != :too_poor and result != :ice_on_pond
   claim if result is not none or orders.is_empty() { self == old self }
   claim if result is none and not orders.is_empty() {
@@ -109,7 +108,7 @@ pub fn Blueprint.add(edit self, orders: [Order], world: World) -> Refusal? {
   none
 }
 
-pub fn Blueprint.undo(edit self) { _ = @steps.pop() }
+pub fn Plan.undo(edit self) { _ = @steps.pop() }
 
 // Whether the land allows each of these orders in turn, and is left as `land`.
 spec fn fit_and_leave(orders: [Order], world: World, land: Land) -> Bool {
@@ -117,13 +116,13 @@ spec fn fit_and_leave(orders: [Order], world: World, land: Land) -> Bool {
 }
 
 // What's left of the plan on land that may have changed since it was made.
-pub fn Blueprint.refitted(self, world: World) -> Blueprint {
+pub fn Plan.refitted(self, world: World) -> Plan {
   claim tally(orders_in(result.steps), world.land, world.verges) is some(sum) and sum.fits
 
   // It never holds an order that the player didn't give.
   claim every order in orders_in(result.steps) { orders_in(@steps).has(order) }
 
-  var kept = Blueprint {}, land = world.land
+  var kept = Plan {}, land = world.land
   for step in @steps {
     invariant fit_and_leave(orders_in(kept.steps), world, land)
 
@@ -144,7 +143,7 @@ pub fn Blueprint.refitted(self, world: World) -> Blueprint {
 }
 
 // The plan's own works and roads, without any that a later step would clear again.
-pub fn Blueprint.additions(self, world: World) -> Land {
+pub fn Plan.additions(self, world: World) -> Land {
   orders = @orders()
   var land = @estimate(world).land
   land.works.retain((cell, work) => orders.has(:build(work, cell)))
@@ -155,12 +154,12 @@ pub fn Blueprint.additions(self, world: World) -> Land {
 // ## Building
 
 // Whether it would fill in a pond that still has the night's ice on it.
-pub fn Blueprint.waits_for_sunrise(self, world: World) -> Bool {
+pub fn Plan.waits_for_sunrise(self, world: World) -> Bool {
   @orders().any(order => world.would_strand_ice(order))
 }
 
 // The world with all of the plan built, or none if any order would be refused.
-pub fn Blueprint.built_in(self, take world: World) -> World? {
+pub fn Plan.built_in(self, take world: World) -> World? {
   // It's built just when the land allows every order, the silver never runs out and no ice is in
   // the way. Then all of it stands, for just its cost, and no ice has been made or lost.
   spec start = old world

@@ -10,8 +10,8 @@ import ./saves
 fn tried(steps: List<List<Order>>) -> (List<Int>, Land) {
   world = opening.new_world()
   plan = plan_of(steps, world)
-  prospect = with_plan(world, plan)
-  (prospect.figures.listed(), prospect.unused(plan.additions(world)))
+  forecast = with_plan(world, plan)
+  (forecast.figures.listed(), forecast.unused(plan.additions(world)))
 }
 
 const as_it_is: List<Int> = [30_160, 14_304, 16_103, 6771, 1845]
@@ -58,8 +58,8 @@ test "a plan that's built comes to just what was forecast, and the rewards are e
   expect (world.demand(:city).bought, world.silver) == (9_518_858, 184 + 2063 + 180)
 }
 
-fn plan_among_the_caravans(world: World, edit rng: random.Rng) -> Blueprint {
-  var plan = Blueprint {}
+fn plan_among_the_caravans(world: World, edit rng: random.Rng) -> Plan {
+  var plan = Plan {}
   for _ in 0..12 { _ = plan.add([some_order(world, edit rng)], world) }
   plan
 }
@@ -118,7 +118,7 @@ test "a work is used by a load that rests in its cell or walks from it, and a ro
   (from, to, works, roads) =
     each((here, here, 0, 1), (west, here, 0, 1), (east, here, 0, 0), (east, east, 1, 1))
   figures = Figures { made: 0, sold: 0, melted: 0, bought: 0, silver: 0 }
-  unused = Prospect { figures, trodden: Set.of([Stretch.between(from, to)]) }.unused(built)
+  unused = Forecast { figures, trodden: Set.of([Stretch.between(from, to)]) }.unused(built)
   expect (unused.works.size, unused.roads.size) == (works, roads)
 }
 

@@ -3,21 +3,21 @@
 import worker
 import ./game
 import ./planning
-import ./rules/blueprint { Blueprint }
+import ./rules/forecasts { Forecast }
 import ./rules/land { Land }
-import ./rules/prospects { Prospect }
+import ./rules/plans { Plan }
 
 // The world can't change while the plan is open, so this lasts until it closes.
-pub var as_it_is: Prospect? = none
+pub var as_it_is: Forecast? = none
 
 // An answer is kept with the plan that it's for, and so is never shown for another.
-var latest: (Blueprint, Prospect)? = none
+var latest: (Plan, Forecast)? = none
 
 // Whether the browser couldn't load the worker's script, as when it's offline.
 pub var has_no_worker = false
 
-pub live with_plan: Prospect? = if @latest is some((plan, prospect)) and plan == game.plan {
-  prospect
+pub live with_plan: Forecast? = if @latest is some((plan, forecast)) and plan == game.plan {
+  forecast
 } else {
   none
 }
@@ -27,7 +27,7 @@ pub live unused: Land = @with_plan?.unused(game.plan.additions(game.world)) else
 task forecast_as_it_is {
   run while planning.is_open
 
-  @as_it_is = await work_out(Blueprint {})
+  @as_it_is = await work_out(Plan {})
 }
 
 task forecast_with_plan {
@@ -44,12 +44,12 @@ task forget {
   (@as_it_is, @latest, @has_no_worker) = (none, none, false)
 }
 
-fn work_out(plan: Blueprint) -> Prospect {
+fn work_out(plan: Plan) -> Forecast {
   world = game.world
   loop {
-    answer = await worker.run(() => prospects.with_plan(world, plan))
+    answer = await worker.run(() => forecasts.with_plan(world, plan))
     @has_no_worker = answer is none
-    if answer is some(prospect) { return prospect }
+    if answer is some(forecast) { return forecast }
     await sleep(3s)
   }
 }

@@ -1,8 +1,8 @@
-// The next four weeks of the trade, with or without a plan. Nothing is estimated: a copy of the
-// world is played through them.
-import ./blueprint { Blueprint }
+// The player's forecast of the next four weeks, with or without a plan. Nothing is estimated: a
+// copy of the world is played through them.
 import ./land { Land, Stretch }
 import ./melting { kilogram }
+import ./plans { Plan }
 import ./weather
 import ./world { Event, World }
 
@@ -14,9 +14,9 @@ pub data Figures { made: Int, sold: Int, melted: Int, bought: Int, silver: Int }
 pub fn Figures.listed(self) -> List<Int> { [@made, @sold, @melted, @bought, @silver] }
 
 // `trodden` has each stretch that a caravan walks, and each place where one rests.
-pub data Prospect { figures: Figures, trodden: Set<Stretch> }
+pub data Forecast { figures: Figures, trodden: Set<Stretch> }
 
-fn takings(event: Event) -> Int {
+fn silver_from_sale(event: Event) -> Int {
   if event is :sold(_, _, silver) { silver } else { 0 }
 }
 
@@ -34,7 +34,7 @@ spec fn played(start: World, hours: Int) -> (World, Int)? {
   (after, paid + events.sum(event => if event is :sold(_, _, silver) { Int(silver) } else { 0 }))
 }
 
-pub fn of(start: World) -> Prospect {
+pub fn of(start: World) -> Forecast {
   // If nothing is built, the 672 hours come out just as it says.
   claim played(start, 672) is some((end, paid))
     and result.figures.silver == paid
@@ -45,7 +45,7 @@ pub fn of(start: World) -> Prospect {
 
   var world = start
   (silver, trodden) = play(edit world, days * 24)
-  Prospect { figures: figures_between(start, world, silver), trodden }
+  Forecast { figures: figures_between(start, world, silver), trodden }
 }
 
 // Returns the silver from those hours' sales, and the ground that's trodden in them.
@@ -58,7 +58,7 @@ fn play(edit world: World, hours: Size) -> (Int, Set<Stretch>) {
     invariant played(start, done) is some((now, paid)) and identical(now, world) and paid == silver
 
     for caravan in world.ledger.caravans { trodden.add(caravan.journey.stretch()) }
-    silver += world.pass_hour().sum(takings)
+    silver += world.pass_hour().sum(silver_from_sale)
   }
 
   (silver, trodden)
@@ -74,7 +74,7 @@ fn figures_between(start: World, end: World, silver: Int) -> Figures {
   }
 }
 
-pub fn with_plan(world: World, plan: Blueprint) -> Prospect {
+pub fn with_plan(world: World, plan: Plan) -> Forecast {
   // If the plan can be built, this is the forecast of the very world that building it gives.
   claim if plan.built_in(world) is some(built) { result == of(built) }
   claim if plan.is_empty() { result == of(world) }
@@ -84,23 +84,23 @@ pub fn with_plan(world: World, plan: Blueprint) -> Prospect {
 }
 
 // The 28 days still begin now, so that they can be compared with the trade as it is.
-fn with_plan_at_sunrise(start: World, plan: Blueprint) -> Prospect {
+fn with_plan_at_sunrise(start: World, plan: Plan) -> Forecast {
   wait = 24 - (start.hour - weather.sunrise).floor_mod(24)
   var at_sunrise = start
   (silver_before, _) = play(edit at_sunrise, wait)
   var world = built_on_credit(at_sunrise, plan)
   (silver_after, trodden) = play(edit world, days * 24 - wait)
-  Prospect { figures: figures_between(start, world, silver_before + silver_after), trodden }
+  Forecast { figures: figures_between(start, world, silver_before + silver_after), trodden }
 }
 
 // The copy is lent any silver that it lacks, which no caravan takes any notice of.
-fn built_on_credit(world: World, plan: Blueprint) -> World {
+fn built_on_credit(world: World, plan: Plan) -> World {
   funded = world.with_silver(max(world.silver, plan.estimate(world).needed))
   plan.built_in(funded) else panic("the plan doesn't fit the land")
 }
 
 // Those of these works and roads that no caravan would come to.
-pub fn Prospect.unused(self, take built: Land) -> Land {
+pub fn Forecast.unused(self, take built: Land) -> Land {
   built.works.retain((cell, _) => not @trodden.any(stretch => stretch.touches(cell)))
   built.roads.retain(road => not @trodden.has(road))
   built

@@ -121,7 +121,7 @@ fn some_orders(edit rng: random.Rng) -> List<Order> {
 test "a plan refuses, costs and builds just what its orders would, given one by one" {
   set_time_limit(2m)
   start = opening.new_world()
-  var rng = random.new(each(0..6)), plan = Blueprint {}, by_hand = start.with_silver(100_000)
+  var rng = random.new(each(0..6)), plan = Plan {}, by_hand = start.with_silver(100_000)
   var lowest = by_hand.silver
   for _ in 0..25 {
     orders = some_orders(edit rng)
