@@ -45,12 +45,16 @@ pub fn save() { shelf.put(saves.write(@world, @plan)) }
 
 pub fn set_speed(chosen: Speed) { @speed = chosen }
 
+// What came of something that the player asked for. Only `:done` changes the game.
+pub type Outcome = done | refused(Refusal) | in_another_tab
+
 // A road is many orders, which are carried out together or not at all, and saved once.
-pub fn obey(orders: [Order]) -> Refusal? {
-  if not shelf.still_holds() or orders.is_empty() { return none }
-  refusal = @world.obey_all(orders)
-  if refusal is none { save() }
-  refusal
+pub fn obey(orders: [Order]) -> Outcome {
+  if not shelf.still_holds() { return :in_another_tab }
+  if orders.is_empty() { return :done }
+  if @world.obey_all(orders) is some(refusal) { return :refused(refusal) }
+  save()
+  :done
 }
 
 // Returns false, and changes nothing, if another tab has the game.

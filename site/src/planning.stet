@@ -1,7 +1,7 @@
 // The plan while it's open: the clock waits, and the tools add steps in place of building.
 import widgets/toasts
 import ./forecasting
-import ./game
+import ./game { Outcome }
 import ./rules/building { Order, Refusal }
 import ./rules/plans { Estimate, Plan }
 import ./scene/ghosts { Ghosts }
@@ -46,13 +46,14 @@ fn set_open(wanted: Bool) {
   tools.cancel_drag()
 }
 
-pub fn add(orders: [Order]) -> Refusal? {
+pub fn add(orders: [Order]) -> Outcome {
   claim identical(game.world, old game.world)
 
   var plan = copy game.plan
   refusal = plan.add(orders, game.world)
-  game.set_plan(plan)
-  refusal
+  is_ours = game.set_plan(plan)
+  if refusal is some(why) { return :refused(why) }
+  if is_ours { :done } else { :in_another_tab }
 }
 
 pub fn undo() {

@@ -30,7 +30,9 @@ var mark_left: Text? = none
 // A tab that can't leave its mark tells the others by this.
 var channel: BroadcastChannel? = BroadcastChannel(mark_key) catch _ { none }
 
-live other_tabs = storage.watch(mark_key, on.outside_change: _ = still_holds())
+// Nothing reads this, but a watch lasts only while a live value holds it. It stops this tab as soon
+// as another leaves its mark, and not at the next frame or order.
+live mark_watch = storage.watch(mark_key, on.outside_change: _ = still_holds())
 
 task hear_unmarked_tabs {
   run while @channel is some(channel)
@@ -41,8 +43,20 @@ task hear_unmarked_tabs {
   }
 }
 
-// Takes the shelf from any other tab, and returns the newest save.
-pub fn take_over() -> Text? {
+// What a tab has to go on with, once it has taken the shelf.
+pub type Handover =
+  // There's no save, and the tab has no unsaved play.
+  | nothing
+  // The newest save, when the tab has no unsaved play.
+  | save(Text)
+  // The tab's unsaved play stands, since no save is newer.
+  | unsaved_play
+  // Another tab has saved since this one's was refused, so the unsaved play is lost.
+  | newer_save(Text)
+
+// Takes the shelf from any other tab. A `:newer_save` also ends `has_failed`, since the play that
+// it was about is gone.
+pub fn take_over() -> Handover {
   claim before Storage.set(_, key, _) { key != game_key }
 
   @own_mark = page.uuid()
@@ -53,9 +67,18 @@ pub fn take_over() -> Text? {
   }
 
   @is_held = true
-  newest = contents()
-  if newest.game is not none and newest != @refused_over { @refused_over = none }
-  newest.game
+  found = handover(contents(), @refused_over)
+  if found is :newer_save(_) { @refused_over = none }
+  found
+}
+
+fn handover(newest: Contents, at_refusal: Contents?) -> Handover {
+  match (newest.game, at_refusal) {
+    (none, none) => :nothing
+    (some(text), none) => :save(text)
+    (some(text), some(earlier)) if newest != earlier => :newer_save(text)
+    (_, some(_)) => :unsaved_play
+  }
 }
 
 fn contents() -> Contents {

@@ -165,6 +165,15 @@ test "if the browser's data is cleared during play, the game goes on and is save
   expect not is_stopped(tab) and saved_world(tab).silver == 184
 }
 
+test "unsaved play gives way to just a save that has changed since its own was refused" {
+  empty = Contents { game: none, saver: none }
+  mine = Contents { game: "a game", saver: "this tab" }
+  theirs = Contents { ..mine, saver: "another tab" }
+  expect handover(empty, none) == :nothing and handover(mine, none) == :save("a game")
+  expect handover(mine, mine) == :unsaved_play and handover(empty, mine) == :unsaved_play
+  expect handover(theirs, each(mine, empty)) == :newer_save("a game")
+}
+
 // ## Two tabs against a model
 
 type Move = pave | plan | plan_and_undo | fill_storage | free_storage | change_tabs

@@ -16,19 +16,15 @@ const other_tabs_game = "This is the other tab's game. What wasn't saved here is
 
 // With nothing to take up, the game stays the new one that the page begins with.
 task open {
-  if shelf.take_over() is some(text) { take_up(text, as_you_left_it, if_new: :normal) }
+  if shelf.take_over() is :save(text) { take_up(text, as_you_left_it, if_new: :normal) }
 }
 
-// Play that couldn't be saved gives way only to a newer save.
 pub fn play_here() {
-  greeting = if shelf.has_failed { other_tabs_game } else { as_you_left_it }
-  newest = shelf.take_over()
-  if shelf.has_failed {
-    begin(Game { world: game.world, plan: game.plan }, :paused)
-  } else if newest is some(text) {
-    take_up(text, greeting, if_new: :paused)
-  } else {
-    begin(new_game(), :paused)
+  match shelf.take_over() {
+    :nothing => begin(new_game(), :paused)
+    :save(text) => take_up(text, as_you_left_it, if_new: :paused)
+    :unsaved_play => begin(Game { world: game.world, plan: game.plan }, :paused)
+    :newer_save(text) => take_up(text, other_tabs_game, if_new: :paused)
   }
 }
 

@@ -87,8 +87,8 @@ fn give(orders: [Order]) {
     identical(game.world, old game.world) and game.plan == old game.plan and shelf.put never called
   }
 
-  refused = if planning.is_open { planning.add(orders) } else { game.obey(orders) }
-  if refused is some(why) { toasts.show(why.reason, kind: :warning, duration: 3s) }
+  outcome = if planning.is_open { planning.add(orders) } else { game.obey(orders) }
+  if outcome is :refused(why) { toasts.show(why.reason, kind: :warning, duration: 3s) }
 }
 
 pub fn begin_drag() {
