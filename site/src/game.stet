@@ -3,7 +3,7 @@ import router
 import ./planning
 import ./rules/building { Order, Refusal }
 import ./rules/opening
-import ./rules/plans { Plan }
+import ./rules/plans { Holdup, Plan }
 import ./rules/saves { Game }
 import ./rules/world { Event }
 import ./scene/scene { Tick }
@@ -46,10 +46,10 @@ pub fn save() { shelf.put(saves.write(@world, @plan)) }
 pub fn set_speed(chosen: Speed) { @speed = chosen }
 
 // What came of something that the player asked for. Only `:done` changes the game.
-pub type Outcome = done | refused(Refusal) | in_another_tab
+pub type Outcome<Why> = done | refused(Why) | in_another_tab
 
 // A road is many orders, which are carried out together or not at all, and saved once.
-pub fn obey(orders: [Order]) -> Outcome {
+pub fn obey(orders: [Order]) -> Outcome<Refusal> {
   if not shelf.still_holds() { return :in_another_tab }
   if orders.is_empty() { return :done }
   if @world.obey_all(orders) is some(refusal) { return :refused(refusal) }
@@ -73,16 +73,18 @@ pub fn set_plan(next: Plan) -> ignorable Bool {
 }
 
 // One save has both the built world and the emptied plan, so it can't be built twice.
-pub fn build_plan() {
+pub fn build_plan() -> Outcome<Holdup> {
   // It's built whole, or not at all.
   claim (identical(@world, old @world) and @plan == old @plan)
     or (identical(some(@world), (old @plan).built_in(old @world)) and @plan.is_empty())
   claim if @plan != old @plan { shelf.still_holds returned true }
 
-  if not shelf.still_holds() { return }
-  @world = @plan.built_in(@world) else return
-  @plan = Plan {}
+  var built = copy @world
+  if @plan.build_in(edit built) is some(holdup) { return :refused(holdup) }
+  if not shelf.still_holds() { return :in_another_tab }
+  (@world, @plan) = (built, Plan {})
   save()
+  :done
 }
 
 pub fn advance(seconds: F64) -> Tick {

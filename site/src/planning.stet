@@ -6,6 +6,7 @@ import ./rules/building { Order, Refusal }
 import ./rules/plans { Estimate, Plan }
 import ./scene/ghosts { Ghosts }
 import ./tools
+import ./words
 
 pub var is_open = false
 
@@ -46,7 +47,7 @@ fn set_open(wanted: Bool) {
   tools.cancel_drag()
 }
 
-pub fn add(orders: [Order]) -> Outcome {
+pub fn add(orders: [Order]) -> Outcome<Refusal> {
   claim identical(game.world, old game.world)
 
   var plan = copy game.plan
@@ -71,15 +72,9 @@ pub fn discard() {
 }
 
 pub fn build() {
-  lacking = (@estimate?.needed else return) - game.world.silver
-  if lacking > 0 {
-    return toasts.show("You need {lacking.with_commas()} more silver.", kind: :warning)
+  if not @is_open { return }
+  match game.build_plan() {
+    :refused(holdup) => toasts.show(words.holdup(holdup), kind: :warning)
+    :done | :in_another_tab => put_aside()
   }
-
-  if game.plan.waits_for_sunrise(game.world) {
-    return toasts.show(Refusal.ice_on_pond.reason, kind: :warning)
-  }
-
-  game.build_plan()
-  put_aside()
 }

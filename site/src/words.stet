@@ -3,6 +3,7 @@ import ./rules/forecasts { Payback }
 import ./rules/journey { Journey }
 import ./rules/melting { Grams, kilogram }
 import ./rules/opening
+import ./rules/plans { Holdup }
 import ./rules/weather { Cover, Hour }
 
 pub fn weight(ice: Grams) -> Text { "{(ice / kilogram).with_commas()} kg" }
@@ -18,6 +19,13 @@ pub fn verdict(payback: Payback) -> Text {
     :nothing_more => "This would earn nothing more."
     :at_once => "It pays at once."
     :after(days) => "It pays for itself in about {days.with_noun("day")}."
+  }
+}
+
+pub fn holdup(why: Holdup) -> Text {
+  match why {
+    :lacks(silver) => "You need {silver.with_commas()} more silver."
+    :refused(refusal) => refusal.reason
   }
 }
 

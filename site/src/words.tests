@@ -16,6 +16,7 @@ fn from_the_gate(hour: Hour, coming: [Company]) -> Journey {
 expect weight(1_234_999) == "1,234 kg"
 
 expect [1866, 0, -1537].map(change) == ["+1,866", "0", "−1,537"]
+expect holdup(:lacks(1156)) == "You need 1,156 more silver."
 expect verdict(:at_once) == "It pays at once."
 expect verdict(:after(1)) == "It pays for itself in about 1 day."
 

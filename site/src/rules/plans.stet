@@ -1,6 +1,7 @@
 // The player's plan: orders that are judged and priced now, and built later or not at all.
 import ./building { Order, Refusal }
 import ./land { Land, Work }
+import ./tallies { stays_refused, tally }
 import ./verges { Verges }
 import ./world { World }
 
@@ -22,21 +23,6 @@ spec fn orders_in(steps: [Step]) -> [Order] { steps.flat_map(step => step.orders
 // refunds, and `needed` is the least silver that wouldn't run out on the way. `fits` is false if
 // the land would refuse any of them.
 pub data Estimate { land: Land, cost: Int = 0, needed: Size = 0, fits: Bool = true }
-
-// What the orders come to, if each is judged and priced on the land that the earlier ones leave.
-spec data Tally { land: Land, cost: Int, needed: Int, fits: Bool }
-
-spec fn tally(orders: [Order], land: Land, verges: Verges) -> Tally? {
-  last = orders.last() else return Tally { land, cost: 0, needed: 0, fits: true }
-  before = try tally(orders[..orders.size - 1], land, verges)
-  spent = before.cost + building.cost(last, before.land, verges)
-  Tally {
-    land: try building.carried_out(last, before.land),
-    cost: spent - building.refund(last, before.land),
-    needed: max(before.needed, spent),
-    fits: before.fits and building.is_allowed(last, before.land),
-  }
-}
 
 spec fn Estimate.is_for(self, orders: [Order], world: World) -> Bool {
   tally(orders, world.land, world.verges) is some(sum)
@@ -158,56 +144,46 @@ pub fn Plan.waits_for_sunrise(self, world: World) -> Bool {
   @orders().any(order => world.would_strand_ice(order))
 }
 
-// The world with all of the plan built, or none if any order would be refused.
-pub fn Plan.built_in(self, take world: World) -> World? {
+// Why a plan wasn't built. `lacks` is the least silver that would make up the difference.
+pub type Holdup = lacks(silver: Int) | refused(Refusal)
+
+// Builds all of the plan, or else none of it, and says why not.
+pub fn Plan.build_in(self, edit world: World) -> Holdup? {
   // It's built just when the land allows every order, the silver never runs out and no ice is in
   // the way. Then all of it stands, for just its cost, and no ice has been made or lost.
   spec start = old world
   spec total = tally(@orders(), start.land, start.verges)
   claim if total is some(sum) {
-    (result is not none)
-      == (sum.fits and sum.needed <= start.silver and not @waits_for_sunrise(start))
+    (result is none) == (sum.fits and sum.needed <= start.silver and not @waits_for_sunrise(start))
   }
 
-  claim if result is some(built) {
+  claim if result is none {
     total is some(sum)
-      and identical(built.land, sum.land)
-      and built.silver == start.silver - sum.cost
-  }
-
-  claim if result is some(built) and start.land.has_a_pond() { built.land.has_a_pond() }
-  claim if @is_empty() { identical(result, some(start)) }
-  claim if result is some(built) {
-    (built.hour, built.ledger.made, built.ledger.sold, built.ledger.melted)
-      == (start.hour, start.ledger.made, start.ledger.sold, start.ledger.melted)
-  }
-
-  orders = @orders()
-  for k, order in orders {
-    invariant identical(world.verges, start.verges)
-    invariant tally(orders[..k], start.land, start.verges) is some(sum)
-      and sum.fits
-      and sum.needed <= start.silver
       and identical(world.land, sum.land)
       and world.silver == start.silver - sum.cost
-
-    if world.obey(order) is not none {
-      proof stays_refused(orders, k + 1, start.land, start.verges)
-      return none
-    }
   }
 
-  world
+  claim if start.land.has_a_pond() { world.land.has_a_pond() }
+  claim if @is_empty() { result is none }
+  claim if @is_empty() or result is not none { identical(world, start) }
+  claim (world.hour, world.ledger.made, world.ledger.sold, world.ledger.melted)
+    == (start.hour, start.ledger.made, start.ledger.sold, start.ledger.melted)
+
+  // The player is told just how much silver is lacking, if any is.
+  claim total is some(sum)
+    and if result is some(:lacks(silver)) {
+      0 < silver == sum.needed - start.silver
+    } else {
+      sum.needed <= start.silver
+    }
+
+  // A lack of silver comes before any other reason, even if an earlier step would be refused.
+  lacking = @estimate(world).needed - world.silver
+  if lacking > 0 { return :lacks(lacking) }
+  :refused(try world.obey_all(@orders()))
 }
 
-// No later order makes up for one that the land refuses, or that there's too little silver for.
-proof fn stays_refused(orders: [Order], done: Size, land: Land, verges: Verges) {
-  require done <= orders.size
-  claim if tally(orders, land, verges) is some(whole) {
-    tally(orders[..done], land, verges) is some(part)
-      and part.needed <= whole.needed
-      and (part.fits or not whole.fits)
-  }
-
-  if done < orders.size { stays_refused(orders[..orders.size - 1], done, land, verges) }
+// The world with all of the plan built, or none if it's held up.
+pub fn Plan.built_in(self, take world: World) -> World? {
+  if @build_in(edit world) is none { world } else { none }
 }

@@ -1,5 +1,5 @@
 import random
-import ./helpers { build, clear, plan_of, road }
+import ./helpers { at_night, build, clear, plan_of, road }
 import ./hexes
 import ./opening
 
@@ -97,6 +97,15 @@ test "a plan to fill in a frozen pond can be made and kept, but is built only fr
   }
 
   expect not plan.waits_for_sunrise(world) and plan.built_in(world)?.silver == world.silver - 100
+}
+
+test "a plan that's held up by both a frozen pond and its silver gives the silver as the reason" {
+  night = at_night()
+  plan = plan_of([clear(2, 7), build(:ice_house, 12, 11)], night)
+  for (silver, holdup) in [(109, Holdup.lacks(1)), (110, Holdup.refused(:ice_on_pond))] {
+    var world = night.with_silver(silver)
+    expect plan.build_in(edit world) == holdup and world == night.with_silver(silver)
+  }
 }
 
 test "a plan's additions are what it builds and doesn't clear again, each counted once" {

@@ -12,6 +12,7 @@ import ./melting { Grams }
 import ./milestones { Milestone }
 import ./plans { Plan }
 import ./routes { Guide, Start }
+import ./tallies { stays_refused, tally }
 import ./verges { Verges }
 import ./weather { Hour }
 

@@ -82,12 +82,40 @@ pub fn World.obey_all(edit self, orders: [Order]) -> Refusal? {
   claim if result is none { identical(after_orders(old self, orders), some(self)) }
   claim (result is none) == are_all_obeyed(old self, orders)
 
+  // That's just when the land allows each in turn, the silver never runs out and no ice is in the
+  // way. The land and the silver are then as their tally says, and no ice has been made or lost.
+  spec start = old self
+  spec total = tally(orders, start.land, start.verges)
+  claim if total is some(sum) {
+    (result is none)
+      == (sum.fits
+        and sum.needed <= start.silver
+        and not orders.any(order => start.would_strand_ice(order)))
+  }
+
+  claim if result is none {
+    total is some(sum) and identical(@land, sum.land) and @silver == start.silver - sum.cost
+  }
+
+  claim if start.land.has_a_pond() { @land.has_a_pond() }
+  claim (@hour, @ledger.made, @ledger.sold, @ledger.melted)
+    == (start.hour, start.ledger.made, start.ledger.sold, start.ledger.melted)
+
   var next = copy self
   for k, order in orders {
     invariant identical(after_orders(self, orders[..k]), some(next))
     invariant are_all_obeyed(self, orders[..k])
+    invariant identical(next.verges, start.verges)
+    invariant tally(orders[..k], start.land, start.verges) is some(sum)
+      and sum.fits
+      and sum.needed <= start.silver
+      and identical(next.land, sum.land)
+      and next.silver == start.silver - sum.cost
 
-    if next.obey(order) is some(refusal) { return refusal }
+    if next.obey(order) is some(refusal) {
+      proof stays_refused(orders, k + 1, start.land, start.verges)
+      return refusal
+    }
   }
 
   self = next
