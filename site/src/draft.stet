@@ -58,37 +58,49 @@ pub fn Draft.orders(self, land: Land) -> List<Order> {
     .map(stretch => Order.pave(stretch))
 }
 
-// A road that follows a pointer. `trail` keeps to the ground that the pointer has passed over, and
-// `road` is the same unless the pointer is now on a work or a town, so that only the two ends are
-// drawn to one. `from` is what the pointer began on, and `over` is what it's on now.
-pub type Drag { pub readonly road: Draft, trail: Draft, from: Thing?, over: Thing? }
+// A road that follows a pointer. `from` is the work or the town that the pointer began on, if any,
+// and `trail` keeps to the ground that it has passed over since. While it's on another work or
+// town, a `detour` is shown instead. That leaves the trail as it is, so passing over bends nothing.
+pub type Drag { from: Thing?, trail: Draft, detour: Detour? = none }
+
+data Detour { to: Thing, road: Draft }
 
 pub fn Drag.begin(spot: Spot) -> Drag? {
   cell = try spot.road_end()
   if not terrain.is_passable(cell) { return none }
-  start = Draft { cells: [cell] }
-  Drag { road: start, trail: start, from: spot.thing, over: spot.thing }
+  Drag { from: spot.thing, trail: Draft { cells: [cell] } }
 }
 
+pub fn Drag.road(self) -> Draft { @detour?.road else @trail }
+
 pub fn Drag.move_to(edit self, spot: Spot) {
-  // The road leaves the trail where that came to the thing, and not from the ground behind it.
-  if spot.thing is not none and spot.thing != @over and spot.road_end() is some(end) {
-    @road = @trail
-    @road.go_round_to(end)
-  }
+  (@trail, @detour) = match spot.thing {
+    none => (@trail_to(spot.ground), none)
 
-  @over = spot.thing
-  if @over is not none and @over == @from {
     // On the thing that it began from, the pointer has gone nowhere.
-    @trail = @road
-  } else if spot.ground is some(cell) {
-    // A bazaar's own houses may stand between it and the pointer.
-    if @from is some(:town(_)) and terrain.is_passable(cell) {
-      @trail.go_round_to(cell)
-    } else {
-      @trail.reach(cell)
-    }
+    some(thing) if thing == @from => (Draft { cells: [@trail.cells[0]] }, none)
+    some(thing) => (@trail_to(spot.ground), @detour_to(thing))
+  }
+}
+
+fn Drag.trail_to(self, ground: Cell?) -> Draft {
+  cell = ground else return @trail
+  var trail = @trail
+
+  // A bazaar's own houses may stand between it and the pointer.
+  if @from is some(:town(_)) and terrain.is_passable(cell) {
+    trail.go_round_to(cell)
+  } else {
+    trail.reach(cell)
   }
 
-  if @over is none { @road = @trail }
+  trail
+}
+
+// A detour leaves the trail where that came to the thing, and not from the ground behind it.
+fn Drag.detour_to(self, thing: Thing) -> Detour {
+  if @detour is some(detour) and detour.to == thing { return detour }
+  var road = @trail
+  road.go_round_to(thing.road_end())
+  Detour { to: thing, road }
 }

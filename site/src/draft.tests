@@ -46,6 +46,25 @@ test "any drag makes a chain of neighbors that never crosses itself" (
   }
 }
 
+// The pointer is over this column of row 4, on the picture of a work in that row, if one is given.
+fn spot_over(column: Int, work_in: Int? = none) -> Spot {
+  Spot { ground: hexes.at(column, 4), thing: work_in.map(it => Thing.work(hexes.at(it, 4))) }
+}
+
+test "a road ends at the work that the pointer is on, and is rubbed out on the one it began from" {
+  var drag = Drag.begin(spot_over(7, work_in: 8)) else panic("it can't begin there")
+  for (spot, end) in [
+    (spot_over(10), 10),
+    (spot_over(11, work_in: 13), 13),
+    (spot_over(12, work_in: 13), 13),
+    (spot_over(11), 11),
+    (spot_over(7, work_in: 8), 8),
+  ] {
+    drag.move_to(spot)
+    expect drag.road() == drawn_through([(8, 4), (end, 4)])
+  }
+}
+
 fn along(from: Vec2, to: Vec2, moves: Int) -> List<Vec2> {
   List.filled_by(moves, k => from.mix(to, F32(k + 1) / F32(moves)))
 }
@@ -54,7 +73,7 @@ fn along(from: Vec2, to: Vec2, moves: Int) -> List<Vec2> {
 fn dragged(from: Vec2, to: Vec2, moves: Int, world: World) -> List<Cell> {
   var drag = Drag.begin(picking.spot_at(from, world, Land {})) else return []
   for point in along(from, to, moves) { drag.move_to(picking.spot_at(point, world, Land {})) }
-  drag.road.cells
+  drag.road().cells
 }
 
 // The cells that a road can cross, and whose middles no picture hides.

@@ -42,7 +42,7 @@ live spot: Spot = match @aim {
 }
 
 pub live hovered: Cell? = if @tool == :road { @spot.road_end() } else { @spot.cell() }
-pub live draft: Draft? = @drag?.road
+pub live draft: Draft? = @drag?.road()
 
 // While the plan is open, the tools work on the land as it would leave it, and silver is no object.
 live land_in_hand: Land = planning.estimate?.land else game.world.land
@@ -103,7 +103,7 @@ pub fn cancel_drag() { @drag = none }
 
 pub fn end_drag() {
   drawn = @drag.take() else return
-  give(drawn.road.orders(@land_in_hand))
+  give(drawn.road().orders(@land_in_hand))
 }
 
 pub live draft_cost: Int = (@draft?.orders(@land_in_hand).size else 0) * building.road_cost

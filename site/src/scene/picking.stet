@@ -22,6 +22,13 @@ const scenery: List<Figure> =
 // What's seen at a point, other than open ground.
 pub type Thing = work(Cell) | town(Market)
 
+pub fn Thing.road_end(self) -> Cell {
+  match self {
+    :work(cell) => cell
+    :town(market) => market.cell
+  }
+}
+
 // `ground` is the cell under the point, whatever hides it.
 pub data Spot { ground: Cell? = none, thing: Thing? = none }
 
@@ -31,7 +38,7 @@ pub fn Spot.cell(self) -> Cell? {
 
 // Only a road has any business with a town.
 pub fn Spot.road_end(self) -> Cell? {
-  if @thing is some(:town(market)) { market.cell } else { @cell() }
+  if @thing is some(thing) { thing.road_end() } else { @ground }
 }
 
 // `planned` has the open plan's ghosts.
