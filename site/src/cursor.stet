@@ -40,11 +40,9 @@ fn put_on(cell: Cell) {
 // A road takes one press at each end.
 fn use_tool() {
   cell = tools.hovered else return put_on(starting_cell())
-  if tools.draft is not none {
-    tools.end_drag()
-  } else if tools.tool == :road {
-    tools.begin_drag()
-  } else {
-    tools.tap(layout.center(cell))
+  match tools.tool {
+    :look => tools.pick_caravan(layout.center(cell))
+    :road => if tools.draft is none { tools.begin_drag() } else { tools.end_drag() }
+    else => tools.give_hovered_order()
   }
 }

@@ -44,8 +44,15 @@ fn lift(event: PointerEvent) {
 
   // A press that began on a panel, or was ignored, mustn't finish a road that's being drawn.
   if @pointers.count() == were_down { return }
-  if is_tap and @is_main_button { tools.tap(@camera.to_world(event.x, event.y)) }
+  if is_tap and @is_main_button { tap_map(event) }
   tools.end_drag()
+}
+
+fn tap_map(event: PointerEvent) {
+  match tools.tool {
+    :look | :road => tools.pick_caravan(@camera.to_world(event.x, event.y))
+    else => tools.give_hovered_order()
+  }
 }
 
 fn cancel(event: PointerEvent) {

@@ -47,7 +47,13 @@ pub live draft: Draft? = @drag?.road()
 // While the plan is open, the tools work on the land as it would leave it, and silver is no object.
 live land_in_hand: Land = planning.estimate?.land else game.world.land
 
-pub fn cost(order: Order) -> Size { building.cost(order, @land_in_hand, game.world.verges) }
+// A work's price depends on the hovered cell, if there is one.
+pub fn price(of: Tool) -> Size {
+  if of == :road { return building.road_cost }
+  work = of.work else return 0
+  cell = @hovered else return building.full_cost(work, @land_in_hand)
+  building.cost(:build(work, cell), @land_in_hand, game.world.verges)
+}
 
 pub fn can_spend(silver: Int) -> Bool { planning.is_open or silver <= game.world.silver }
 
@@ -62,21 +68,21 @@ pub fn pick(chosen: Tool) {
 
 pub fn hover(at: Aim?) { @aim = at }
 
-// What a tap on this cell would order.
-pub fn order_at(cell: Cell) -> Order? {
+// The caravan near this point is picked out, or else the one at the work that's hovered.
+pub fn pick_caravan(point: Vec2) {
+  following.pick_at(
+    if @spot.thing is some(:work(cell)) { [point, layout.center(cell)] } else { [point] }
+  )
+}
+
+// What the tool would order in the hovered cell. Look and Road order nothing there.
+pub fn hovered_order() -> Order? {
+  cell = try @hovered
   if @tool == :clear { :clear(cell) } else { :build(try @tool.work, cell) }
 }
 
-// A tool that does nothing with a tap picks out a caravan, either there or at the work that's
-// tapped.
-pub fn tap(point: Vec2) {
-  if @tool is :look | :road {
-    following.pick_at(
-      if @spot.thing is some(:work(cell)) { [point, layout.center(cell)] } else { [point] }
-    )
-  }
-
-  give([order_at(@hovered else return) else return])
+pub fn give_hovered_order() {
+  if hovered_order() is some(order) { give([order]) }
 }
 
 fn give(orders: [Order]) {
@@ -115,6 +121,6 @@ pub fn preview() -> Preview {
 
   cell = @hovered else return Preview {}
   if @tool == :look { return Preview { cell } }
-  order = order_at(cell) else return Preview { cell, is_allowed: terrain.is_passable(cell) }
+  order = hovered_order() else return Preview { cell, is_allowed: terrain.is_passable(cell) }
   Preview { cell, work: @tool.work, is_allowed: refusal(order) is none }
 }

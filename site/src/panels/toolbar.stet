@@ -1,7 +1,6 @@
 // The tools with their prices, the player's silver, and a line of advice.
 import icons { Icon }
 import ../game
-import ../rules/building
 import ../rules/hexes { Cell }
 import ../rules/terrain
 import ../tools { Tool }
@@ -19,7 +18,7 @@ pub view Toolbar() {
 }
 
 view ToolButton(tool: Tool) {
-  live cost = price(tool)
+  live cost = tools.price(tool)
 
   <button
     class="ghost"
@@ -43,17 +42,11 @@ view ToolButton(tool: Tool) {
   </button>
 }
 
-fn price(tool: Tool) -> Int {
-  if tool == :road { return building.road_cost }
-  work = tool.work else return 0
-  tools.cost(:build(work, tools.hovered else 0))
-}
-
 fn advice() -> Text {
   if tools.draft_cost > 0 { return "This road costs {tools.draft_cost} silver." }
   cell = tools.hovered else return tools.tool.advice
   if tools.tool == :look { return describe(cell) }
-  order = tools.order_at(cell) else return tools.tool.advice
+  order = tools.hovered_order() else return tools.tool.advice
   tools.refusal(order)?.reason else tools.tool.advice
 }
 

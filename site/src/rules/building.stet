@@ -26,13 +26,21 @@ pub const ice_house_cost = 160
 // Each pond needs a longer channel from the mountains than the last.
 fn pond_cost(other_ponds: Int) -> Size { 100 * max(other_ponds - 2, 1) }
 
+// What a work costs unless its cell makes it cheaper.
+pub fn full_cost(work: Work, land: Land) -> Size {
+  match work {
+    :palms => palms_cost
+    :ice_house => ice_house_cost
+    :pond => pond_cost(land.pond_count())
+  }
+}
+
 // Palms are half the price where meltwater has greened the ground.
 pub fn cost(order: Order, land: Land, verges: Verges) -> Size {
   match order {
     :pave(_) => road_cost
-    :build(:palms, cell) => if verges.is_green(cell) { palms_cost / 2 } else { palms_cost }
-    :build(:ice_house, _) => ice_house_cost
-    :build(:pond, _) => pond_cost(land.pond_count())
+    :build(:palms, cell) if verges.is_green(cell) => palms_cost / 2
+    :build(work, _) => full_cost(work, land)
     :clear(_) => 0
   }
 }
