@@ -2,13 +2,14 @@
 import random
 import ./rules/helpers { build, clear, plan_of, road }
 import ./rules/hexes
+import ./rules/land { Land }
 import ./rules/markets { Market }
 import ./rules/opening
 import ./rules/saves
 import ./rules/world { World }
 import ./scene/herd { Herd }
 import ./scene/itinerary
-import ./scene/settlements
+import ./scene/lineup { Details }
 import ./scene/tracks
 import ./words
 
@@ -33,7 +34,8 @@ fn show(world: World) {
   points = tracks.waypoints(world.land)
   var herd = Herd()
   herd.step(world.ledger.caravans, points, 0, 0.2)
-  _ = (settlements.works(world), tracks.all(world.land, world.verges, points))
+  _ = lineup.far_to_near([], world, Land {}, Details { shows_ice: true }, (_, _) => true)
+  _ = tracks.all(world.land, world.verges, points)
   for market in Market.all { _ = market.offer(100_000, world.demand(market).glut) }
   for caravan in world.ledger.caravans {
     _ = (words.doing(caravan.journey, world.hour), words.outlook(caravan.journey, world.hour))

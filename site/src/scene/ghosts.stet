@@ -2,7 +2,6 @@
 import shading { Rgb, srgb, vec2 }
 import ../rules/hexes { Cell }
 import ../rules/land { Land, Stretch }
-import ./art/figure { Figure }
 import ./layout
 import ./overlay { Stroke }
 
@@ -16,10 +15,6 @@ pub data Ghosts {
   unused: Land = Land {},
   cleared: List<Cell> = [],
   torn_up: List<Stretch> = [],
-}
-
-pub fn Ghosts.figures(self) -> List<Figure> {
-  @added.works.map((cell, work) => overlay.ghost(work, cell)).flat_map(figures => figures)
 }
 
 // What's unused has a ring of its own, so that it isn't told by color alone.

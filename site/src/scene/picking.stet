@@ -7,6 +7,7 @@ import ../rules/terrain
 import ../rules/world { World }
 import ./art/figure { Figure }
 import ./layout
+import ./lineup { Details, Standing }
 import ./settlements
 import ./shapes
 import ./wilds
@@ -43,22 +44,12 @@ pub fn Spot.road_end(self) -> Cell? {
 
 // `planned` has the open plan's ghosts.
 pub fn spot_at(point: Vec2, world: World, planned: Land) -> Spot {
-  // These are gathered and sorted as the scene's figures are, so the same one wins a tie.
-  var found = List<(Figure, Thing?)>()
-  for figure in scenery + settlements.monuments(world, 0) {
-    if figure.is_near(point, margin) { found.push((figure, town_of(figure))) }
-  }
-
-  for land in [world.land, planned] {
-    for cell, work in land.works {
-      for figure in settlements.of_work(work, cell, 0) {
-        if is_on_work(figure, cell, point) { found.push((figure, :work(cell))) }
-      }
-    }
-  }
+  under = lineup.far_to_near(scenery, world, planned, Details {}, (figure, work) => {
+    if work is some(cell) { is_on_work(figure, cell, point) } else { figure.is_near(point, margin) }
+  })
 
   ground = layout.cell_under(point)
-  Spot { ground, thing: found.sorted_by(it => it.0.foot.y).last()?.1 else town_on(ground) }
+  Spot { ground, thing: thing_of(under.last()) else town_on(ground) }
 }
 
 // The gaps among a grove's crowns count, so that a tap in the thick of it can't miss.
@@ -68,7 +59,9 @@ fn is_on_work(figure: Figure, cell: Cell, point: Vec2) -> Bool {
     or figure.is_near(point, grove_margin)
 }
 
-fn town_of(figure: Figure) -> Thing? {
+fn thing_of(front: Standing?) -> Thing? {
+  Standing { figure, work } = try front
+  if work is some(cell) { return :work(cell) }
   if figure.kind is :house | :keep | :palace | :minaret { nearest_town(figure.foot) } else { none }
 }
 

@@ -3,6 +3,7 @@ import browser
 import gpu
 import graphics { Frame }
 import shading { Camera2d, Vec2, white }
+import ../rules/land { Land }
 import ../rules/ledger { Caravan }
 import ../rules/world { Event, World }
 import ./art/figure { Figure }
@@ -10,6 +11,7 @@ import ./ghosts { Ghosts }
 import ./herd { Herd }
 import ./itinerary
 import ./light { Light }
+import ./lineup { Details }
 import ./motes { Motes }
 import ./overlay { Preview, Stroke }
 import ./painter { Picture }
@@ -57,9 +59,19 @@ pub fn Scene.step(edit self, world: World, tick: Tick) {
   for caravan in world.ledger.caravans { @motes.drip(caravan, @herd, F32(tick.hours)) }
 }
 
-fn Scene.figures(self, world: World) -> List<Figure> {
-  scenery = @scenery.filter(figure => not wilds.is_in_the_way(figure, world.land))
-  scenery + settlements.works(world) + settlements.monuments(world, F32(@time)) + @herd.figures()
+fn Scene.figures(self, world: World, planned: Land, preview: Preview) -> List<Figure> {
+  details = Details {
+    time: F32(@time),
+    shows_ice: true,
+    camels: @herd.figures(),
+    preview: preview.ghosts(),
+  }
+
+  standing = lineup.far_to_near(@scenery, world, planned, details, (figure, _) => {
+    not wilds.is_in_the_way(figure, world.land)
+  })
+
+  standing.map(it => it.figure)
 }
 
 fn Scene.strokes_for(self, followed: Caravan?, points: [Vec2]) -> List<Stroke> {
@@ -85,9 +97,7 @@ pub fn Scene.draw(
     light: Light(F64(world.hour) + @progress, F32(@time), camera.size.y / F32(frame.height)),
     tracks: gpu.Buffer.of(tracks.all(world.land, world.verges, points)),
     strokes: gpu.Buffer.of(plan.strokes() + preview.strokes() + @strokes_for(followed, points)),
-    figures: gpu.Buffer.of(
-      (@figures(world) + plan.figures() + preview.ghosts()).sorted_by(it => it.foot.y)
-    ),
+    figures: gpu.Buffer.of(@figures(world, plan.added, preview)),
     motes: gpu.Buffer.of(@motes.all),
   }
 

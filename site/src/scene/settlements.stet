@@ -87,15 +87,6 @@ fn houses(cell: Cell) -> List<Figure> {
   })
 }
 
-pub fn works(world: World) -> List<Figure> {
-  var figures = List<Figure>()
-  for cell, work in world.land.works {
-    figures.append(of_work(work, cell, fullness(world, work, cell)))
-  }
-
-  figures
-}
-
 // Each stands just behind the middle of its cell, so that caravans pass in front of it.
 pub fn of_work(work: Work, cell: Cell, amount: F32) -> List<Figure> {
   match work {
@@ -119,7 +110,7 @@ fn grove(cell: Cell) -> List<Figure> {
   })
 }
 
-fn fullness(world: World, work: Work, cell: Cell) -> F32 {
+pub fn fullness(world: World, work: Work, cell: Cell) -> F32 {
   if work == :pond { return saturate(F32(world.ledger.sheets[cell]) / full_pond) }
   inside =
     world.ledger.caravans.filter(it => it.journey.cell == cell and it.journey.is_in_ice_house())
