@@ -9,7 +9,7 @@ import ./scene/picking { Spot, Thing }
 pub data Draft { cells: List<Cell> } where cells.size > 0
 
 // Draws on toward a cell, as far as the ground allows. Going back over the draft rubs it out.
-pub fn Draft.reach(edit self, goal: Cell) { @draw_on(goal, cell => hexes.distance(cell, goal)) }
+fn Draft.reach(edit self, goal: Cell) { @draw_on(goal, cell => hexes.distance(cell, goal)) }
 
 // The same, but by the shortest way round whatever can't be crossed.
 fn Draft.go_round_to(edit self, goal: Cell) {

@@ -9,7 +9,7 @@ import ./rules/world { Event }
 import ./scene/scene { Tick }
 import ./shelf
 
-pub const seconds_per_hour = 1.25
+const seconds_per_hour = 1.25
 
 pub table Speed | label: Str | factor: F64 {
   paused        | "Pause"    | 0.0

@@ -25,7 +25,7 @@ pub live ghosts: Ghosts = if @estimate is some(planned) {
   Ghosts {}
 }
 
-pub fn open() {
+fn open() {
   kept = game.plan.refitted(game.world)
   has_dropped = kept != game.plan
   if not game.set_plan(kept) { return }

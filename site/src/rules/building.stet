@@ -20,8 +20,8 @@ pub table Refusal | reason: Str {
 }
 
 pub const road_cost = 6
-pub const palms_cost = 40
-pub const ice_house_cost = 160
+const palms_cost = 40
+const ice_house_cost = 160
 
 // Each pond needs a longer channel from the mountains than the last.
 fn pond_cost(other_ponds: Int) -> Size { 100 * max(other_ponds - 2, 1) }

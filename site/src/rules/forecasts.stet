@@ -34,7 +34,7 @@ spec fn played(start: World, hours: Int) -> (World, Int)? {
   (after, paid + events.sum(event => if event is :sold(_, _, silver) { Int(silver) } else { 0 }))
 }
 
-pub fn of(start: World) -> Forecast {
+fn of(start: World) -> Forecast {
   // If nothing is built, the 672 hours come out just as it says.
   claim played(start, 672) is some((end, paid))
     and result.figures.silver == paid

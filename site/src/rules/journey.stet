@@ -20,7 +20,7 @@ pub type Journey {
 }
   claim routes.is_journey(@choice.itinerary.legs, @decided_at, @market)
 
-  // This doesn't call `has_arrived`, since a save couldn't then be tested against it.
+  // This doesn't call `has_arrived`, since a save couldn't then be checked against it.
   claim @hours_done < @choice.itinerary.legs.size
     or (@hours_done == @choice.itinerary.legs.size and @cell == @market.cell)
 

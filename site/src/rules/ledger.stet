@@ -54,7 +54,7 @@ pub type Ledger {
     @made >= old @made and @sold >= old @sold and @melted >= old @melted
   }
 
-// A ledger that's read from a save is tested against those claims, so its ice adds up too.
+// A ledger that's read from a save is checked against those claims, so its ice adds up too.
 pub Ledger is Json
 
 fn ice_of(caravan: Caravan) -> Int { caravan.ice }

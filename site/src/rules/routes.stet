@@ -1,8 +1,9 @@
 // The coolest way to each market, from any cell at any hour.
 //
 // A load's loss depends on its size and on the total heat that it meets, and hardly at all on the
-// order of the hours. So the way with the least heat is best for every load, and one guide serves
-// all the caravans. It weighs resting against walking, as it does one road against another.
+// order of the hours. So the way with the least heat is nearly the best for any load, and one guide
+// serves all the caravans, though another way can deliver a few hundred grams more. The guide
+// weighs resting against walking, as it does one road against another.
 import ./hexes { Cell }
 import ./land { Land, Walk }
 import ./markets { Market }
@@ -101,7 +102,7 @@ pub fn Guide.resting_cover(self, cell: Cell) -> Cover { @covers[cell] }
 pub fn Guide.is_ice_house(self, cell: Cell) -> Bool { @covers[cell] == :vault }
 
 // The best walk for a caravan that sets off at once.
-pub fn Guide.best_walk(self, start: Start) -> Walk {
+fn Guide.best_walk(self, start: Start) -> Walk {
   least = @least_heat[Int(start.market)]
   @walks[start.cell].min_by(walk => heat_by_walking(least, walk, start.hour % hours_in_week))
     else panic("a caravan is walled in")

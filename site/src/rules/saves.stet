@@ -1,7 +1,7 @@
 // A world and the player's plan as text, to be kept while the page is closed.
 //
-// A save may hold anything by the time that it's read. Each type's claims are tested as it's read,
-// and this module tests the rest of what the trade and its picture take for granted.
+// A save may hold anything by the time that it's read. Each type's claims are checked as it's read,
+// and this module checks the rest of what the trade and its picture take for granted.
 import json
 import ./hexes { Cell }
 import ./journey { Journey }
@@ -16,7 +16,7 @@ import ./world { Save, World, is_really_covered }
 // number overflows.
 const largest_count = 1_000_000_000_000
 
-// The plan needs no tests of its own here, since it's judged afresh before it's shown.
+// `read` doesn't check the plan's steps against the land, since opening the plan does that.
 pub data Game { world: World, plan: Plan }
 
 pub fn write(world: World, plan: Plan = Plan {}) -> Text { json.encode(world.save(plan)) }

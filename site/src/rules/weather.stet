@@ -5,7 +5,7 @@ import ./melting { Grams, Heat, kilogram }
 pub type Hour = Int where it >= 0
 
 pub const sunrise = 7
-pub const sunset = 18
+const sunset = 18
 
 // `sun` and `air` are percentages of a clear day's. `frost` is what a pond makes in a dark hour.
 pub table Weather | label: Str   | sun: Int | air: Int | frost: Grams {

@@ -5,8 +5,8 @@ import ../rules/journey { Journey }
 import ../rules/ledger { Caravan }
 import ../rules/markets { Market }
 import ../rules/world { Event }
+import ./amounts { one_if }
 import ./art/figure { Figure }
-import ./light
 import ./walker { Walker, ease }
 
 const rope: F32 = 0.5
@@ -97,8 +97,7 @@ fn Train.camp(edit self, place: Vec2, first_spot: Int, hours: F32) {
     across = (F32(seat / 2) + 0.5) * F32(1 - seat % 2 * 2) * 0.5 + F32(row % 2) * 0.18
     spot = place + vec2(across, 0.12 + F32(row) * 0.24 + walker.seed * 0.08)
     walker.approach(spot, 0, hours)
-    walker.pose.crouch =
-      ease(walker.pose.crouch, light.one_if((spot - walker.at).length() < 0.02), hours)
+    walker.pose.crouch = ease(walker.pose.crouch, one_if((spot - walker.at).length() < 0.02), hours)
   }
 }
 

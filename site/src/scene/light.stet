@@ -2,6 +2,7 @@
 import math { pi }
 import shading { Rgb, Vec2, cos, exp, mix, modulo, rgb, sin, smoothstep, srgb, vec2 }
 import ../rules/weather { Weather }
+import ./amounts { one_if }
 
 // `ambient` reaches everything, and `direct` comes from the sun or the moon.
 pub data Palette { ambient: Rgb, direct: Rgb, zenith: Rgb, horizon: Rgb }
@@ -97,10 +98,6 @@ fn share_of(kind: Weather, hours: F64) -> F32 {
   (earlier, later) = (max(hours - 2.0, 0.0).to_int_clamped(), (hours + 2.0).to_int_clamped())
   progress = smoothstep(0, 4, F32(hours + 2.0 - F64(later / 24 * 24)))
   mix(one_if(weather.at(earlier) == kind), one_if(weather.at(later) == kind), progress)
-}
-
-pub fn one_if(condition: Bool) -> F32 {
-  if condition { 1 } else { 0 }
 }
 
 // The color of a surface that gets `exposure` of the direct light, and some from `lamps`.

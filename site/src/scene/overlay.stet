@@ -52,9 +52,7 @@ pub fn ghost(work: Work, cell: Cell) -> List<Figure> {
   settlements.of_work(work, cell, 0).map(figure => Figure { ..figure, opacity: 0.55 })
 }
 
-pub fn Stroke.quad(self) -> Quad {
-  Quad.stroke(@from, @to + vec2(0.001, 0), @radius + @half_width + 0.08)
-}
+pub fn Stroke.quad(self) -> Quad { shapes.quad_around(@from, @to, @radius + @half_width + 0.08) }
 
 // A dark edge sets it off from pale ground.
 pub fn Stroke.color_at(self, at: Vec2, light: Light) -> Rgba {

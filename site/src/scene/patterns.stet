@@ -2,7 +2,7 @@
 import shading { Vec2, floor, fract, noise, vec2, vec3 }
 
 // Two numbers from 0.0 to 1.0 that look random, for each point. This is Dave Hoskins's hash.
-pub fn hash(at: Vec2) -> Vec2 {
+fn hash(at: Vec2) -> Vec2 {
   start = (vec3(at.x, at.y, at.x) * vec3(0.1031, 0.103, 0.0973)).map(fract)
   mixed = start + start.dot(vec3(start.y, start.z, start.x) + 33.33)
   vec2((mixed.x + mixed.y) * mixed.z, (mixed.x + mixed.z) * mixed.y).map(fract)

@@ -1,5 +1,5 @@
 // Distances from a point to the outlines of simple shapes. They're negative inside.
-import shading { Vec2, mix, saturate, vec2 }
+import shading { Quad, Vec2, mix, saturate, vec2 }
 
 fn share_along(at: Vec2, from: Vec2, to: Vec2) -> F32 {
   saturate((at - from).dot(to - from) / max((to - from).length_squared(), 0.000001))
@@ -7,6 +7,12 @@ fn share_along(at: Vec2, from: Vec2, to: Vec2) -> F32 {
 
 pub fn from_line(at: Vec2, from: Vec2, to: Vec2) -> F32 {
   (at - from.mix(to, share_along(at, from, to))).length()
+}
+
+// The quad that holds all that's within `reach` of a line. A dot, a ring or a resting place has
+// both ends at one point, so one end is nudged, by less than a pixel, to give the quad a direction.
+pub fn quad_around(from: Vec2, to: Vec2, reach: F32) -> Quad {
+  Quad.stroke(from, to + vec2(0.001, 0), reach)
 }
 
 // A line with round ends, whose radius changes evenly along it.

@@ -8,7 +8,7 @@ import ./patterns { billows, speckles }
 const far_rock = srgb(0x9a7384)
 
 // The middle of the sun or the moon.
-pub fn orb(light: Light) -> Vec2 {
+fn orb(light: Light) -> Vec2 {
   vec2(layout.width * (0.2 + light.arc * 0.68), layout.horizon + 0.35 - sin(light.arc * pi) * 1.85)
 }
 

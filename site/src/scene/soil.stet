@@ -3,8 +3,8 @@ import graphics { Sampler, Texture }
 import shading { Rgba, Vec2, noise, rgba, vec2 }
 import ../rules/hexes
 import ../rules/terrain { Terrain }
+import ./amounts { one_if }
 import ./layout
-import ./light { one_if }
 
 // Each cell is two texels wide, so that the odd rows can be shifted by one.
 const texels_across = hexes.columns * 2 + 1

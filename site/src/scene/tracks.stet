@@ -57,7 +57,7 @@ pub fn all(land: Land, verges: Verges, points: [Vec2]) -> List<Track> {
   tracks
 }
 
-pub fn Track.quad(self) -> Quad { Quad.stroke(@from, @to + vec2(0.001, 0), reach) }
+pub fn Track.quad(self) -> Quad { shapes.quad_around(@from, @to, reach) }
 
 // Green is for grass, blue for a road and alpha for hoofprints. Red is left for shadows.
 pub fn Track.mark(self, at: Vec2) -> Rgba {

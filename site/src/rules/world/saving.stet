@@ -42,7 +42,7 @@ pub fn World.restore(take save: Save) -> World? {
 }
 
 // Nothing is left out of a save but the survey, and any survey is the one that the land gives.
-pub spec fn World.without_survey(self) -> World { World { ..self, guide: none } }
+spec fn World.without_survey(self) -> World { World { ..self, guide: none } }
 
 pub proof fn a_save_has_everything(world: World, plan: Plan) {
   claim World.restore(world.save(plan)) is some(again) and identical(again, world.without_survey())
