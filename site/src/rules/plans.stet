@@ -177,9 +177,11 @@ pub fn Plan.build_in(self, edit world: World) -> Holdup? {
       sum.needed <= start.silver
     }
 
-  // A lack of silver comes before any other reason, even if an earlier step would be refused.
+  // These two are about the plan as a whole, so the silver is the reason whichever step would fail
+  // first. Nor do they wait for a trial, which for a large plan takes a third of a second.
   lacking = @estimate(world).needed - world.silver
   if lacking > 0 { return :lacks(lacking) }
+  if @waits_for_sunrise(world) { return :refused(:ice_on_pond) }
   :refused(try world.obey_all(@orders()))
 }
 
