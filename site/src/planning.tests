@@ -1,4 +1,4 @@
-import test_tabs { BrowserTab, css, open_tab, wait }
+import test_tabs { BrowserTab, becomes_true, css, open_tab, wait }
 import ./playing {
   agree_to_start_over, build_ice_house, draw_road, hurry_to, open_game, open_paused, open_planning,
   open_with, point_at, press_all, tap, use_tool,
@@ -18,6 +18,29 @@ with test_tabs
 fn heading(tab: BrowserTab) -> Text { tab.texts(css(".plan h2")).join("") }
 
 fn is_waiting(tab: BrowserTab) -> Bool { tab.is_visible("waiting") }
+
+test "README's first ice house goes as it says" {
+  set_time_limit(5m)
+  tab = open_game()
+  tab.press("p")
+  expect clock_and_silver(tab) == ("Day 1, 16:00", 344)
+  tab.click("Plan")
+  wait(500ms)
+  sales = css(".forecast tbody tr:last-child td")
+  expect tab.texts(sales) == ["Sales, silver", "1,845"]
+
+  build_ice_house(tab)
+  wait(500ms)
+  expect heading(tab) == "1 step costs 160 silver"
+  expect tab.is_visible("It pays for itself in about 21 days.") and tab.texts(sales)[2] == "2,063"
+  tab.click("Build it")
+  expect silver(tab) == 184
+
+  tab.press("p")
+  expect becomes_true(30s, () => saved_world(tab).ledger.caravans.any(it => {
+    it.journey.is_in_ice_house() and it.journey.cell == hexes.at(12, 11)
+  }))
+}
 
 test "the clock waits for the plan, which changes nothing until it's built" {
   set_time_limit(5m)
