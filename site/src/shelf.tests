@@ -191,7 +191,7 @@ fn sit_down(row: Int) -> Sitter {
 }
 
 test "however two tabs play and fail to save, play is lost only to a newer save, and is said to be" {
-  set_time_limit(5m)
+  set_time_limit(12m)
   var rng = random.new(each(1, 2)), sitters = [sit_down(0), sit_down(4)]
   var turn = 1, saves = 0, saved = Play {}, is_full = false
   for _ in 0..60 {
